@@ -1,0 +1,54 @@
+// The lines that the command and the wrapper exchange. The command sends one request, and waits for
+// its one answer.
+import time
+
+pub type Positive = Duration where it > 0s
+pub type NonNegative = Duration where it >= 0s
+
+// A step, with the command's own idea of how long it takes to do and to undo.
+pub data Step { name: Text, estimate: Positive, rollback: NonNegative }
+
+pub type Request =
+  | step(Step)    // May I start this step?
+  | done(Text)    // This step is complete.
+  | undone(Text)  // This step has been rolled back.
+  | enter(Text)   // May I enter this protected section?
+  | leave(Text)   // This protected section is over.
+
+pub type Answer = go | skip | stop | ok
+
+pub table Unreadable | explanation: Str {
+  not_text           | "it isn't printable UTF-8"
+  unknown            | "expected step NAME ESTIMATE ROLLBACK, or done, undone, enter or leave and a NAME"
+  bad_estimate       | "the estimate has to be a time above zero, such as 90s or 1h30m"
+  bad_rollback       | "the rollback time has to be a time, such as 0s or 5m"
+}
+
+pub fn parse(line: [u8]) -> Request {
+  text = line.utf8() else fail Unreadable.not_text
+  words = text.words().list()
+
+  // Names go into the report, where they mustn't be able to control the terminal.
+  if words.any(word => word.char_list().any(char => char.is_unsafe_to_print())) {
+    fail Unreadable.not_text
+  }
+
+  match words {
+    ["step", name, estimate, rollback] => :step(parse_step(name, estimate, rollback))
+    ["done", name] => :done(name)
+    ["undone", name] => :undone(name)
+    ["enter", name] => :enter(name)
+    ["leave", name] => :leave(name)
+    else => fail Unreadable.unknown
+  }
+}
+
+fn parse_step(name: Str, estimate_text: Str, rollback_text: Str) -> Step {
+  estimate = time.parse_duration(estimate_text) else fail Unreadable.bad_estimate
+  rollback = time.parse_duration(rollback_text) else fail Unreadable.bad_rollback
+  Step {
+    name,
+    estimate: Positive.of(estimate) else fail Unreadable.bad_estimate,
+    rollback: NonNegative.of(rollback) else fail Unreadable.bad_rollback,
+  }
+}
