@@ -1,0 +1,34 @@
+// Corrects the command's estimates by how long its steps have really taken.
+import ./protocol { NonNegative }
+
+// Totals over the steps so far. Using totals lets a long step count for more than a short one,
+// whose time is mostly noise.
+pub data Pace { estimated: NonNegative = 0s, taken: NonNegative = 0s }
+
+pub fn Pace.record(edit self, estimate: NonNegative, took: NonNegative) {
+  @estimated += estimate
+  @taken += took
+}
+
+pub fn Pace.is_behind(self) -> Bool { @taken > @estimated > 0s }
+
+// Stretches an estimate by taken / estimated, rounding up, and never shortens it. Returns none if
+// that's longer than a Duration can be, and so longer than any window.
+pub fn Pace.correct(self, estimate: NonNegative) -> NonNegative? {
+  claim if result is some(corrected) { allows_for(self, estimate, corrected.micros()) }
+
+  // It's no longer than it has to be.
+  claim if result is some(corrected) { not allows_for(self, estimate, corrected.micros() - 1) }
+  claim if result is none { not allows_for(self, estimate, 1 << 60) }
+
+  if not @is_behind() { return estimate }
+  micros = try estimate.micros().mul_div(@taken.micros(), @estimated.micros(), :ceiling)
+  NonNegative.of(try Duration.checked_from_micros(micros))
+}
+
+// Whether this many microseconds are enough, both as estimated and at the pace so far.
+pub spec fn allows_for(pace: Pace, estimate: Duration, micros: Int) -> Bool {
+  micros >= estimate.micros()
+    and (pace.estimated == 0s
+      or micros * pace.estimated.micros() >= estimate.micros() * pace.taken.micros())
+}
