@@ -1,0 +1,139 @@
+// The rules of one run: what the command may do, and when it may be stopped. Nothing here touches
+// the system, and every `now` is the time since the window opened.
+import ./pace { Pace, allows_for }
+import ./protocol { Answer, NonNegative, Positive, Request, Step, Unreadable }
+
+pub type Progress = running | done(estimate: Duration, took: Duration) | undone | refused
+
+// The step in progress. `reserve` is its corrected rollback time.
+pub data Current { step: Step, started: NonNegative, reserve: NonNegative }
+
+// Why a step didn't fit. The times are corrected ones, and none is longer than any window.
+pub data Shortfall { name: Text, duration: Duration?, rollback: Duration?, left: Duration }
+
+// A request that breaks the protocol.
+pub type Mistake =
+  | unreadable(Unreadable)
+  | overlapping_step(name: Text, running: Text)
+  | repeated_step(Text)
+  | not_running(Text)
+
+pub type Run {
+  pub readonly window: Positive,
+  pub readonly pace: Pace = Pace {},
+  // Each step that this run has announced, in the order that they were first announced.
+  pub readonly steps: Map<Text, Progress> = Map(),
+  // The steps that are done and haven't been undone since, in order.
+  pub readonly completed: Set<Text> = Set(),
+  pub readonly current: Current? = none,
+  pub readonly shortfall: Shortfall? = none,
+  pub readonly mistake: Mistake? = none,  // only the first, since others tend to follow from it
+}
+
+pub fn Run.new(window: Positive) -> Run { Run { window } }
+
+// Whether the command has been told to stop. That's final, because later steps may depend on one
+// that was refused.
+pub fn Run.is_halted(self) -> Bool { @shortfall is not none or @mistake is not none }
+
+pub fn Run.answer(edit self, request: Request, now: NonNegative) -> Answer {
+  // A step is admitted only if its corrected times fit the rest of the window.
+  claim if request is :step(step) and result is :go { fits(old self, step, now) }
+
+  // So even by the command's own figures, it can be finished and undone in time.
+  claim if request is :step(step) and result is :go {
+    now.micros() + step.estimate.micros() + step.rollback.micros() <= @window.micros()
+  }
+
+  // A new step that fits is admitted, unless the run is stopping or is busy with another.
+  claim if request is :step(step) and fits(old self, step, now) and is_ready_for(old self, step) {
+    result is :go
+  }
+
+  // No step follows one that was refused.
+  claim if request is :step(_) and result is :stop { @is_halted() }
+  claim if request is :step(_) and (old self).is_halted() { result is not :go }
+
+  match request {
+    :step(step) => @start_step(step, now)
+    :done(name) => @finish_step(name, now)
+    :undone(name) => @undo_step(name, now)
+    :enter(_) | :leave(_) => :stop
+  }
+}
+
+// Whether what's left of the window can be split into enough for the step and enough to undo it.
+pub spec fn fits(run: Run, step: Step, now: Duration) -> Bool {
+  left = run.window.micros() - now.micros()
+  any doing: Int {
+    allows_for(run.pace, step.estimate, doing) and allows_for(run.pace, step.rollback, left - doing)
+  }
+}
+
+spec fn is_ready_for(run: Run, step: Step) -> Bool {
+  not run.is_halted() and run.current is none and not run.completed.has(step.name)
+}
+
+// Notes a mistake, after which the command can't be trusted with new work.
+pub fn Run.reject(edit self, take mistake: Mistake) -> Answer {
+  if @mistake is none { @mistake = mistake }
+  :stop
+}
+
+fn Run.start_step(edit self, step: Step, now: NonNegative) -> Answer {
+  if @current is some(current) {
+    return @reject(:overlapping_step(step.name, current.step.name))
+  }
+
+  if @completed.has(step.name) { return @reject(:repeated_step(step.name)) }
+  if @is_halted() { return @refuse(step) }
+
+  duration = @pace.correct(step.estimate)
+  rollback = @pace.correct(step.rollback)
+  left = @window - now
+  if duration is some(doing) and rollback is some(reserve) and doing <= left - reserve {
+    @steps[step.name] = :running
+    @current = Current { step, started: now, reserve }
+    return :go
+  }
+
+  @shortfall = Shortfall { name: step.name, duration, rollback, left }
+  @refuse(step)
+}
+
+fn Run.refuse(edit self, step: Step) -> Answer {
+  @steps[step.name] = :refused
+  :stop
+}
+
+fn Run.finish_step(edit self, name: Str, now: NonNegative) -> Answer {
+  current = @end_step(name) else return @reject(:not_running(name))
+  took = now - current.started
+  @pace.record(current.step.estimate, took)
+  @steps[name] = :done(current.step.estimate, took)
+  @completed.add(name)
+  :ok
+}
+
+// A completed step can be undone too, as when the command backs out of a transaction.
+fn Run.undo_step(edit self, name: Str, now: NonNegative) -> Answer {
+  if @end_step(name) is some(current) {
+    // How far it got isn't known, so its time only shows the pace if it's more than a whole step
+    // and its rollback should have taken.
+    estimate = current.step.estimate + current.step.rollback
+    took = now - current.started
+    if took > estimate { @pace.record(estimate, took) }
+  } else if @completed.has(name) {
+    @completed.retain(other => other != name)
+  } else {
+    return @reject(:not_running(name))
+  }
+
+  @steps[name] = :undone
+  :ok
+}
+
+// Removes the step in progress, if it has this name.
+fn Run.end_step(edit self, name: Str) -> Current? {
+  if @current is some(current) and current.step.name == name { @current.take() } else { none }
+}

@@ -1,0 +1,71 @@
+import ./helpers { say }
+
+test "a step is admitted if it fits exactly, with its rollback" {
+  var run = Run.new(1h)
+  expect say(edit run, 10m, "step a 40m 10m") == :go
+}
+
+test "a step is refused if its rollback is a microsecond too long" {
+  var run = Run.new(1h)
+  expect say(edit run, 10m, "step a 40m 10m1us") == :stop
+  expect run.shortfall == Shortfall { name: "a", duration: 40m, rollback: 10m + 1us, left: 50m }
+}
+
+test "nothing is admitted once the window has closed" {
+  var run = Run.new(1h)
+  expect say(edit run, each(1h, 2h, 87_600h), "step a 1us 0s") == :stop
+}
+
+test "slow steps stretch both the next estimate and its rollback" {
+  var run = Run.new(1h)
+  expect say(edit run, 0s, "step a 10m 1m") == :go and say(edit run, 20m, "done a") == :ok
+  expect say(edit run, 20m, "step b 15m 6m") == :stop
+  expect run.shortfall == Shortfall { name: "b", duration: 30m, rollback: 12m, left: 40m }
+}
+
+test "a small step doesn't get past one that was refused" {
+  var run = Run.new(1h)
+  expect say(edit run, 0s, "step a 2h 0s") == :stop and say(edit run, 0s, "step b 1s 0s") == :stop
+}
+
+test "the longest times don't add up to something that fits" {
+  longest = Duration.checked_from_micros(1 << 60) else panic("it's in range")
+  var run = Run.new(longest)
+  expect run.answer(:step(Step { name: "a", estimate: longest, rollback: longest }), 0s) == :stop
+}
+
+test "a step that was undone may be tried again, and only slows the pace if it overran" {
+  var run = Run.new(1h)
+  expect say(edit run, 0s, "step a 4m 1m") == :go and say(edit run, 1m, "undone a") == :ok
+  expect run.pace == Pace {}
+  expect say(edit run, 1m, "step a 4m 1m") == :go and say(edit run, 11m, "undone a") == :ok
+  expect run.pace == Pace { estimated: 5m, taken: 10m } and run.completed.is_empty()
+}
+
+test "a completed step can be taken back" {
+  var run = Run.new(1h)
+  for line in ["step a 1m 1m", "done a", "step b 1m 1m", "done b", "undone b"] {
+    expect say(edit run, 0s, line) != :stop
+  }
+
+  expect run.completed.keys() == ["a"] and run.steps["b"] == :undone
+}
+
+// Returns the mistake in the last of these lines.
+fn mistake_in(lines: [Str]) -> Mistake? {
+  var run = Run.new(1h)
+  for at, line in lines {
+    expect (say(edit run, 0s, line) == :stop) == (at == lines.size - 1)
+  }
+
+  expect say(edit run, 0s, "step later 1s 0s") == :stop
+  run.mistake
+}
+
+test "steps that are out of order halt the run" {
+  expect mistake_in(["step a 1m 0s", "step b 1m 0s"]) == :overlapping_step("b", "a")
+  expect mistake_in(["step a 1m 0s", "done a", "step a 1m 0s"]) == :repeated_step("a")
+  expect mistake_in(["step a 1m 0s", "done b"]) == :not_running("b")
+  expect mistake_in(["step a 1m 0s", "done a", "done a"]) == :not_running("a")
+  expect mistake_in(["undone a"]) == :not_running("a")
+}
