@@ -1,5 +1,6 @@
 // The rules of one run: what the command may do, and when it may be stopped. Nothing here touches
 // the system, and every `now` is the time since the window opened.
+import unix { SignalKind }
 import ./pace { Pace, allows_for }
 import ./protocol { Answer, NonNegative, Positive, Request, Step, Unreadable }
 
@@ -17,6 +18,9 @@ pub type Mistake =
   | overlapping_step(name: Text, running: Text)
   | repeated_step(Text)
   | not_running(Text)
+  | not_innermost(Text)
+
+pub type StopRequest = signal(SignalKind) | deadline
 
 pub type Run {
   pub readonly window: Positive,
@@ -26,15 +30,64 @@ pub type Run {
   // The steps that are done and haven't been undone since, in order.
   pub readonly completed: Set<Text> = Set(),
   pub readonly current: Current? = none,
+  // The protected sections that are open, outermost first.
+  pub readonly sections: List<Text> = [],
+  pub readonly stop_request: StopRequest? = none,  // only the first
+  pub readonly is_signaled: Bool = false,
   pub readonly shortfall: Shortfall? = none,
   pub readonly mistake: Mistake? = none,  // only the first, since others tend to follow from it
 }
+  // A request to stop is never withdrawn.
+  claim every method {
+    if old @stop_request is not none { @stop_request == old @stop_request }
+  }
+
+  // Only the command's own requests open and close sections.
+  claim every method except [answer, enter, leave] { @sections == old @sections }
 
 pub fn Run.new(window: Positive) -> Run { Run { window } }
 
-// Whether the command has been told to stop. That's final, because later steps may depend on one
-// that was refused.
-pub fn Run.is_halted(self) -> Bool { @shortfall is not none or @mistake is not none }
+pub fn Run.is_protected(self) -> Bool { not @sections.is_empty() }
+
+// Whether new work is refused. That's final, because later steps may depend on one that was
+// refused. A stop request doesn't count inside a section, which may need more steps to end.
+pub fn Run.is_halted(self) -> Bool {
+  @shortfall is not none
+    or @mistake is not none
+    or @is_signaled
+    or (@stop_request is not none and not @is_protected())
+}
+
+pub fn Run.request_stop(edit self, request: StopRequest) {
+  claim @stop_request is not none
+
+  if @stop_request is none { @stop_request = request }
+}
+
+// The last moment at which a stop leaves time to undo the step in progress.
+pub fn Run.deadline(self) -> Duration { @window - (@current?.reserve else 0s) }
+
+pub fn Run.check_deadline(edit self, now: NonNegative) {
+  claim if now >= (old self).deadline() { @stop_request is not none }
+
+  if now >= @deadline() { @request_stop(:deadline) }
+}
+
+// Whether to send the stop signal now. It's only sent once, since another could interrupt the
+// rollback.
+pub fn Run.take_stop_signal(edit self) -> Bool {
+  claim if result {
+    @sections.size == 0 and @is_signaled and not old @is_signaled
+  }
+
+  // A request waits only for as long as a section is open.
+  claim if @stop_request is not none and @sections.size == 0 { result or old @is_signaled }
+  claim if result { @stop_request is not none }
+
+  if @stop_request is none or @is_protected() or @is_signaled { return false }
+  @is_signaled = true
+  true
+}
 
 pub fn Run.answer(edit self, request: Request, now: NonNegative) -> Answer {
   // A step is admitted only if its corrected times fit the rest of the window.
@@ -53,12 +106,27 @@ pub fn Run.answer(edit self, request: Request, now: NonNegative) -> Answer {
   // No step follows one that was refused.
   claim if request is :step(_) and result is :stop { @is_halted() }
   claim if request is :step(_) and (old self).is_halted() { result is not :go }
+  claim if (old self).is_halted() { @is_halted() }
+
+  // A section is open from the answer that lets the command in, until the command leaves it.
+  claim match request {
+    :enter(name) if result is :go => @sections == old @sections + [name]
+    :leave(name) if result is :ok => old @sections == @sections + [name]
+    else => @sections == old @sections
+  }
+
+  // A signal that's on its way can't land inside a section.
+  claim if request is :enter(_) and old @is_signaled { result is :stop }
+
+  // A stop that was deferred lets no new work start at a safe point.
+  claim if old @stop_request is not none and old @sections.size == 0 { result is not :go }
 
   match request {
     :step(step) => @start_step(step, now)
     :done(name) => @finish_step(name, now)
     :undone(name) => @undo_step(name, now)
-    :enter(_) | :leave(_) => :stop
+    :enter(name) => @enter(name, now)
+    :leave(name) => @leave(name)
   }
 }
 
@@ -136,4 +204,20 @@ fn Run.undo_step(edit self, name: Str, now: NonNegative) -> Answer {
 // Removes the step in progress, if it has this name.
 fn Run.end_step(edit self, name: Str) -> Current? {
   if @current is some(current) and current.step.name == name { @current.take() } else { none }
+}
+
+fn Run.enter(edit self, name: Str, now: NonNegative) -> Answer {
+  @check_deadline(now)
+
+  // A command that's already in a section may need an inner one to get out again.
+  if @is_signaled or (@is_halted() and not @is_protected()) { return :stop }
+  @sections.push(name)
+  :go
+}
+
+// A wrong name closes nothing, since the command may be deeper in than it thinks.
+fn Run.leave(edit self, name: Str) -> Answer {
+  if @sections.last() != name { return @reject(:not_innermost(name)) }
+  _ = @sections.pop()
+  :ok
 }

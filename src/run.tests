@@ -69,3 +69,68 @@ test "steps that are out of order halt the run" {
   expect mistake_in(["step a 1m 0s", "done a", "done a"]) == :not_running("a")
   expect mistake_in(["undone a"]) == :not_running("a")
 }
+
+// Returns a run with a window of an hour, whose command has sent these lines at the start.
+fn run_after(lines: [Str]) -> Run {
+  var run = Run.new(1h)
+  for line in lines { expect say(edit run, 0s, line) != :stop }
+  run
+}
+
+test "a stop request outside any section is signaled at once, and only once" {
+  var run = run_after(["step a 1m 1m"])
+  expect not run.take_stop_signal()
+  run.request_stop(:signal(:int))
+  expect run.take_stop_signal()
+  run.request_stop(:signal(:term))
+  expect not run.take_stop_signal() and run.stop_request == :signal(:int)
+}
+
+test "a stop request waits for the outermost section to end" {
+  var run = run_after(["enter outer", "enter inner"])
+  run.request_stop(:signal(:int))
+  for line in [
+    "leave inner", "enter outer", "step a 1m 1m", "done a", "leave outer", "leave outer",
+  ] {
+    expect not run.take_stop_signal()
+    expect say(edit run, 0s, line) != :stop
+  }
+
+  expect run.take_stop_signal()
+}
+
+test "no step or section starts at a safe point once a stop is requested" {
+  var run = Run.new(1h)
+  run.request_stop(:signal(:hup))
+  if each(false, true) { expect run.take_stop_signal() }
+  expect say(edit run, 0s, each("step a 1s 0s", "enter a")) == :stop and not run.is_protected()
+}
+
+test "a step that doesn't fit is refused even inside a section, which can still be unwound" {
+  var run = run_after(["enter outer"])
+  expect say(edit run, 0s, "step a 2h 0s") == :stop
+  expect say(edit run, 0s, "enter unwind") == :go and not run.take_stop_signal()
+  expect say(edit run, 0s, "leave unwind") == :ok and say(edit run, 0s, "leave outer") == :ok
+  expect say(edit run, 0s, "enter next") == :stop
+}
+
+test "the deadline leaves the corrected rollback time" {
+  var run = run_after(["step a 5m 0s"])
+  expect say(edit run, 10m, "done a") == :ok and run.deadline() == 1h
+  expect say(edit run, 10m, "step b 5m 4m") == :go
+  run.check_deadline(52m - 1us)
+  expect not run.take_stop_signal()
+  run.check_deadline(52m)
+  expect run.take_stop_signal() and run.stop_request == :deadline
+}
+
+test "no section starts at the deadline" {
+  var run = run_after(["step a 5m 10m"])
+  expect say(edit run, 50m, "enter late") == :stop
+}
+
+test "leaving the wrong section leaves the command protected" {
+  expect mistake_in(["leave a"]) == :not_innermost("a")
+  var run = run_after(["enter outer", "enter inner"])
+  expect say(edit run, 0s, "leave outer") == :stop and run.sections == ["outer", "inner"]
+}
