@@ -20,7 +20,10 @@ pub type Mistake =
   | not_running(Text)
   | not_innermost(Text)
 
-pub type StopRequest = signal(SignalKind) | deadline
+pub type StopRequest = signal(SignalKind) | deadline | emergency
+
+// How the command's own process ended: its exit code, or the number of the signal that killed it.
+pub type Exit = exited(Int) | killed(Int)
 
 pub type Run {
   pub readonly window: Positive,
@@ -32,14 +35,24 @@ pub type Run {
   pub readonly current: Current? = none,
   // The protected sections that are open, outermost first.
   pub readonly sections: List<Text> = [],
+  // The sections that were open when the command died or was overridden. Leaving them afterward
+  // doesn't clear this, since their work was still interrupted.
+  pub readonly interrupted: List<Text> = [],
+  pub readonly exit: Exit? = none,
   pub readonly stop_request: StopRequest? = none,  // only the first
   pub readonly is_signaled: Bool = false,
+  pub readonly is_overridden: Bool = false,
   pub readonly shortfall: Shortfall? = none,
   pub readonly mistake: Mistake? = none,  // only the first, since others tend to follow from it
 }
   // A request to stop is never withdrawn.
   claim every method {
     if old @stop_request is not none { @stop_request == old @stop_request }
+  }
+
+  // Nothing clears the need for an inspection.
+  claim every method {
+    if old @interrupted.size > 0 { @interrupted == old @interrupted }
   }
 
   // Only the command's own requests open and close sections.
@@ -55,6 +68,7 @@ pub fn Run.is_halted(self) -> Bool {
   @shortfall is not none
     or @mistake is not none
     or @is_signaled
+    or not @interrupted.is_empty()
     or (@stop_request is not none and not @is_protected())
 }
 
@@ -87,6 +101,35 @@ pub fn Run.take_stop_signal(edit self) -> Bool {
   if @stop_request is none or @is_protected() or @is_signaled { return false }
   @is_signaled = true
   true
+}
+
+// Records an emergency override, and returns the signal that it sends. The first lets the command
+// clean up, and any other doesn't.
+pub fn Run.override(edit self) -> SignalKind {
+  claim if @sections.size > 0 { @interrupted.size > 0 }
+
+  signal: SignalKind = if @is_overridden { :kill } else { :term }
+  @request_stop(:emergency)
+  @is_signaled = true
+  @is_overridden = true
+  @note_interruption()
+  signal
+}
+
+pub fn Run.record_exit(edit self, exit: Exit) {
+  claim if @sections.size > 0 { @interrupted.size > 0 }
+
+  @exit = exit
+  @note_interruption()
+}
+
+fn Run.note_interruption(edit self) {
+  if @interrupted.is_empty() { @interrupted = @sections }
+}
+
+// The sections to inspect if the run were to end now.
+pub fn Run.unfinished_sections(self) -> [Text] {
+  if @interrupted.is_empty() { @sections } else { @interrupted }
 }
 
 pub fn Run.answer(edit self, request: Request, now: NonNegative) -> Answer {

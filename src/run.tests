@@ -134,3 +134,24 @@ test "leaving the wrong section leaves the command protected" {
   var run = run_after(["enter outer", "enter inner"])
   expect say(edit run, 0s, "leave outer") == :stop and run.sections == ["outer", "inner"]
 }
+
+test "an override terminates the command, and another kills it" {
+  var run = run_after(["step a 1m 1m"])
+  expect run.override() == :term and not run.take_stop_signal()
+  expect run.override() == :kill and run.unfinished_sections().is_empty()
+}
+
+test "an overridden section stays unfinished, even if the command then leaves it" {
+  var run = run_after(["enter outer", "enter inner"])
+  expect run.override() == :term
+  expect say(edit run, 0s, "enter more") == :stop
+  expect say(edit run, 0s, "leave inner") == :ok and say(edit run, 0s, "leave outer") == :ok
+  expect run.unfinished_sections() == ["outer", "inner"]
+}
+
+test "what the command leaves running can't clear its death, or start new work" {
+  var run = run_after(["enter swap"])
+  run.record_exit(each(Exit.exited(0), :killed(9)))
+  expect say(edit run, 0s, "leave swap") == :ok and run.unfinished_sections() == ["swap"]
+  expect say(edit run, 0s, each("step a 1s 0s", "enter next")) == :stop
+}
