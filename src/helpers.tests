@@ -5,3 +5,10 @@ import ./run { Run }
 pub fn say(edit run: Run, now: NonNegative, line: Str) -> Answer {
   run.answer(protocol.parse(line) catch e { panic("{e.explanation}") }, now)
 }
+
+// Returns a run with a window of an hour, whose command has sent these lines at the start.
+pub fn run_after(lines: [Str]) -> Run {
+  var run = Run.new(1h)
+  for line in lines { expect say(edit run, 0s, line) != :stop }
+  run
+}

@@ -45,6 +45,8 @@ pub type Run {
   pub readonly shortfall: Shortfall? = none,
   pub readonly mistake: Mistake? = none,  // only the first, since others tend to follow from it
 }
+  claim if @is_overridden { @is_signaled }
+
   // A request to stop is never withdrawn.
   claim every method {
     if old @stop_request is not none { @stop_request == old @stop_request }

@@ -1,4 +1,4 @@
-import ./helpers { say }
+import ./helpers { run_after, say }
 
 test "a step is admitted if it fits exactly, with its rollback" {
   var run = Run.new(1h)
@@ -68,13 +68,6 @@ test "steps that are out of order halt the run" {
   expect mistake_in(["step a 1m 0s", "done b"]) == :not_running("b")
   expect mistake_in(["step a 1m 0s", "done a", "done a"]) == :not_running("a")
   expect mistake_in(["undone a"]) == :not_running("a")
-}
-
-// Returns a run with a window of an hour, whose command has sent these lines at the start.
-fn run_after(lines: [Str]) -> Run {
-  var run = Run.new(1h)
-  for line in lines { expect say(edit run, 0s, line) != :stop }
-  run
 }
 
 test "a stop request outside any section is signaled at once, and only once" {

@@ -1,0 +1,58 @@
+// What a run that has ended amounts to, and where the next one should begin.
+import ./run { Progress, Run }
+
+pub table Outcome  | exit_code: u8 | headline: Str {
+  finished         | 0             | "finished"
+  failed           | 1             | "failed"
+  stopped          | 3             | "stopped at a safe point"
+  needs_inspection | 4             | "NEEDS INSPECTION"
+}
+
+pub type Resume = at(Text) | after(Text) | beginning
+
+pub fn of(run: Run) -> Outcome {
+  // An unfinished section outranks everything else, including how the command exited.
+  claim (result is :needs_inspection) == (run.sections.size > 0 or run.interrupted.size > 0)
+  claim (result.exit_code == 4) == (result is :needs_inspection)
+
+  // Success means that the command exited with 0 by itself, and left no step unfinished.
+  claim if result.exit_code == 0 {
+    run.exit == :exited(0)
+      and not run.is_signaled
+      and run.current is none
+      and every _, progress in run.steps { progress is :done(_, _) }
+  }
+
+  if not run.unfinished_sections().is_empty() { return :needs_inspection }
+  if run.mistake is not none or not exited_cleanly(run) { return :failed }
+
+  // A step with no rollback time has nothing to undo, so it may just be abandoned.
+  if run.current is some(current) and current.step.rollback > 0s { return :failed }
+  if run.is_halted() { return :stopped }
+  if run.current is none and first_unfinished(run) is none { :finished } else { :failed }
+}
+
+// A shell reports SIGTERM as exit code 143.
+fn exited_cleanly(run: Run) -> Bool {
+  match run.exit {
+    some(:exited(0)) => true
+    some(:killed(15)) | some(:exited(143)) => run.is_signaled
+    some(:killed(9)) => run.is_overridden
+    else => false
+  }
+}
+
+pub fn resume_point(run: Run) -> Resume {
+  if first_unfinished(run) is some(name) { return :at(name) }
+  if run.completed.keys().last() is some(name) { :after(name) } else { :beginning }
+}
+
+fn first_unfinished(run: Run) -> Text? {
+  for name, progress in run.steps {
+    if not is_complete(progress) { return name }
+  }
+
+  none
+}
+
+fn is_complete(progress: Progress) -> Bool { progress is :done(_, _) }
