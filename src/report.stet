@@ -1,0 +1,103 @@
+// Words a run for the operator.
+import time
+import unix { SignalKind }
+import ./outcome
+import ./run { Exit, Mistake, Run, Shortfall, StopRequest }
+
+// The report on a run that ended `elapsed` after its window opened.
+pub fn text(run: Run, elapsed: Duration) -> Text {
+  verdict = outcome.of(run)
+  var lines: List<Text> = ["safepoint: {verdict.headline}"]
+  if verdict is :needs_inspection {
+    lines.push("  inspect: protected section {path(run.unfinished_sections())} was cut short")
+  }
+
+  if run.mistake is some(mistake) { lines.push("  protocol error: {describe_mistake(mistake)}") }
+  if run.shortfall is some(shortfall) { lines.push("  refused: {describe_shortfall(shortfall)}") }
+  if run.stop_request is some(request) { lines.push("  stop: {describe_request(request)}") }
+  if run.is_overridden { lines.push("  override: the emergency override was used") }
+  if run.exit is some(exit) { lines.push("  command: {describe_exit(exit)}") }
+
+  lines.push("  time: {show(elapsed)} of {show(run.window)}")
+  if elapsed > run.window { lines.push("  overrun: {show(elapsed - run.window)}") }
+  lines.append(step_lines(run))
+  if verdict is not :finished {
+    condition = if verdict is :needs_inspection { ", once it has been inspected" } else { "" }
+    lines.push("  resume: {describe_resume(outcome.resume_point(run))}{condition}")
+  }
+
+  lines.join("\n")
+}
+
+fn step_lines(run: Run) -> List<Text> {
+  var lines = List<Text>()
+  for name, progress in run.steps {
+    match progress {
+      :done(estimate, took) =>
+        lines.push("  done: {name} in {show(took)} (estimated {show(estimate)})")
+      :undone => lines.push("  undone: {name}")
+      :running => lines.push("  cut short: {name}, which was neither done nor undone")
+      :refused => {}
+    }
+  }
+
+  lines
+}
+
+// Names nested sections, as in "outer > inner".
+pub fn path(sections: [Text]) -> Text { sections.join(" > ") }
+
+pub fn describe_request(request: StopRequest) -> Text {
+  match request {
+    :signal(kind) => "requested by {signal_name(kind)}"
+    :deadline => "the deadline was reached"
+    :emergency => "requested as an emergency"
+  }
+}
+
+fn describe_shortfall(shortfall: Shortfall) -> Text {
+  left = if shortfall.left > 0s { "only {show(shortfall.left)}" } else { "no time" }
+  needs = if shortfall.duration is some(duration) and shortfall.rollback is some(rollback) {
+    "{show(duration)} and {show(rollback)} to roll back"
+  } else {
+    "more time than any window has"
+  }
+
+  "{shortfall.name} needs {needs}, with {left} left"
+}
+
+fn describe_mistake(mistake: Mistake) -> Text {
+  match mistake {
+    :unreadable(problem) => "a line can't be read: {problem.explanation}"
+    :overlapping_step(name, running) => "step {name} was announced while {running} was running"
+    :repeated_step(name) => "step {name} was announced again after it was complete"
+    :not_running(name) => "step {name} was ended, but wasn't running"
+    :not_innermost(name) => "section {name} was left, but wasn't the innermost open one"
+  }
+}
+
+fn describe_exit(exit: Exit) -> Text {
+  match exit {
+    :exited(code) => "exited with {code}"
+    :killed(number) => if SignalKind.of_number(number) is some(kind) {
+      "killed by {signal_name(kind)}"
+    } else {
+      "killed by signal {number}"
+    }
+  }
+}
+
+fn describe_resume(resume: outcome.Resume) -> Text {
+  match resume {
+    :at(name) => "at step {name}"
+    :after(name) => "after step {name}"
+    :beginning => "from the beginning"
+  }
+}
+
+pub fn signal_name(kind: SignalKind) -> Text { "SIG{kind.name.upper_ascii()}" }
+
+// Rounds up, so that an overrun never shows as nothing.
+pub fn show(duration: Duration) -> Text {
+  time.format_duration(duration.round_up(if duration >= 1m { 1s } else { 1ms }))
+}

@@ -1,0 +1,58 @@
+import ./helpers { run_after, say }
+
+test "a stopped run shows its work, why it stopped and where to resume" {
+  var run = run_after(["step add-column 10m 1m"])
+  expect say(edit run, 20m, "done add-column") == :ok
+  expect say(edit run, 20m, "step backfill 15m 6m") == :stop
+  run.record_exit(:exited(0))
+  expect text(run, 20m) == """
+    safepoint: stopped at a safe point
+      refused: backfill needs 30m0s and 12m0s to roll back, with only 40m0s left
+      command: exited with 0
+      time: 20m0s of 1h0m0s
+      done: add-column in 20m0s (estimated 10m0s)
+      resume: at step backfill
+    """
+}
+
+test "a death inside a section shows the section, the step and the overrun" {
+  var run = run_after(["step swap 10m 1m", "enter tables", "enter users"])
+  run.check_deadline(59m)
+  run.record_exit(:killed(9))
+  expect text(run, 62m) == """
+    safepoint: NEEDS INSPECTION
+      inspect: protected section tables > users was cut short
+      stop: the deadline was reached
+      command: killed by SIGKILL
+      time: 1h2m0s of 1h0m0s
+      overrun: 2m0s
+      cut short: swap, which was neither done nor undone
+      resume: at step swap, once it has been inspected
+    """
+}
+
+test "a finished run has nowhere to resume, and shows even the smallest overrun" {
+  var run = run_after([])
+  run.record_exit(:exited(0))
+  expect text(run, 1h) == "safepoint: finished\n  command: exited with 0\n  time: 1h0m0s of 1h0m0s"
+  expect text(run, 1h + 1us).ends_with("\n  overrun: 1ms")
+}
+
+test "a failed run shows its first mistake" {
+  var run = run_after(["step a 1m 1m", "undone a"])
+  expect say(edit run, 0s, "done a") == :stop and say(edit run, 0s, "leave b") == :stop
+  run.record_exit(:killed(32))
+  expect text(run, 1500ms) == """
+    safepoint: failed
+      protocol error: step a was ended, but wasn't running
+      command: killed by signal 32
+      time: 1.5s of 1h0m0s
+      undone: a
+      resume: at step a
+    """
+}
+
+test "a refusal is worded sensibly at the extremes" {
+  expect describe_shortfall(Shortfall { name: "a", duration: none, rollback: 0s, left: -1s })
+    == "a needs more time than any window has, with no time left"
+}
