@@ -73,6 +73,7 @@ fn describe_mistake(mistake: Mistake) -> Text {
     :repeated_step(name) => "step {name} was announced again after it was complete"
     :not_running(name) => "step {name} was ended, but wasn't running"
     :not_innermost(name) => "section {name} was left, but wasn't the innermost open one"
+    :not_listening => "the command isn't reading its answers"
   }
 }
 

@@ -19,6 +19,7 @@ pub type Mistake =
   | repeated_step(Text)
   | not_running(Text)
   | not_innermost(Text)
+  | not_listening
 
 pub type StopRequest = signal(SignalKind) | deadline | emergency
 

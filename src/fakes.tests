@@ -1,0 +1,72 @@
+// A command that plays a script in simulated time.
+import sim
+import unix { SignalKind }
+import ./job { Event, Job, Notices }
+import ./protocol { Answer }
+import ./run { Exit }
+
+pub type Action = send(Text) | work(Duration) | exit(Exit)
+
+pub shared type FakeJob {
+  pub script: List<Action> = [],
+  pub on_term: List<Action>? = none,  // replaces the script at SIGTERM, which otherwise kills it
+  pub is_deaf: Bool = false,
+  // What it was sent, each with its time in whole seconds, as in "60 go" or "90 term".
+  pub received: List<Text> = [],
+  started: MonotonicTime,
+  busy_until: MonotonicTime = MonotonicTime.distant_past(),
+  has_exited: Bool = false,
+}
+
+pub fn FakeJob.new() -> FakeJob { FakeJob { started: Clock.monotonic() } }
+
+fn FakeJob.note(edit self, what: Str) {
+  @received.push("{(Clock.monotonic() - @started).seconds()} {what}")
+}
+
+pub FakeJob is Job {
+  fn next_event(edit self) -> Event? {
+    if @has_exited { return :gone }
+    while Clock.monotonic() >= @busy_until {
+      action: Action = if @script.is_empty() { :exit(:exited(0)) } else { @script.remove(0) }
+      match action {
+        :send(line) => return :line(copy line.bytes)
+        :work(time) => @busy_until = Clock.monotonic() + time
+        :exit(exit) => {
+          @has_exited = true
+          return :exited(exit)
+        }
+      }
+    }
+
+    none
+  }
+
+  fn wait(self) -> Job.wait {
+    Sim.delay((@busy_until - Clock.monotonic()).round_up(1ms).ms())
+    :woke
+  }
+
+  fn reply(edit self, answer: Answer) -> Bool {
+    @note(answer.name)
+    not @is_deaf
+  }
+
+  fn signal(edit self, kind: SignalKind) -> Job.signal {
+    @note(kind.name)
+    @busy_until = MonotonicTime.distant_past()
+    @script = if kind is :term and @on_term is some(script) {
+      script
+    } else {
+      [:exit(:killed(kind.number))]
+    }
+
+    :sent
+  }
+}
+
+pub shared type FakeNotices { pub told: List<Text> = [] }
+
+pub FakeNotices is Notices {
+  fn tell(edit self, message: Str) { @told.push(message) }
+}

@@ -1,0 +1,29 @@
+// What the supervisor needs from the outside world.
+import system { FsError }
+import unix { SignalKind }
+import ./protocol { Answer }
+import ./run { Exit }
+
+pub type Event =
+  | line(List<u8>)  // The command sent this line.
+  | exited(Exit)    // Its own process ended, and all that it sent has been reported.
+  | gone            // So has every other process in its group. This comes last.
+
+// The running command, with whatever it has started.
+pub port Job {
+  // Never waits.
+  next_event() -> Event?
+
+  // Waits until the command sends something. A process that ends raises SIGCHLD instead.
+  wait() within forever -> woke
+
+  // Never waits, so it returns false if the pipe is full of answers that haven't been read.
+  reply(answer: Answer) -> Bool
+
+  signal(kind: SignalKind) -> sent | failed(FsError)
+}
+
+// Tells the operator what's happening as it happens.
+pub port Notices {
+  tell(message: Str)
+}

@@ -1,0 +1,115 @@
+// The event loop, which joins the rules of a run to the command, the clock and the operator.
+import sockets { SignalQueue }
+import tasks
+import unix { Process, SignalKind }
+import ./job { Job, Notices }
+import ./protocol { Answer, NonNegative, Positive }
+import ./report
+import ./run { Run, StopRequest }
+
+// No key sends this signal, so impatience at the terminal can't become an override.
+pub const emergency_signal: SignalKind = :usr2
+
+// The others that would end the wrapper are all taken as requests to stop.
+pub const caught_signals: List<SignalKind> = SignalKind.all.filter(kind => kind.can_be_received)
+
+// Timers stand still while the machine sleeps, so look at the clock at least this often.
+const longest_wait = 1s
+
+// The window keeps running while the machine sleeps, and isn't moved by a change of the date.
+pub type Stopwatch { started_nanos: Int }
+
+pub fn Stopwatch.start() -> Stopwatch {
+  Stopwatch { started_nanos: Process.read_clock(:since_boot) }
+}
+
+pub fn Stopwatch.elapsed(self) -> NonNegative {
+  (Process.read_clock(:since_boot) - @started_nanos).ceil_div(1000) * 1us
+}
+
+// Serves the command until all of it has ended, however long after the window that is.
+pub fn supervise(edit run: Run, stopwatch: Stopwatch, signals: SignalQueue) {
+  loop {
+    while signals.next(wait: 0s) is some(kind) { obey(edit run, kind) }
+
+    // This comes before the deadline, so that work which is already over isn't interrupted.
+    event = Job.next_event()
+    match event {
+      some(:line(line)) => serve(edit run, line, stopwatch)
+      some(:exited(exit)) => run.record_exit(exit)
+      some(:gone) => return
+      none => {}
+    }
+
+    now = stopwatch.elapsed()
+    watch_deadline(edit run, now)
+    stop_if_safe(edit run)
+    if event is none {
+      wait = if run.stop_request is none {
+        min(run.deadline() - now, longest_wait)
+      } else {
+        longest_wait
+      }
+
+      (_, signal) = tasks.race(() => Job.wait(), () => signals.next(wait: wait))
+      if signal is some(kind) { obey(edit run, kind) }
+    }
+  }
+}
+
+fn serve(edit run: Run, line: [u8], stopwatch: Stopwatch) {
+  request = protocol.parse(line) catch problem {
+    answer = run.reject(:unreadable(problem))
+    return reply(edit run, answer)
+  }
+
+  answer = run.answer(request, stopwatch.elapsed())
+
+  // The signal goes first, so that a command that has just left its section goes no further.
+  stop_if_safe(edit run)
+  reply(edit run, answer)
+}
+
+fn reply(edit run: Run, answer: Answer) {
+  if not Job.reply(answer) { _ = run.reject(:not_listening) }
+}
+
+// Acts on a signal that the wrapper has received.
+fn obey(edit run: Run, kind: SignalKind) {
+  match kind {
+    :chld | :cont | :urg | :winch => {}
+    :tstp => Notices.tell("not suspending, since the command may be waiting for an answer")
+    _ if kind == emergency_signal => override(edit run)
+    else => {
+      run.request_stop(:signal(kind))
+      explain_delay(run, :signal(kind))
+    }
+  }
+}
+
+fn watch_deadline(edit run: Run, now: NonNegative) {
+  if run.stop_request is not none { return }
+  run.check_deadline(now)
+  if run.stop_request is some(request) { explain_delay(run, request) }
+}
+
+// Says why a request to stop has no effect yet, if so.
+fn explain_delay(run: Run, request: StopRequest) {
+  if not run.is_protected() and not run.is_signaled { return }
+  awaited = if run.is_signaled { "the command" } else { "section {report.path(run.sections)}" }
+  how = "to override in an emergency: kill -USR2 {Process.pid()}"
+  Notices.tell("stop ({report.describe_request(request)}) is waiting for {awaited} to end; {how}")
+}
+
+fn stop_if_safe(edit run: Run) {
+  if run.take_stop_signal() { send(:term, "at a safe point") }
+}
+
+fn override(edit run: Run) { send(run.override(), "as an emergency override") }
+
+fn send(kind: SignalKind, why: Str) {
+  match Job.signal(kind) {
+    :sent => Notices.tell("sent {report.signal_name(kind)} {why}")
+    :failed(cause) => Notices.tell("couldn't send {report.signal_name(kind)} {why}: {cause}")
+  }
+}

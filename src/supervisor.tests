@@ -1,0 +1,112 @@
+import sockets { FakeSignals }
+import unix { FakeProcess }
+import ./fakes { Action, FakeJob, FakeNotices }
+import ./outcome
+
+with Job = FakeJob.new(),
+  Notices = FakeNotices {},
+  Signals = FakeSignals.new(),
+  Process = FakeProcess.new()
+
+// Plays the script in a window of a minute.
+fn play(script: [Action]) -> Run {
+  Job.script = script
+  var run = Run.new(1m)
+  sockets.receive_signals(
+    caught_signals,
+    signals => supervise(edit run, Stopwatch.start(), signals),
+  )
+  run
+}
+
+test "steps are admitted until one doesn't fit at the pace so far" {
+  run = play([:send("step a 10s 1s"), :work(20s), :send("done a"), :send("step b 19s 2s")])
+  expect Job.received == ["0 go", "20 ok", "20 stop"] and outcome.of(run) == :stopped
+}
+
+test "a step that runs late is stopped in time to be undone" {
+  Job.on_term = [:work(9s), :send("undone a")]
+  run = play([:send("step a 10s 10s"), :work(5m)])
+  expect Job.received == ["0 go", "50 term", "59 ok"] and outcome.of(run) == :stopped
+}
+
+test "a command that's idle when the window closes is stopped" {
+  run = play([:work(5m)])
+  expect Job.received == ["60 term"] and run.stop_request == :deadline
+}
+
+const nested: List<Action> = [
+  :send("enter outer"),
+  :send("enter inner"),
+  :work(40s),
+  :send("leave inner"),
+  :work(40s),
+  :send("leave outer"),
+  :work(5m),
+]
+
+test "the deadline waits for the outermost section, and its signal comes before the answer" {
+  _ = play(nested)
+  expect Job.received == ["0 go", "0 go", "40 ok", "80 term", "80 ok"]
+  expect Notices.told == [
+    "stop (the deadline was reached) is waiting for section outer to end; to override in an emergency: kill -USR2 4242",
+    "sent SIGTERM at a safe point",
+  ]
+}
+
+test "no ordinary signal gets into a section, however often it's repeated" {
+  kind = each(SignalKind.int, :term, :hup, :quit, :usr1, :alrm)
+  for time in [1s, 2s, 50s] { Signals.after(time, kind) }
+  run = play(nested)
+  expect Job.received == ["0 go", "0 go", "40 ok", "80 term", "80 ok"]
+  expect run.stop_request == :signal(kind) and outcome.of(run) == :stopped
+}
+
+test "a second request doesn't interrupt the rollback" {
+  for time in [5s, 6s] { Signals.after(time, :int) }
+  Job.on_term = [:work(9s), :send("undone a")]
+  _ = play([:send("step a 10s 10s"), :work(10s)])
+  expect Job.received == ["0 go", "5 term", "14 ok"]
+}
+
+test "an override gets into a section, and a second one kills" {
+  for time in [5s, 10s] { Signals.after(time, :usr2) }
+  Job.on_term = [:work(5m)]
+  run = play(nested)
+  expect Job.received == ["0 go", "0 go", "5 term", "10 kill"]
+    and outcome.of(run) == :needs_inspection
+}
+
+test "Ctrl-Z and the signals that are only news don't stop anything" {
+  Signals.after(1s, each(SignalKind.tstp, :winch, :cont, :chld, :urg))
+  expect outcome.of(play([:work(5s)])) == :finished and Job.received.is_empty()
+}
+
+test "time that the machine spends asleep counts against the window" {
+  _ = tasks.all(
+    () => play([:work(30s)]),
+    () => {
+      _ = tasks.sleep(4500ms)
+      Process.time_asleep += 1h
+    },
+  )
+
+  expect Job.received == ["5 term"]
+}
+
+test "a line that can't be read is answered with stop, and closes no section" {
+  run = play([:send("enter a"), :send("leave a b")])
+  expect Job.received == ["0 go", "0 stop"] and outcome.of(run) == :needs_inspection
+}
+
+test "a command that doesn't read its answers gets no more steps" {
+  Job.is_deaf = true
+  run = play([:send("step a 1s 0s"), :send("done a"), :send("step b 1s 0s")])
+  expect Job.received == ["0 go", "0 ok", "0 stop"] and run.mistake == :not_listening
+}
+
+test "the operator is told if the signal can't be sent" {
+  Job.signal.answer_next(:failed(:denied))
+  _ = play([:work(70s)])
+  expect Notices.told == ["couldn't send SIGTERM at a safe point: access is denied"]
+}
