@@ -24,23 +24,25 @@ fn FakeJob.note(edit self, what: Str) {
   @received.push("{(Clock.monotonic() - @started).seconds()} {what}")
 }
 
-pub FakeJob is Job {
-  fn next_event(edit self) -> Event? {
-    if @has_exited { return :gone }
-    while Clock.monotonic() >= @busy_until {
-      action: Action = if @script.is_empty() { :exit(:exited(0)) } else { @script.remove(0) }
-      match action {
-        :send(line) => return :line(copy line.bytes)
-        :work(time) => @busy_until = Clock.monotonic() + time
-        :exit(exit) => {
-          @has_exited = true
-          return :exited(exit)
-        }
+fn FakeJob.advance(edit self) -> Event? {
+  if @has_exited { return :gone }
+  while Clock.monotonic() >= @busy_until {
+    action: Action = if @script.is_empty() { :exit(:exited(0)) } else { @script.remove(0) }
+    match action {
+      :send(line) => return :line(copy line.bytes)
+      :work(time) => @busy_until = Clock.monotonic() + time
+      :exit(exit) => {
+        @has_exited = true
+        return :exited(exit)
       }
     }
-
-    none
   }
+
+  none
+}
+
+pub FakeJob is Job {
+  fn next_event(edit self) -> Job.next_event { :ok(@advance()) }
 
   fn wait(self) -> Job.wait {
     Sim.delay((@busy_until - Clock.monotonic()).round_up(1ms).ms())

@@ -11,8 +11,8 @@ pub type Event =
 
 // The running command, with whatever it has started.
 pub port Job {
-  // Never waits.
-  next_event() -> Event?
+  // Doesn't wait for an event, though collecting an exit status counts as a wait.
+  next_event() within forever -> Event?
 
   // Waits until the command sends something. A process that ends raises SIGCHLD instead.
   wait() within forever -> woke

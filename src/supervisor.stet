@@ -33,7 +33,7 @@ pub fn supervise(edit run: Run, stopwatch: Stopwatch, signals: SignalQueue) {
     while signals.next(wait: 0s) is some(kind) { obey(edit run, kind) }
 
     // This comes before the deadline, so that work which is already over isn't interrupted.
-    event = Job.next_event()
+    :ok(event) = Job.next_event() else panic("nothing cancels the supervisor")
     match event {
       some(:line(line)) => serve(edit run, line, stopwatch)
       some(:exited(exit)) => run.record_exit(exit)

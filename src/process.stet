@@ -1,0 +1,135 @@
+// The real Job: a command in a session of its own, with a pipe in each direction.
+import exec { ChildId }
+import net { Conn }
+import streams { LineReader }
+import system { FsError }
+import tasks
+import unix { ProcessControl, SignalKind }
+import ./job { Event, Job }
+import ./protocol { Answer }
+
+const read_bytes = 65_536
+
+pub type Child {
+  id: ChildId,
+  group: Group,
+  requests: Conn,
+  answers: Conn,
+  received: List<u8> = [],
+  lines: LineReader,
+  has_exited: Bool = false,
+}
+
+type Group = Int where it > 1
+
+pub data CannotStart { reason: Text }
+
+pub fn start(program: Setting, arguments: [Text]) -> Child {
+  // Processes that outlive the command become this one's children, so that their end can be seen.
+  if Exec.adopt_orphans() is :failed(cause) { fail CannotStart { reason: "{cause}" } }
+
+  (requests, their_requests) = open_pipe()
+  (their_answers, answers) = open_pipe()
+  options = exec.Start {
+    input: :inherit,
+    output: :inherit,
+    error: :inherit,
+    // Descriptors 3, 4 and 5. The last keeps a reader on the first, so that if the wrapper is
+    // killed, the command's next request doesn't raise SIGPIPE in the middle of a section.
+    extra_fds: [their_requests.id(), their_answers.id(), requests.id()],
+    // The terminal's Ctrl-C and hangup can't reach another session.
+    group: :new_session,
+  }
+
+  // An ordinary child would be killed along with the wrapper, wherever it had got to.
+  id = match exec.start_detached(exec.any_program(program, arguments), options) {
+    :started(started) => started
+    :not_runnable => fail CannotStart { reason: "it isn't a program, or a script with a #! line" }
+    :failed(cause) => fail CannotStart { reason: "{cause}" }
+  }
+
+  Net.close(their_requests)
+  Net.close(their_answers)
+  group = Group.of(Exec.pid(id)) else panic("a child has a pid until it's waited for")
+  Child { id, group, requests, answers, lines: LineReader.new(system.no_limit) }
+}
+
+// Returns the read end and the write end.
+fn open_pipe() -> (Conn, Conn) {
+  match Exec.pipe() {
+    :ok(read_end, write_end) => (read_end, write_end)
+    :failed(cause) => fail CannotStart { reason: "{cause}" }
+  }
+}
+
+pub Child is Job {
+  fn next_event(edit self) -> Job.next_event { :ok(@poll()) }
+
+  fn wait(edit self) -> Job.wait {
+    reap_orphans()
+
+    match Net.read(@requests, edit @received, read_bytes) {
+      // Once the command has closed the pipe, only a signal or the time can bring news.
+      :closed | :malformed => _ = tasks.sleep(forever)
+      :ok(_) | :timed_out | :canceled => {}
+    }
+
+    :woke
+  }
+
+  // A closed pipe isn't a failure, since the command may have ended after it asked.
+  fn reply(self, answer: Answer) -> Bool {
+    Net.write_some(@answers, "{answer.name}\n") is not :sent(0)
+  }
+
+  fn signal(self, kind: SignalKind) -> Job.signal {
+    if ProcessControl.signal_group(@group, kind) is :failed(cause) { return :failed(cause) }
+
+    // A suspended process wouldn't act on it.
+    _ = ProcessControl.signal_group(@group, :cont)
+    :sent
+  }
+}
+
+fn Child.poll(edit self) -> Event? {
+  if @buffered_line() is some(line) { return :line(line) }
+
+  // Look for the end first and at the pipe second, so that no line is reported after an end that
+  // it came before.
+  has_ended = if @has_exited { @is_group_gone() } else { Exec.has_ended(@id) }
+  while Net.read_some(@requests, edit @received, read_bytes) is :ok(count) and count > 0 {
+    if @buffered_line() is some(line) { return :line(line) }
+
+    // A line that never ends mustn't keep the supervisor from its deadline.
+    if not has_ended { return none }
+  }
+
+  if not has_ended { return none }
+  if @has_exited { return :gone }
+
+  @has_exited = true
+  match exec.wait_for_end(@id) {
+    :exited(code) => :exited(:exited(code))
+    :killed(number) => :exited(:killed(number))
+    :gone | :timed_out => panic("the command has ended, and nothing else waits for it")
+  }
+}
+
+// A last line with no newline isn't returned, since it may have been cut short.
+fn Child.buffered_line(edit self) -> List<u8>? {
+  has_line = @lines.next_from_buffer(edit @received, false) catch _ {
+    panic("the reader has no limit")
+  }
+
+  if has_line { copy @lines.line() } else { none }
+}
+
+// SIGURG is ignored by default, so it can ask whether there's anyone to receive it.
+fn Child.is_group_gone(self) -> Bool {
+  reap_orphans()
+  ProcessControl.signal_group(@group, :urg) is :failed(:missing)
+}
+
+fn reap_orphans() {
+  while Exec.reap() is :exited(_, _) | :killed(_, _) {}
+}

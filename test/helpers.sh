@@ -1,0 +1,62 @@
+# Shared by the scripts here, each of which runs the built $PROGRAM in an empty folder.
+
+fail() {
+  echo "FAILED: $*"
+  cat report
+  exit 1
+}
+
+# Writes the script ./job from standard input. It can call `say WORDS`, which sends a request and
+# adds the answer to the file `answers`, and `pause`, which makes the file `paused` and waits for the
+# test to call `proceed`.
+job() {
+  rm -f answers paused proceed report
+  cat > job <<'END'
+#!/bin/sh
+say() {
+  echo "$*" >&3
+  read -r answer <&4 || answer=closed
+  printf '%s ' "$answer" >> answers
+}
+
+pause() {
+  echo $$ > paused
+  for _ in $(seq 1200); do
+    if [ -e proceed ]; then return; fi
+    sleep 0.05
+  done
+  exit 99
+}
+END
+  cat >> job
+  chmod +x job
+}
+
+proceed() { touch proceed; }
+
+# Starts the wrapper in the background, as the leader of a group, like a job at a terminal.
+start() {
+  setsid "$PROGRAM" "$@" > output 2> report &
+  wrapper=$!
+}
+
+# Waits for a command to succeed, for up to 30 seconds.
+eventually() {
+  for _ in $(seq 600); do
+    if "$@" 2> /dev/null; then return; fi
+    sleep 0.05
+  done
+  fail "never true: $*"
+}
+
+await_pause() { eventually test -s paused; }
+await_notice() { eventually grep -qF -- "$1" report; }
+
+expect_exit() {
+  code=0
+  wait "$wrapper" || code=$?
+  [ "$code" = "$1" ] || fail "expected exit code $1, but got $code"
+}
+
+expect_report() { grep -qF -- "$1" report || fail "expected '$1' in the report"; }
+expect_answers() { [ "$(cat answers)" = "$* " ] || fail "expected '$*', but got '$(cat answers)'"; }
