@@ -1,0 +1,110 @@
+#!/bin/sh
+# Stop requests, overrides and deaths, with real processes and signals.
+set -eu
+. "$(dirname "$0")/helpers.sh"
+
+nested_job() {
+  job <<'END'
+say enter outer; say enter inner; pause; say leave inner
+touch swapped; say leave outer; touch went-on
+END
+}
+
+echo "signals to the wrapper's whole group wait for the outermost section"
+nested_job
+start --window 1h ./job
+await_pause
+for signal in INT TERM HUP QUIT USR1; do
+  kill -s $signal -- "-$wrapper"
+  await_notice "(requested by SIG$signal) is waiting for section outer > inner"
+done
+kill -s TSTP $wrapper
+await_notice "not suspending"
+proceed
+expect_exit 3
+[ -e swapped ] && [ ! -e went-on ] || fail "it didn't stop just after the section"
+
+echo "an override interrupts a section, and a second one kills"
+job <<'END'
+trap 'touch terminated' TERM
+say enter swap; pause
+END
+start --window 1h ./job
+await_pause
+kill -s USR2 $wrapper
+eventually test -e terminated
+kill -s USR2 $wrapper
+expect_exit 4
+expect_report "killed by SIGKILL"
+
+for ending in 'exit 0' 'exit 7' 'kill -s KILL $$' 'exec 3>&- 4<&-; sleep 0.2' 'printf "leave a" >&3'; do
+  echo "a command that ends inside a section needs inspection: $ending"
+  echo "say enter a; $ending" | job
+  start --window 1h ./job
+  expect_exit 4
+  expect_report "protected section a was cut short"
+done
+
+echo "a process that outlives a dead command is left alone, and can't clear the inspection"
+job <<'END'
+say enter swap
+(pause; say leave swap; touch survived) &
+END
+start --window 1h ./job
+await_pause
+eventually test ! -e "/proc/$(cat paused)"
+sleep 1
+proceed
+expect_exit 4
+[ -e survived ] || fail "it was killed inside the section"
+
+echo "a rollback is waited for even if the shell above it dies at once"
+job <<'END'
+trap 'sleep 0.5; say undone a; exit 0' TERM
+say step a 1m 1m; pause
+END
+start --window 1h sh -c './job; exit $?'
+await_pause
+kill $wrapper
+expect_exit 3
+expect_report "undone: a"
+
+echo "a suspended command is woken to take its signal"
+echo pause | job
+start --window 1h ./job
+await_pause
+kill -s STOP "$(cat paused)"
+kill $wrapper
+expect_exit 3
+
+echo "a daemon that the command starts is neither waited for nor killed"
+echo 'pause; touch daemon-lived' | job
+start --window 1h sh -c 'setsid ./job &'
+expect_exit 0
+proceed
+eventually test -e daemon-lived
+
+echo "killing the wrapper doesn't interrupt a section"
+nested_job
+start --window 1h ./job
+await_pause
+kill -s KILL -- "-$wrapper"
+expect_exit 137
+proceed
+eventually test -e went-on
+expect_answers go go closed closed
+
+echo "a full standard error doesn't hold up the command"
+nested_job
+rm swapped
+mkfifo stalled
+exec 9<> stalled
+dd if=/dev/zero of=stalled bs=1 oflag=nonblock 2> /dev/null || true
+"$PROGRAM" --window 1h ./job 2> stalled 9<&- &
+wrapper=$!
+await_pause
+kill $wrapper
+proceed
+eventually test -e swapped
+exec 9<&-
+expect_exit 3
