@@ -13,6 +13,8 @@ pub shared type FakeJob {
   pub is_deaf: Bool = false,
   // What it was sent, each with its time in whole seconds, as in "60 go" or "90 term".
   pub received: List<Text> = [],
+  pub unanswered_at_signal: Bool = false,
+  is_awaiting_answer: Bool = false,
   started: MonotonicTime,
   busy_until: MonotonicTime = MonotonicTime.distant_past(),
   has_exited: Bool = false,
@@ -29,7 +31,10 @@ fn FakeJob.advance(edit self) -> Event? {
   while Clock.monotonic() >= @busy_until {
     action: Action = if @script.is_empty() { :exit(:exited(0)) } else { @script.remove(0) }
     match action {
-      :send(line) => return :line(copy line.bytes)
+      :send(line) => {
+        @is_awaiting_answer = true
+        return :line(copy line.bytes)
+      }
       :work(time) => @busy_until = Clock.monotonic() + time
       :exit(exit) => {
         @has_exited = true
@@ -51,11 +56,13 @@ pub FakeJob is Job {
 
   fn reply(edit self, answer: Answer) -> Bool {
     @note(answer.name)
+    @is_awaiting_answer = false
     not @is_deaf
   }
 
   fn signal(edit self, kind: SignalKind) -> Job.signal {
     @note(kind.name)
+    @unanswered_at_signal = @is_awaiting_answer
     @busy_until = MonotonicTime.distant_past()
     @script = if kind is :term and @on_term is some(script) {
       script

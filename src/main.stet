@@ -11,6 +11,10 @@ import ./report
 import ./run { Run }
 import ./supervisor { Stopwatch }
 
+// The supervisor's claims cover every signal that the command is sent.
+claim never uses ProcessControl.signal_group except [supervisor.supervise]
+claim never uses Exec.signal
+
 // Fits a stepwise command into a window of time, and stops it only at safe points.
 data Options {
   window: Window,  // how long the command has, such as 45m or 1h30m

@@ -29,6 +29,10 @@ pub fn Stopwatch.elapsed(self) -> NonNegative {
 
 // Serves the command until all of it has ended, however long after the window that is.
 pub fn supervise(edit run: Run, stopwatch: Stopwatch, signals: SignalQueue) {
+  claim never uses Job.signal except [stop_if_safe, override]
+  claim never uses override except [obey]
+  claim never uses Job.reply except [serve]
+
   loop {
     while signals.next(wait: 0s) is some(kind) { obey(edit run, kind) }
 
@@ -58,6 +62,9 @@ pub fn supervise(edit run: Run, stopwatch: Stopwatch, signals: SignalQueue) {
 }
 
 fn serve(edit run: Run, line: [u8], stopwatch: Stopwatch) {
+  // Permission only ever comes from the rules.
+  claim before Job.reply(answer) { answer is not :go or last Run.answer returned :go }
+
   request = protocol.parse(line) catch problem {
     answer = run.reject(:unreadable(problem))
     return reply(edit run, answer)
@@ -76,6 +83,8 @@ fn reply(edit run: Run, answer: Answer) {
 
 // Acts on a signal that the wrapper has received.
 fn obey(edit run: Run, kind: SignalKind) {
+  claim before override(_) { kind is :usr2 }
+
   match kind {
     :chld | :cont | :urg | :winch => {}
     :tstp => Notices.tell("not suspending, since the command may be waiting for an answer")
@@ -102,6 +111,11 @@ fn explain_delay(run: Run, request: StopRequest) {
 }
 
 fn stop_if_safe(edit run: Run) {
+  claim before Job.signal(kind) { kind is :term and (old run).sections.size == 0 }
+  claim if (old run).stop_request is not none and (old run).sections.size == 0 {
+    (old run).is_signaled or Job.signal called
+  }
+
   if run.take_stop_signal() { send(:term, "at a safe point") }
 }
 

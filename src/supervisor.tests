@@ -110,3 +110,73 @@ test "the operator is told if the signal can't be sent" {
   _ = play([:work(70s)])
   expect Notices.told == ["couldn't send SIGTERM at a safe point: access is denied"]
 }
+
+// Generated runs, which are judged from the command's side by what it sent and received.
+type Name = a | b | c
+type Seconds = Int where 1 <= it <= 40
+type Move = step(Name, Seconds, Seconds) | done | enter | leave | work(Seconds)
+type Moves = List<Move> where it.size <= 24
+
+fn script_for(moves: [Move]) -> List<Action> {
+  var script = List<Action>(), latest = Name.a
+  for move in moves {
+    if move is :step(name, _, _) { latest = name }
+    script.push(match move {
+      :step(name, estimate, rollback) => :send("step {name} {estimate}s {rollback}s")
+      :done => :send("done {latest}")
+      :enter => :send("enter section")
+      :leave => :send("leave section")
+      :work(seconds) => :work(seconds * 1s)
+    })
+  }
+
+  script
+}
+
+test "whatever the command and the operator do, the rules hold" (
+  moves: Moves,
+  interrupt_at: Seconds?,
+) {
+  if interrupt_at is some(seconds) { Signals.after(seconds * 1s - 500ms, :int) }
+  run = play(script_for(moves))
+
+  var requests = Deque<Move>()
+  for move in moves {
+    if move is not :work(_) { requests.push_back(move) }
+  }
+
+  var depth = 0, estimated = 0, taken = 0, step_estimate = 0, step_start = 0, is_signaled = false
+  for entry in Job.received {
+    (time_text, some(what)) = entry.cut(' ') else panic("an entry has two words")
+    now = time_text.to_int() else panic("an entry starts with its time")
+    if what == "term" {
+      // The signal comes just before the answer to the last `leave`.
+      expect not is_signaled and (depth == 0 or (depth == 1 and Job.unanswered_at_signal))
+      if depth == 1 { expect requests.first() == :leave }
+      is_signaled = true
+      continue
+    }
+
+    move = requests.pop_front() else panic("each answer has a request")
+    if what == "stop" { continue }
+    match move {
+      :step(_, estimate, rollback) => {
+        expect not is_signaled and estimate + rollback <= 60 - now
+        expect (estimate + rollback) * taken <= (60 - now) * estimated
+        (step_estimate, step_start) = (estimate, now)
+      }
+      :done => (estimated, taken) = (estimated + step_estimate, taken + now - step_start)
+      :enter => {
+        expect not is_signaled
+        depth += 1
+      }
+      :leave => depth -= 1
+      :work(_) => panic("work isn't a request")
+    }
+
+    is_stop_due = now >= 60 or (interrupt_at is some(seconds) and now >= seconds)
+    if depth == 0 and is_stop_due and move is :leave { expect is_signaled }
+  }
+
+  expect (outcome.of(run) == :needs_inspection) == (depth > 0)
+}
