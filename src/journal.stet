@@ -1,0 +1,64 @@
+// A file that carries completed steps and unfinished sections over to the next run, even if this
+// one is killed or loses power. After its header, each line is an Entry in JSON.
+import io
+import json { Json }
+
+const header = "safepoint journal 1\n"
+
+pub data Entry {
+  done: Text? = none,
+  undone: Text? = none,
+  // What needs inspection if this turns out to be the last entry.
+  sections: List<Text> = [],
+}
+
+pub Entry is Json { is_saved = true }
+
+// What the entries add up to.
+pub data History { completed: Set<Text> = Set(), sections: List<Text> = [] }
+
+pub type Damage = not_a_journal | bad_line(Int)
+
+// Holds the file's lock until it's dropped.
+pub type Journal { log: io.Appender, sections: List<Text> }
+
+// Creates the file if it's missing. Fails with `busy` if another run has it.
+pub fn open(path: Path) -> (Journal, History) {
+  // Saving it whole means that a file without the header is never one of ours, so it's never cut.
+  if not io.exists(path) {
+    io.save_new(path, header) catch io.Error { reason: :exists, .. } {}
+  }
+
+  var log = io.open_appender(path, wait: 0s)
+  contents = log.file.read_all()
+  entries = contents.strip_prefix(header) else fail Damage.not_a_journal
+
+  // A crash may have left part of a line. The command never got an answer to that request.
+  whole = if entries.find_last('\n') is some(at) { at + 1 } else { 0 }
+  history = replay(entries[..whole])
+  log.cut_to(header.size + whole)
+  (Journal { log, sections: history.sections }, history)
+}
+
+fn replay(lines: [u8]) -> History {
+  var history = History {}, line_number = 1
+  for line in lines.split('\n') {
+    line_number += 1
+    if line.is_empty() { continue }
+    entry = json.decode_saved<Entry>(line) catch _ { fail Damage.bad_line(line_number) }
+    if entry.done is some(name) { history.completed.add(name) }
+    if entry.undone is some(name) { history.completed.retain(other => other != name) }
+    history.sections = entry.sections
+  }
+
+  history
+}
+
+// Returns once the entry is on the disk. One that says nothing new isn't written, and takes no
+// time.
+pub fn Journal.add(edit self, entry: Entry) {
+  if entry == (Entry { sections: @sections }) { return }
+  @log.add("{json.encode(entry)}\n")
+  @log.sync()
+  @sections = entry.sections
+}

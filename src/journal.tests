@@ -1,0 +1,64 @@
+import sim
+import system { FakeDisk }
+
+with Fs, Disk, FileInfo, FileControl = FakeDisk.new()
+
+fn write(entries: [Entry]) {
+  var journal = open("journal").0
+  for entry in entries { journal.add(entry) }
+}
+
+fn history() -> History { open("journal").1 }
+
+test "entries add up across runs" {
+  expect history() == History {}
+  write([Entry { done: "a" }, Entry { done: "b", sections: ["outer", "inner"] }])
+  expect history() == History { completed: Set.of(["a", "b"]), sections: ["outer", "inner"] }
+  write([Entry { undone: "a", sections: ["outer"] }, Entry {}])
+  expect history() == History { completed: Set.of(["b"]) }
+}
+
+test "an entry with nothing new isn't written" {
+  write([Entry {}, Entry { sections: ["a"] }, Entry { sections: ["a"] }])
+  expect io.read_text("journal") == header + `{"sections":["a"]}` + "\n"
+}
+
+test "a torn last line is dropped" {
+  io.save("journal", header + `{"sections":["a"]}` + "\n" + each(`{"sec`, "\{}"))
+  expect history().sections == ["a"]
+  write([Entry { done: "b" }])
+  expect history() == History { completed: Set.of(["b"]) }
+}
+
+test "any other file is refused, and left as it was" {
+  contents = each("", "notes", `{"done":"a"}`)
+  io.save("journal", contents)
+  expect history() fails Damage.not_a_journal
+  expect io.read_text("journal") == contents
+}
+
+test "a damaged line is never skipped" {
+  io.save("journal", header + "\{}\n" + each("???", `{"sectoins":["a"]}`) + "\n\{}\n")
+  expect history() fails Damage.bad_line(3)
+}
+
+test "only one run has the journal at a time" {
+  _first = open("journal")
+  expect history() fails io.Error { reason: :busy, .. }
+}
+
+test "whatever fails, an entry that was accepted survives a power cut" {
+  var accepted = List<Text>()
+  simulate(() => {
+    var journal = open("journal").0 catch _ { return }
+    for name in ["a", "b", "c"] {
+      journal.add(Entry { done: name, sections: [name] }) catch _ { return }
+      accepted.push(name)
+    }
+  })
+
+  Disk.restart(Sim.below(9))
+  survivors = history()
+  expect survivors.completed.keys().first_items(accepted.size) == accepted
+  expect survivors.sections.last() == survivors.completed.keys().last()
+}
