@@ -1,11 +1,12 @@
-// safepoint --window TIME COMMAND [ARGUMENT...]
+// safepoint --window TIME [--journal FILE [--inspected]] COMMAND [ARGUMENT...]
 import cli
 import io
 import sockets { SignalQueue }
 import system
 import ./job { Job, Notices }
+import ./journal { Damage, Entry, History, Journal }
 import ./notices { StandardError }
-import ./outcome
+import ./outcome { Outcome }
 import ./process
 import ./report
 import ./run { Run }
@@ -17,10 +18,12 @@ claim never uses Exec.signal
 
 // Fits a stepwise command into a window of time, and stops it only at safe points.
 data Options {
-  window: Window,  // how long the command has, such as 45m or 1h30m
+  window: Window,      // how long the command has, such as 45m or 1h30m
+  journal: cli.File?,  // record progress here, and skip the steps that it has as done
+  inspected: Bool,     // go on although the journal has an unfinished section
   program: cli.Setting,
   arguments: cli.Rest,
-}
+} where journal is not none or not inspected, "--inspected needs --journal"
 
 Options is cli.Cli { program as "COMMAND", arguments as "ARGUMENT" }
 
@@ -29,16 +32,47 @@ type Window = Duration where it > 0s, "has to be longer than 0s"
 // The exit code when the command was never started. The others are in outcome.Outcome.
 const not_started: u8 = 2
 
-fn wrap(options: Options, signals: SignalQueue) -> u8 {
+// Begins where the journal left off, if there is one.
+fn resume(options: Options, signals: SignalQueue) -> u8 {
   stopwatch = Stopwatch.start()
-  var run = Run.new(options.window)
+  file = options.journal else return wrap(options, none, History {}, stopwatch, signals)
+  opened = journal.open(file.path()) catch e {
+    return match e {
+      io.Error { reason: :busy, .. } => refuse("{file} is in use by another run or its command")
+      io.Error(cause) => refuse("{cause}")
+      Damage(:not_a_journal) => refuse("{file} isn't a journal")
+      Damage(:bad_line(number)) => refuse("{file} is damaged at line {number}")
+    }
+  }
+
+  var log = take opened.0
+  history = opened.1
+  if not history.sections.is_empty() and not options.inspected {
+    io.print_error(report.uninspected(history.sections))
+    return Outcome.needs_inspection.exit_code
+  }
+
+  // This clears the sections that have been inspected.
+  log.add(Entry {}) catch e { return refuse("{e}") }
+  wrap(options, log, history, stopwatch, signals)
+}
+
+fn refuse(reason: LogLine) -> u8 { io.report(not_started, "safepoint: {reason}") }
+
+fn wrap(
+  options: Options,
+  take log: Journal?,
+  history: History,
+  stopwatch: Stopwatch,
+  signals: SignalQueue,
+) -> u8 {
+  var run = Run.new(options.window, history.completed)
   child = process.start(options.program.setting(), options.arguments.texts()) catch e {
-    reason = system.unquoted_line(e.reason)
-    return io.report(not_started, "safepoint: can't start {options.program.text()}: {reason}")
+    return refuse("can't start {options.program.text()}: {system.unquoted_line(e.reason)}")
   }
 
   with Job = take child, Notices = StandardError.open() {
-    supervisor.supervise(edit run, stopwatch, signals)
+    supervisor.supervise(edit run, edit log, stopwatch, signals)
   }
 
   io.print_error(report.text(run, stopwatch.elapsed()))
@@ -47,5 +81,5 @@ fn wrap(options: Options, signals: SignalQueue) -> u8 {
 
 fn main() -> u8 {
   options = cli.read<Options>("safepoint") catch e { return cli.report(e) }
-  sockets.receive_signals(supervisor.caught_signals, signals => wrap(options, signals))
+  sockets.receive_signals(supervisor.caught_signals, signals => resume(options, signals))
 }

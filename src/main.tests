@@ -1,10 +1,16 @@
 // A simulated child has no extra descriptors, so the scripts in test/ try the runs that start one.
 import exec
-import server/scenarios { CommandResult, run_command }
+import server/scenarios { CommandResult, read_file, run_command }
 
 test "a window and a command are required" with scenarios {
   scenarios.run(main, autostart: false, () => {
-    for arguments in ["migrate", "--window 1h", "--window 0s migrate", "--window 60 migrate"] {
+    for arguments in [
+      "migrate",
+      "--window 1h",
+      "--window 0s migrate",
+      "--window 60 migrate",
+      "--window 1h --inspected migrate",
+    ] {
       expect run_command(arguments).exit_code == 2
     }
 
@@ -20,4 +26,30 @@ test "a command that can't be started is named" with scenarios {
       stderr: "safepoint: can't start migrate: no such file or folder\n",
     }
   })
+}
+
+const died_inside = "safepoint journal 1\n" + `{"sections":["tables","users"]}` + "\n"
+
+test "nothing starts while the journal has an unfinished section" with scenarios {
+  scenarios.run(main, autostart: false, files: [("log", died_inside)], () => {
+    result = run_command("--window 1h --journal log migrate")
+    expect result.exit_code == 4 and result.stderr.contains("protected section tables > users")
+    expect Exec.calls.is_empty() and read_file("log") == died_inside
+  })
+}
+
+test "nothing starts if the journal can't be read" with scenarios {
+  scenarios.run(
+    main,
+    autostart: false,
+    files: [("notes", "hello"), ("log", died_inside + "?\n")],
+    () => {
+      expect run_command("--window 1h --journal notes migrate")
+        == CommandResult { exit_code: 2, stderr: "safepoint: notes isn't a journal\n" }
+      expect run_command("--window 1h --journal log --inspected migrate")
+        == CommandResult { exit_code: 2, stderr: "safepoint: log is damaged at line 3\n" }
+      expect run_command("--window 1h --journal missing/log migrate").exit_code == 2
+      expect Exec.calls.is_empty()
+    },
+  )
 }

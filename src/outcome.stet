@@ -20,11 +20,13 @@ pub fn of(run: Run) -> Outcome {
     run.exit == :exited(0)
       and not run.is_signaled
       and run.current is none
-      and every _, progress in run.steps { progress is :done(_, _) }
+      and every _, progress in run.steps { progress is :done(_, _) | :skipped }
   }
 
   if not run.unfinished_sections().is_empty() { return :needs_inspection }
-  if run.mistake is not none or not exited_cleanly(run) { return :failed }
+  if run.mistake is not none or run.journal_error is not none or not exited_cleanly(run) {
+    return :failed
+  }
 
   // A step with no rollback time has nothing to undo, so it may just be abandoned.
   if run.current is some(current) and current.step.rollback > 0s { return :failed }
@@ -55,4 +57,4 @@ fn first_unfinished(run: Run) -> Text? {
   none
 }
 
-fn is_complete(progress: Progress) -> Bool { progress is :done(_, _) }
+fn is_complete(progress: Progress) -> Bool { progress is :done(_, _) | :skipped }

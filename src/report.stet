@@ -13,6 +13,10 @@ pub fn text(run: Run, elapsed: Duration) -> Text {
   }
 
   if run.mistake is some(mistake) { lines.push("  protocol error: {describe_mistake(mistake)}") }
+  if run.journal_error is some(reason) {
+    lines.push("  journal error: {reason}; check it against this report before resuming")
+  }
+
   if run.shortfall is some(shortfall) { lines.push("  refused: {describe_shortfall(shortfall)}") }
   if run.stop_request is some(request) { lines.push("  stop: {describe_request(request)}") }
   if run.is_overridden { lines.push("  override: the emergency override was used") }
@@ -29,15 +33,29 @@ pub fn text(run: Run, elapsed: Duration) -> Text {
   lines.join("\n")
 }
 
+// The report on a run that didn't start, because an earlier one left these sections unfinished.
+pub fn uninspected(sections: [Text]) -> Text {
+  """
+    safepoint: {outcome.Outcome.needs_inspection.headline}
+      inspect: an earlier run ended inside protected section {path(sections)}
+      resume: with --inspected, once it has been inspected
+    """
+}
+
 fn step_lines(run: Run) -> List<Text> {
   var lines = List<Text>()
+  skipped = run.steps.count((_, progress) => progress is :skipped)
+  if skipped > 0 {
+    lines.push("  skipped: {skipped.with_noun("step", "steps")} done earlier")
+  }
+
   for name, progress in run.steps {
     match progress {
       :done(estimate, took) =>
         lines.push("  done: {name} in {show(took)} (estimated {show(estimate)})")
       :undone => lines.push("  undone: {name}")
       :running => lines.push("  cut short: {name}, which was neither done nor undone")
-      :refused => {}
+      :skipped | :refused => {}
     }
   }
 
@@ -52,6 +70,7 @@ pub fn describe_request(request: StopRequest) -> Text {
     :signal(kind) => "requested by {signal_name(kind)}"
     :deadline => "the deadline was reached"
     :emergency => "requested as an emergency"
+    :journal_failed => "the journal couldn't be written"
   }
 }
 

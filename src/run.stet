@@ -4,7 +4,7 @@ import unix { SignalKind }
 import ./pace { Pace, allows_for }
 import ./protocol { Answer, NonNegative, Positive, Request, Step, Unreadable }
 
-pub type Progress = running | done(estimate: Duration, took: Duration) | undone | refused
+pub type Progress = running | done(estimate: Duration, took: Duration) | skipped | undone | refused
 
 // The step in progress. `reserve` is its corrected rollback time.
 pub data Current { step: Step, started: NonNegative, reserve: NonNegative }
@@ -21,7 +21,7 @@ pub type Mistake =
   | not_innermost(Text)
   | not_listening
 
-pub type StopRequest = signal(SignalKind) | deadline | emergency
+pub type StopRequest = signal(SignalKind) | deadline | emergency | journal_failed
 
 // How the command's own process ended: its exit code, or the number of the signal that killed it.
 pub type Exit = exited(Int) | killed(Int)
@@ -31,7 +31,7 @@ pub type Run {
   pub readonly pace: Pace = Pace {},
   // Each step that this run has announced, in the order that they were first announced.
   pub readonly steps: Map<Text, Progress> = Map(),
-  // The steps that are done and haven't been undone since, in order.
+  // The steps that are done and haven't been undone since, in order. That includes earlier runs'.
   pub readonly completed: Set<Text> = Set(),
   pub readonly current: Current? = none,
   // The protected sections that are open, outermost first.
@@ -45,6 +45,7 @@ pub type Run {
   pub readonly is_overridden: Bool = false,
   pub readonly shortfall: Shortfall? = none,
   pub readonly mistake: Mistake? = none,  // only the first, since others tend to follow from it
+  pub readonly journal_error: Text? = none,
 }
   claim if @is_overridden { @is_signaled }
 
@@ -61,7 +62,9 @@ pub type Run {
   // Only the command's own requests open and close sections.
   claim every method except [answer, enter, leave] { @sections == old @sections }
 
-pub fn Run.new(window: Positive) -> Run { Run { window } }
+pub fn Run.new(window: Positive, take completed: Set<Text> = Set()) -> Run {
+  Run { window, completed }
+}
 
 pub fn Run.is_protected(self) -> Bool { not @sections.is_empty() }
 
@@ -79,6 +82,12 @@ pub fn Run.request_stop(edit self, request: StopRequest) {
   claim @stop_request is not none
 
   if @stop_request is none { @stop_request = request }
+}
+
+// A run that can't be recorded stops, since the next one wouldn't know what it had done.
+pub fn Run.record_journal_error(edit self, reason: Str) {
+  @journal_error = reason
+  @request_stop(:journal_failed)
 }
 
 // The last moment at which a stop leaves time to undo the step in progress.
@@ -149,6 +158,10 @@ pub fn Run.answer(edit self, request: Request, now: NonNegative) -> Answer {
     result is :go
   }
 
+  // A step is skipped only if it's complete, and is never admitted again while it is.
+  claim if request is :step(step) and result is :skip { (old @completed).has(step.name) }
+  claim if request is :step(step) and result is :go { not (old @completed).has(step.name) }
+
   // No step follows one that was refused.
   claim if request is :step(_) and result is :stop { @is_halted() }
   claim if request is :step(_) and (old self).is_halted() { result is not :go }
@@ -199,7 +212,7 @@ fn Run.start_step(edit self, step: Step, now: NonNegative) -> Answer {
     return @reject(:overlapping_step(step.name, current.step.name))
   }
 
-  if @completed.has(step.name) { return @reject(:repeated_step(step.name)) }
+  if @completed.has(step.name) { return @skip(step) }
   if @is_halted() { return @refuse(step) }
 
   duration = @pace.correct(step.estimate)
@@ -213,6 +226,13 @@ fn Run.start_step(edit self, step: Step, now: NonNegative) -> Answer {
 
   @shortfall = Shortfall { name: step.name, duration, rollback, left }
   @refuse(step)
+}
+
+// If this run has seen the name before, two steps share it, and skipping would lose one of them.
+fn Run.skip(edit self, step: Step) -> Answer {
+  if @steps.has(step.name) { return @reject(:repeated_step(step.name)) }
+  @steps[step.name] = :skipped
+  :skip
 }
 
 fn Run.refuse(edit self, step: Step) -> Answer {

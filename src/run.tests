@@ -148,3 +148,9 @@ test "what the command leaves running can't clear its death, or start new work" 
   expect say(edit run, 0s, "leave swap") == :ok and run.unfinished_sections() == ["swap"]
   expect say(edit run, 0s, each("step a 1s 0s", "enter next")) == :stop
 }
+
+test "an earlier run's step is skipped, but only once" {
+  var run = Run.new(1h, Set.of(["a"]))
+  expect say(edit run, 0s, "step a 5h 5h") == :skip and not run.is_halted()
+  expect say(edit run, 0s, "step a 5h 5h") == :stop and run.mistake == :repeated_step("a")
+}

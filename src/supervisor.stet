@@ -3,7 +3,8 @@ import sockets { SignalQueue }
 import tasks
 import unix { Process, SignalKind }
 import ./job { Job, Notices }
-import ./protocol { Answer, NonNegative, Positive }
+import ./journal { Entry, Journal }
+import ./protocol { Answer, NonNegative, Request }
 import ./report
 import ./run { Run, StopRequest }
 
@@ -28,7 +29,7 @@ pub fn Stopwatch.elapsed(self) -> NonNegative {
 }
 
 // Serves the command until all of it has ended, however long after the window that is.
-pub fn supervise(edit run: Run, stopwatch: Stopwatch, signals: SignalQueue) {
+pub fn supervise(edit run: Run, edit log: Journal?, stopwatch: Stopwatch, signals: SignalQueue) {
   claim never uses Job.signal except [stop_if_safe, override]
   claim never uses override except [obey]
   claim never uses Job.reply except [serve]
@@ -39,7 +40,7 @@ pub fn supervise(edit run: Run, stopwatch: Stopwatch, signals: SignalQueue) {
     // This comes before the deadline, so that work which is already over isn't interrupted.
     :ok(event) = Job.next_event() else panic("nothing cancels the supervisor")
     match event {
-      some(:line(line)) => serve(edit run, line, stopwatch)
+      some(:line(line)) => serve(edit run, edit log, line, stopwatch)
       some(:exited(exit)) => run.record_exit(exit)
       some(:gone) => return
       none => {}
@@ -61,7 +62,7 @@ pub fn supervise(edit run: Run, stopwatch: Stopwatch, signals: SignalQueue) {
   }
 }
 
-fn serve(edit run: Run, line: [u8], stopwatch: Stopwatch) {
+fn serve(edit run: Run, edit log: Journal?, line: [u8], stopwatch: Stopwatch) {
   // Permission only ever comes from the rules.
   claim before Job.reply(answer) { answer is not :go or last Run.answer returned :go }
 
@@ -70,11 +71,35 @@ fn serve(edit run: Run, line: [u8], stopwatch: Stopwatch) {
     return reply(edit run, answer)
   }
 
+  // A section is recorded before it's decided on. So a slow disk can't come between reading the
+  // clock and giving permission, and a failed one can still keep the command out.
+  if request is :enter(name) {
+    record(edit run, edit log, Entry { sections: run.unfinished_sections() + [name] })
+  }
+
   answer = run.answer(request, stopwatch.elapsed())
+  record(edit run, edit log, entry_for(run, request, answer))
 
   // The signal goes first, so that a command that has just left its section goes no further.
   stop_if_safe(edit run)
   reply(edit run, answer)
+}
+
+fn entry_for(run: Run, request: Request, answer: Answer) -> Entry {
+  sections = run.unfinished_sections()
+  match request {
+    :done(name) if answer is :ok => Entry { done: name, sections }
+    :undone(name) if answer is :ok => Entry { undone: name, sections }
+    else => Entry { sections }
+  }
+}
+
+// Nothing is written after a failure, so a later entry can't hide the gap by closing a section.
+fn record(edit run: Run, edit log: Journal?, entry: Entry) {
+  if run.journal_error is not none { return }
+  if edit log is some(file) {
+    file.add(entry) catch e { run.record_journal_error("{e}") }
+  }
 }
 
 fn reply(edit run: Run, answer: Answer) {

@@ -1,4 +1,5 @@
 import sockets { FakeSignals }
+import system { FakeDisk }
 import unix { FakeProcess }
 import ./fakes { Action, FakeJob, FakeNotices }
 import ./outcome
@@ -6,16 +7,17 @@ import ./outcome
 with Job = FakeJob.new(),
   Notices = FakeNotices {},
   Signals = FakeSignals.new(),
-  Process = FakeProcess.new()
+  Process = FakeProcess.new(),
+  Fs, Disk, FileInfo, FileControl = FakeDisk.new()
 
 // Plays the script in a window of a minute.
-fn play(script: [Action]) -> Run {
+fn play(script: [Action], take log: Journal? = none) -> Run {
   Job.script = script
   var run = Run.new(1m)
-  sockets.receive_signals(
-    caught_signals,
-    signals => supervise(edit run, Stopwatch.start(), signals),
-  )
+  sockets.receive_signals(caught_signals, signals => {
+    supervise(edit run, edit log, Stopwatch.start(), signals)
+  })
+
   run
 }
 
@@ -109,6 +111,41 @@ test "the operator is told if the signal can't be sent" {
   Job.signal.answer_next(:failed(:denied))
   _ = play([:work(70s)])
   expect Notices.told == ["couldn't send SIGTERM at a safe point: access is denied"]
+}
+
+fn play_with_journal(lines: [Str], syncs_before_failure: Int? = none) -> Run {
+  (log, _) = journal.open("journal")
+  Disk.syncs_before_failure = syncs_before_failure
+  run = play(lines.map(line => Action.send(line)), log)
+  Disk.syncs_before_failure = none
+  run
+}
+
+test "the journal keeps what was done, and the sections that weren't left" {
+  _ = play_with_journal([
+    "step a 1s 0s", "done a", "step b 1s 0s", "done b", "undone b",
+    "enter outer", "enter inner", "leave inner", "done c",
+  ])
+  expect journal.open("journal").1
+    == journal.History { completed: Set.of(["a"]), sections: ["outer"] }
+}
+
+test "a section that was refused needs no inspection" {
+  _ = play_with_journal(["step a 2m 0s", "enter swap"])
+  expect Job.received == ["0 stop", "0 stop"] and journal.open("journal").1.sections.is_empty()
+}
+
+test "a section isn't entered unless the journal has it" {
+  run = play_with_journal(["enter swap"], syncs_before_failure: 0)
+  expect Job.received == ["0 term", "0 stop"] and outcome.of(run) == :failed
+  expect report.text(run, 0s).contains("journal error: ")
+}
+
+test "a journal that fails inside a section lets it finish, and leaves it to be inspected" {
+  // The first entry takes two syncs, for the file and its name.
+  run = play_with_journal(["enter a", "enter b", "leave b", "leave a"], syncs_before_failure: 2)
+  expect Job.received == ["0 go", "0 go", "0 ok", "0 term", "0 ok"] and outcome.of(run) == :failed
+  expect journal.open("journal").1.sections == ["a"]
 }
 
 // Generated runs, which are judged from the command's side by what it sent and received.

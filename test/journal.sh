@@ -1,0 +1,51 @@
+#!/bin/sh
+# Resuming from a journal, after a stop and after a crash.
+set -eu
+. "$(dirname "$0")/helpers.sh"
+
+echo "the next run skips what's done"
+job <<'END'
+for step in 'a 10m' 'b 2h'; do
+  say step $step 0s
+  case $answer in go) say done ${step% *} ;; stop) exit 0 ;; esac
+done
+END
+start --window 1h --journal first ./job
+expect_exit 3
+start --window 3h --journal first ./job
+expect_exit 0
+expect_answers go ok stop skip go ok
+expect_report "skipped: 1 step done earlier"
+
+echo "a section needs inspection even if the wrapper died along with the command"
+echo 'say enter swap; pause; say leave swap' | job
+start --window 1h --journal second ./job
+await_pause
+kill -s KILL $wrapper
+expect_exit 137
+kill -s KILL -- "-$(cat paused)"
+is_unlocked() { flock -n second true; }
+eventually is_unlocked
+for _ in 1 2; do
+  start --window 1h --journal second ./job
+  expect_exit 4
+  expect_report "inside protected section swap"
+done
+
+proceed
+start --window 1h --journal second --inspected ./job
+expect_exit 0
+start --window 1h --journal second true
+expect_exit 0
+
+echo "of several runs at once, only one starts"
+echo 'echo started >> starts; pause' | job
+for run in 1 2 3; do
+  ("$PROGRAM" --window 1h --journal third ./job 2>> report || echo $? >> codes) &
+done
+two_refused() { [ "$(cat codes)" = "$(printf '2\n2')" ]; }
+eventually two_refused
+proceed
+wait
+[ "$(cat starts)" = started ] || fail "it didn't start exactly once"
+expect_report "in use by another run"
