@@ -2,6 +2,7 @@
 // one is killed or loses power. After its header, each line is an Entry in JSON.
 import io
 import json { Json }
+import system { Disk }
 
 const header = "safepoint journal 1\n"
 
@@ -19,8 +20,8 @@ pub data History { completed: Set<Text> = Set(), sections: List<Text> = [] }
 
 pub type Damage = not_a_journal | bad_line(Int)
 
-// Holds the file's lock until it's dropped.
-pub type Journal { log: io.Appender, sections: List<Text> }
+// An Appender's lock can't be shared with a child, so `locked` holds a second one that can.
+pub type Journal { log: io.Appender, pub readonly locked: io.File, sections: List<Text> }
 
 // Creates the file if it's missing. Fails with `busy` if another run has it.
 pub fn open(path: Path) -> (Journal, History) {
@@ -30,6 +31,8 @@ pub fn open(path: Path) -> (Journal, History) {
   }
 
   var log = io.open_appender(path, wait: 0s)
+  locked = io.open_to_write(path)
+  set_lock(locked, :exclusive)
   contents = log.file.read_all()
   entries = contents.strip_prefix(header) else fail Damage.not_a_journal
 
@@ -37,7 +40,14 @@ pub fn open(path: Path) -> (Journal, History) {
   whole = if entries.find_last('\n') is some(at) { at + 1 } else { 0 }
   history = replay(entries[..whole])
   log.cut_to(header.size + whole)
-  (Journal { log, sections: history.sections }, history)
+  (Journal { log, locked, sections: history.sections }, history)
+}
+
+// Releases the lock even if a daemon that the command started has a copy of the file open.
+pub fn Journal.unlock(self) { set_lock(@locked, :unlock) }
+
+fn set_lock(file: io.File, mode: system.Lock) {
+  if Disk.lock(file.handle, 0, 1, mode) is :failed(cause) { fail file.error(cause) }
 }
 
 fn replay(lines: [u8]) -> History {

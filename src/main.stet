@@ -67,12 +67,16 @@ fn wrap(
   signals: SignalQueue,
 ) -> u8 {
   var run = Run.new(options.window, history.completed)
-  child = process.start(options.program.setting(), options.arguments.texts()) catch e {
+  child = process.start(options.program.setting(), options.arguments.texts(), log?.locked) catch e {
     return refuse("can't start {options.program.text()}: {system.unquoted_line(e.reason)}")
   }
 
   with Job = take child, Notices = StandardError.open() {
     supervisor.supervise(edit run, edit log, stopwatch, signals)
+  }
+
+  if log is some(file) {
+    file.unlock() catch e { Log.line("safepoint: {e}") }
   }
 
   io.print_error(report.text(run, stopwatch.elapsed()))

@@ -1,5 +1,6 @@
 // The real Job: a command in a session of its own, with a pipe in each direction.
 import exec { ChildId }
+import io
 import net { Conn }
 import streams { LineReader }
 import system { FsError }
@@ -24,19 +25,26 @@ type Group = Int where it > 1
 
 pub data CannotStart { reason: Text }
 
-pub fn start(program: Setting, arguments: [Text]) -> Child {
+// The command gets a copy of `locked`, so that its lock lasts for as long as the command does, even
+// if the wrapper is killed.
+pub fn start(program: Setting, arguments: [Text], locked: read io.File?) -> Child {
   // Processes that outlive the command become this one's children, so that their end can be seen.
   if Exec.adopt_orphans() is :failed(cause) { fail CannotStart { reason: "{cause}" } }
 
   (requests, their_requests) = open_pipe()
   (their_answers, answers) = open_pipe()
+
+  // Descriptors 3, 4 and 5. The last keeps a reader on the first, so that if the wrapper is killed,
+  // the command's next request doesn't raise SIGPIPE in the middle of a section.
+  var extra_fds: List<net.ConnId> = [their_requests.id(), their_answers.id(), requests.id()]
+  lock = if locked is some(file) { share(file) } else { none }
+  if lock is some(copied) { extra_fds.push(copied.id()) }
+
   options = exec.Start {
     input: :inherit,
     output: :inherit,
     error: :inherit,
-    // Descriptors 3, 4 and 5. The last keeps a reader on the first, so that if the wrapper is
-    // killed, the command's next request doesn't raise SIGPIPE in the middle of a section.
-    extra_fds: [their_requests.id(), their_answers.id(), requests.id()],
+    extra_fds,
     // The terminal's Ctrl-C and hangup can't reach another session.
     group: :new_session,
   }
@@ -52,6 +60,13 @@ pub fn start(program: Setting, arguments: [Text]) -> Child {
   Net.close(their_answers)
   group = Group.of(Exec.pid(id)) else panic("a child has a pid until it's waited for")
   Child { id, group, requests, answers, lines: LineReader.new(system.no_limit) }
+}
+
+fn share(file: io.File) -> Conn {
+  match Exec.from_file(file.handle, 0) {
+    :ok(copied) => copied
+    :failed(cause) => fail CannotStart { reason: "the journal can't be passed on: {cause}" }
+  }
 }
 
 // Returns the read end and the write end.

@@ -23,8 +23,11 @@ start --window 1h --journal second ./job
 await_pause
 kill -s KILL $wrapper
 expect_exit 137
+start --window 1h --journal second --inspected true
+expect_exit 2
+expect_report "in use by another run or its command"
 kill -s KILL -- "-$(cat paused)"
-is_unlocked() { flock -n second true; }
+is_unlocked() { "$PROGRAM" --window 1h --journal second true || [ $? != 2 ]; }
 eventually is_unlocked
 for _ in 1 2; do
   start --window 1h --journal second ./job
@@ -49,3 +52,12 @@ proceed
 wait
 [ "$(cat starts)" = started ] || fail "it didn't start exactly once"
 expect_report "in use by another run"
+
+echo "a daemon doesn't keep the journal locked after its run"
+echo 'pause; touch daemon-ended' | job
+start --window 1h --journal fourth sh -c 'setsid ./job &'
+expect_exit 0
+start --window 1h --journal fourth true
+expect_exit 0
+proceed
+eventually test -e daemon-ended
