@@ -1,0 +1,30 @@
+#!/bin/sh
+# The example that README.md shows.
+set -eu
+. "$(dirname "$0")/helpers.sh"
+example="$(dirname "$0")/../example/migrate.sh"
+
+await_output() { eventually grep -q "$1" output; }
+
+echo "a short window stops it after its first step"
+start --window 7s --journal journal "$example"
+expect_exit 3
+expect_report "resume: at step backfill"
+
+echo "a stop in the middle of a step undoes it"
+start --window 1h --journal journal "$example"
+await_output "filling it in"
+kill $wrapper
+expect_exit 3
+expect_report "undone: backfill"
+
+echo "a stop in the swap lets it finish"
+start --window 1h --journal journal "$example"
+await_output "swapping the tables"
+kill $wrapper
+expect_exit 3
+expect_report "resume: after step swap"
+
+start --window 1h --journal journal "$example"
+expect_exit 0
+expect_report "skipped: 3 steps"
