@@ -8,7 +8,7 @@ pub table Outcome  | exit_code: u8 | headline: Str {
   needs_inspection | 4             | "NEEDS INSPECTION"
 }
 
-pub type Resume = at(Text) | after(Text) | beginning
+pub type Resume = at(Text) | after(Text) | beginning | journal_end
 
 pub fn of(run: Run) -> Outcome {
   // An unfinished section outranks everything else, including how the command exited.
@@ -46,7 +46,10 @@ fn exited_cleanly(run: Run) -> Bool {
 
 pub fn resume_point(run: Run) -> Resume {
   if first_unfinished(run) is some(name) { return :at(name) }
-  if run.completed.keys().last() is some(name) { :after(name) } else { :beginning }
+  if run.steps.keys().last() is some(name) { return :after(name) }
+
+  // The journal's last step can't be named here, since one before it may have been undone.
+  if run.completed.is_empty() { :beginning } else { :journal_end }
 }
 
 fn first_unfinished(run: Run) -> Text? {

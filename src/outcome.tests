@@ -57,3 +57,10 @@ test "any end inside a section needs inspection" (exit: Exit) {
   run = run_after(["step a 1m 1m", "enter outer", "enter inner", "done a", "leave inner"])
   expect ending(run, exit).0 == :needs_inspection
 }
+
+test "a run never resumes beyond a step that only an earlier run has seen" {
+  // The steps are a, b and c, and the earlier run undid b.
+  var run = Run.new(1h, Set.of(["a", "c"]))
+  expect resume_point(run) == :journal_end
+  expect say(edit run, 0s, "step a 1m 1m") == :skip and resume_point(run) == :after("a")
+}

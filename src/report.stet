@@ -112,6 +112,7 @@ fn describe_resume(resume: outcome.Resume) -> Text {
     :at(name) => "at step {name}"
     :after(name) => "after step {name}"
     :beginning => "from the beginning"
+    :journal_end => "where the journal left off"
   }
 }
 
