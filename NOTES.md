@@ -16,3 +16,29 @@
 3. A stop that had to wait isn't forgotten. It takes effect at the first safe point.
 4. If the command dies inside a protected section, I'm told to inspect it, whatever its exit code.
 5. I'm never told that unfinished work is done, or to resume beyond it.
+
+## Other rules that a user would notice
+- The window opens when the wrapper starts. It counts time that the machine spends asleep, and
+  ignores changes to the date.
+- The pace starts afresh in each run, so one bad night can't rule a step out for good. A step that
+  was undone counts toward it only if it took longer than its estimate and rollback time together.
+- An estimate has to be above zero. A rollback time of `0s` means that there's nothing to undo, so
+  abandoning that step at a stop is clean. Abandoning any other without `undone` is a failure.
+- While a stop waits for a section to end, steps that fit and inner sections are still admitted.
+- A section has no estimate of its own, so one that's entered before the deadline may overrun.
+- A line that breaks the protocol is answered with `stop`, closes no section, and ends the admission
+  of steps. A last line with no newline is ignored.
+- The wrapper never sends SIGKILL by itself. It waits for a command that ignores SIGTERM.
+- Every other signal that can be caught and would end the wrapper is a stop request too, including
+  Ctrl-\ and SIGUSR1. Ctrl-Z is ignored.
+- The command runs in a session of its own, so it can read standard input but can't open /dev/tty.
+- The run lasts until the command's whole process group has ended. A process that leaves the group,
+  such as a daemon, is neither signaled nor waited for.
+- If the wrapper is killed, the command gets no signal, and finds that its answers have ended. The
+  journal stays locked until it exits. Descriptors 5 and 6 are held open for this.
+- A section is in the journal, on disk, before it's entered. If the journal can't be written, the run
+  stops at the next safe point and fails.
+- A journal knows steps only by name, so each migration needs its own. Between runs, the operator can
+  add a line such as `{"done":"swap"}` or `{"undone":"swap"}`. Like `--inspected`, that also clears
+  the need for an inspection.
+- Notices during the run are dropped if standard error is full. The final report waits for room.
