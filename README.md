@@ -72,10 +72,10 @@ them and the totals of time taken and estimated:
   sends a stop signal. Once the command has been signaled, it's let into no new section.
 - A stop request is never withdrawn, and no step or section starts at a safe point after it.
 - A run that ends with a section open, or saw the command's exit or an override while one was open,
-  has the outcome "needs inspection". The outcome "finished" needs an exit code of 0, and every step
-  that was admitted or refused to be done.
+  has the outcome "needs inspection". The outcome "finished" needs an exit code of 0, no refused step,
+  and no step on record as unfinished.
 
-The rest is only tested: reading requests, adding up the steps' times, acting promptly on the deadline
+The rest is only tested: reading requests, recording the steps and their times, acting on the deadline
 and on a deferred stop, the resume point, the report and exit code that carry the outcome, the journal
 (with simulated disk failures and power cuts), and all that touches real processes, pipes and signals.
 The scripts in test/ try those on the built program.

@@ -18,7 +18,7 @@ pub fn of(run: Run) -> Outcome {
   // Success means that the command exited with 0 by itself, and left no step unfinished.
   claim if result.exit_code == 0 {
     run.exit == :exited(0)
-      and not run.is_signaled
+      and not run.is_halted()
       and run.current is none
       and every _, progress in run.steps { progress is :done(_, _) | :skipped }
   }

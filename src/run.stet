@@ -49,6 +49,14 @@ pub type Run {
 }
   claim if @is_overridden { @is_signaled }
 
+  // Neither a refusal nor a signal is ever forgotten.
+  claim every method {
+    if (old self).is_halted() { @is_halted() }
+  }
+  claim every method {
+    if old @is_signaled { @is_signaled }
+  }
+
   // A request to stop is never withdrawn.
   claim every method {
     if old @stop_request is not none { @stop_request == old @stop_request }
@@ -118,6 +126,7 @@ pub fn Run.take_stop_signal(edit self) -> Bool {
 // Records an emergency override, and returns the signal that it sends. The first lets the command
 // clean up, and any other doesn't.
 pub fn Run.override(edit self) -> SignalKind {
+  claim @is_signaled
   claim if @sections.size > 0 { @interrupted.size > 0 }
 
   signal: SignalKind = if @is_overridden { :kill } else { :term }
@@ -165,7 +174,6 @@ pub fn Run.answer(edit self, request: Request, now: NonNegative) -> Answer {
   // No step follows one that was refused.
   claim if request is :step(_) and result is :stop { @is_halted() }
   claim if request is :step(_) and (old self).is_halted() { result is not :go }
-  claim if (old self).is_halted() { @is_halted() }
 
   // A section is open from the answer that lets the command in, until the command leaves it.
   claim match request {
