@@ -8,6 +8,8 @@
 - **What if a step inside a protected section doesn't fit?** It's refused like any other, with no
   signal, and the command has to back out of the section itself. To rule that out, put the section
   inside one step.
+- **Has a run finished if it never announces a step that an earlier run undid?** It has here, since
+  the step may have been dropped from the migration. A run that itself leaves a step undone hasn't.
 
 ## Rules that must always hold
 1. No step starts unless there's time left to finish it and then undo it, at the pace so far.
@@ -41,4 +43,7 @@
 - A journal knows steps only by name, so each migration needs its own. Between runs, the operator can
   add a line such as `{"done":"swap"}` or `{"undone":"swap"}`. Like `--inspected`, that also clears
   the need for an inspection.
+- The order of steps comes from this run's announcements, and from when each first reached the
+  journal. If the command adds, moves or passes over a step while the journal has one as undone, the
+  report names two places to resume, "whichever comes first".
 - Notices during the run are dropped if standard error is full. The final report waits for room.

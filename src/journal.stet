@@ -3,6 +3,7 @@
 import io
 import json { Json }
 import system { Disk }
+import ./run { Standing }
 
 const header = "safepoint journal 1\n"
 
@@ -15,8 +16,8 @@ pub data Entry {
 
 pub Entry is Json { is_saved = true }
 
-// What the entries add up to.
-pub data History { completed: Set<Text> = Set(), sections: List<Text> = [] }
+// What the entries add up to. The steps are in the order of their first entries.
+pub data History { steps: Map<Text, Standing> = Map(), sections: List<Text> = [] }
 
 pub type Damage = not_a_journal | bad_line(Int)
 
@@ -56,8 +57,8 @@ fn replay(lines: [u8]) -> History {
     line_number += 1
     if line.is_empty() { continue }
     entry = json.decode_saved<Entry>(line) catch _ { fail Damage.bad_line(line_number) }
-    if entry.done is some(name) { history.completed.add(name) }
-    if entry.undone is some(name) { history.completed.retain(other => other != name) }
+    if entry.done is some(name) { history.steps[name] = :done }
+    if entry.undone is some(name) { history.steps[name] = :undone }
     history.sections = entry.sections
   }
 

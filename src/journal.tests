@@ -13,9 +13,15 @@ fn history() -> History { open("journal").1 }
 test "entries add up across runs" {
   expect history() == History {}
   write([Entry { done: "a" }, Entry { done: "b", sections: ["outer", "inner"] }])
-  expect history() == History { completed: Set.of(["a", "b"]), sections: ["outer", "inner"] }
+  expect history()
+    == History { steps: Map.of_pairs([("a", :done), ("b", :done)]), sections: ["outer", "inner"] }
   write([Entry { undone: "a", sections: ["outer"] }, Entry {}])
-  expect history() == History { completed: Set.of(["b"]) }
+  expect history() == History { steps: Map.of_pairs([("a", :undone), ("b", :done)]) }
+}
+
+test "a step that's done again keeps its place" {
+  write([Entry { done: "a" }, Entry { done: "b" }, Entry { undone: "a" }, Entry { done: "a" }])
+  expect history().steps.keys() == ["a", "b"] and history().steps.values() == [:done, :done]
 }
 
 test "an entry with nothing new isn't written" {
@@ -27,7 +33,7 @@ test "a torn last line is dropped" {
   io.save("journal", header + `{"sections":["a"]}` + "\n" + each(`{"sec`, "\{}"))
   expect history().sections == ["a"]
   write([Entry { done: "b" }])
-  expect history() == History { completed: Set.of(["b"]) }
+  expect history() == History { steps: Map.of_pairs([("b", :done)]) }
 }
 
 test "any other file is refused, and left as it was" {
@@ -59,6 +65,7 @@ test "whatever fails, an entry that was accepted survives a power cut" {
 
   Disk.restart(Sim.below(9))
   survivors = history()
-  expect survivors.completed.keys().first_items(accepted.size) == accepted
-  expect survivors.sections.last() == survivors.completed.keys().last()
+  expect survivors.steps.all((_, standing) => standing is :done)
+  expect survivors.steps.keys().first_items(accepted.size) == accepted
+  expect survivors.sections.last() == survivors.steps.keys().last()
 }

@@ -66,7 +66,7 @@ fn wrap(
   stopwatch: Stopwatch,
   signals: SignalQueue,
 ) -> u8 {
-  var run = Run.new(options.window, history.completed)
+  var run = Run.new(options.window, history.steps)
   child = process.start(options.program.setting(), options.arguments.texts(), log?.locked) catch e {
     return refuse("can't start {options.program.text()}: {system.unquoted_line(e.reason)}")
   }

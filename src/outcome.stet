@@ -8,7 +8,14 @@ pub table Outcome  | exit_code: u8 | headline: Str {
   needs_inspection | 4             | "NEEDS INSPECTION"
 }
 
-pub type Resume = at(Text) | after(Text) | beginning | journal_end
+pub type Resume =
+  | at(Text)
+  | after(Text)
+  | beginning
+  | journal_end
+  // The command has added, moved or passed over a step, so only the operator knows which is first.
+  | at_either(Text, undone: Text)
+  | after_or_at(Text, undone: Text)
 
 pub fn of(run: Run) -> Outcome {
   // An unfinished section outranks everything else, including how the command exited.
@@ -23,6 +30,11 @@ pub fn of(run: Run) -> Outcome {
       and every _, progress in run.steps { progress is :done(_, _) | :skipped }
   }
 
+  // Nor did it leave an earlier run's work undone.
+  claim if result.exit_code == 0 {
+    every name, standing in run.earlier { standing is :undone or run.completed.has(name) }
+  }
+
   if not run.unfinished_sections().is_empty() { return :needs_inspection }
   if run.mistake is not none or run.journal_error is not none or not exited_cleanly(run) {
     return :failed
@@ -31,7 +43,8 @@ pub fn of(run: Run) -> Outcome {
   // A step with no rollback time has nothing to undo, so it may just be abandoned.
   if run.current is some(current) and current.step.rollback > 0s { return :failed }
   if run.is_halted() { return :stopped }
-  if run.current is none and first_unfinished(run) is none { :finished } else { :failed }
+  if run.current is not none or first_unfinished(run) is not none { return :failed }
+  if run.taken_back().is_empty() { :finished } else { :failed }
 }
 
 // A shell reports SIGTERM as exit code 143.
@@ -44,12 +57,37 @@ fn exited_cleanly(run: Run) -> Bool {
   }
 }
 
+// This run's announcements and the journal each put some of the steps in order, and the point has
+// to be safe by both.
 pub fn resume_point(run: Run) -> Resume {
-  if first_unfinished(run) is some(name) { return :at(name) }
-  if run.steps.keys().last() is some(name) { return :after(name) }
+  if first_unfinished(run) is some(name) {
+    return if undone_before(run, name) is some(undone) {
+      :at_either(name, undone)
+    } else {
+      :at(name)
+    }
+  }
 
-  // The journal's last step can't be named here, since one before it may have been undone.
-  if run.completed.is_empty() { :beginning } else { :journal_end }
+  if run.steps.keys().last() is some(name) {
+    return if undone_before(run, name) is some(undone) {
+      :after_or_at(name, undone)
+    } else {
+      :after(name)
+    }
+  }
+
+  if undone_before(run, none) is some(undone) { return :at(undone) }
+  if run.earlier.is_empty() { :beginning } else { :journal_end }
+}
+
+// The first of the journal's steps that isn't complete now, unless the journal has `step` by then.
+fn undone_before(run: Run, step: Str?) -> Text? {
+  for name, _ in run.earlier {
+    if step == name { return none }
+    if not run.completed.has(name) { return name }
+  }
+
+  none
 }
 
 fn first_unfinished(run: Run) -> Text? {

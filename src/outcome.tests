@@ -59,8 +59,33 @@ test "any end inside a section needs inspection" (exit: Exit) {
 }
 
 test "a run never resumes beyond a step that only an earlier run has seen" {
-  // The steps are a, b and c, and the earlier run undid b.
-  var run = Run.new(1h, Set.of(["a", "c"]))
+  // The steps are a, b and c, and b never reached the journal.
+  var run = run_after([], earlier: [("a", :done), ("c", :done)])
   expect resume_point(run) == :journal_end
   expect say(edit run, 0s, "step a 1m 1m") == :skip and resume_point(run) == :after("a")
+}
+
+test "a run that only takes steps back resumes at the first of them" {
+  (first, second) = each(("c", "b"), ("b", "c"))
+  run = run_after(["enter u", "undone {first}", "undone {second}", "leave u"], earlier: [
+    ("a", :done),
+    ("b", :done),
+    ("c", :done),
+  ])
+  expect ending(run, :exited(0)) == (:failed, :at("b"))
+}
+
+fn resume_without_b(lines: [Str]) -> Resume {
+  resume_point(run_after(lines, earlier: [("a", :done), ("b", :undone), ("c", :done)]))
+}
+
+test resume_without_b {
+  []                               => :at("b")
+  ["undone c"]                     => :at("b")
+  ["undone c", "undone a"]         => :at("a")
+  ["step a 1m 0s"]                 => :after("a")
+  ["step a 1m 0s", "step b 1m 0s"] => :at("b")
+  ["step b 1m 0s", "done b"]       => :after("b")
+  ["step c 1m 0s"]                 => :after_or_at("c", "b")
+  ["step new 1m 0s"]               => :at_either("new", "b")
 }

@@ -59,6 +59,10 @@ fn step_lines(run: Run) -> List<Text> {
     }
   }
 
+  for name in run.taken_back() {
+    if not run.steps.has(name) { lines.push("  undone: {name}") }
+  }
+
   lines
 }
 
@@ -113,6 +117,8 @@ fn describe_resume(resume: outcome.Resume) -> Text {
     :after(name) => "after step {name}"
     :beginning => "from the beginning"
     :journal_end => "where the journal left off"
+    :at_either(name, undone) => "at step {name} or at step {undone}, whichever comes first"
+    :after_or_at(name, undone) => "after step {name} or at step {undone}, whichever comes first"
   }
 }
 

@@ -56,3 +56,16 @@ test "a refusal is worded sensibly at the extremes" {
   expect describe_shortfall(Shortfall { name: "a", duration: none, rollback: 0s, left: -1s })
     == "a needs more time than any window has, with no time left"
 }
+
+test "a run shows the earlier work that it took back" {
+  var run = run_after(["undone b", "step new 1m 0s"], earlier: [("a", :undone), ("b", :done)])
+  expect text(run, 1s) == """
+    safepoint: failed
+      time: 1s of 1h0m0s
+      cut short: new, which was neither done nor undone
+      undone: b
+      resume: at step new or at step a, whichever comes first
+    """
+  expect say(edit run, 1s, "done new") == :ok
+  expect text(run, 1s).ends_with("resume: after step new or at step a, whichever comes first")
+}

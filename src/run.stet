@@ -6,6 +6,9 @@ import ./protocol { Answer, NonNegative, Positive, Request, Step, Unreadable }
 
 pub type Progress = running | done(estimate: Duration, took: Duration) | skipped | undone | refused
 
+// How earlier runs left a step.
+pub type Standing = done | undone
+
 // The step in progress. `reserve` is its corrected rollback time.
 pub data Current { step: Step, started: NonNegative, reserve: NonNegative }
 
@@ -29,9 +32,11 @@ pub type Exit = exited(Int) | killed(Int)
 pub type Run {
   pub readonly window: Positive,
   pub readonly pace: Pace = Pace {},
+  // The steps in the journal when this run began, in the order that they first reached it.
+  pub readonly earlier: Map<Text, Standing> = Map(),
   // Each step that this run has announced, in the order that they were first announced.
   pub readonly steps: Map<Text, Progress> = Map(),
-  // The steps that are done and haven't been undone since, in order. That includes earlier runs'.
+  // The steps that are done and haven't been undone since. That includes earlier runs'.
   pub readonly completed: Set<Text> = Set(),
   pub readonly current: Current? = none,
   // The protected sections that are open, outermost first.
@@ -70,8 +75,13 @@ pub type Run {
   // Only the command's own requests open and close sections.
   claim every method except [answer, enter, leave] { @sections == old @sections }
 
-pub fn Run.new(window: Positive, take completed: Set<Text> = Set()) -> Run {
-  Run { window, completed }
+pub fn Run.new(window: Positive, take earlier: Map<Text, Standing> = Map()) -> Run {
+  var completed = Set<Text>()
+  for name, standing in earlier {
+    if standing is :done { completed.add(name) }
+  }
+
+  Run { window, earlier, completed }
 }
 
 pub fn Run.is_protected(self) -> Bool { not @sections.is_empty() }
@@ -151,6 +161,16 @@ fn Run.note_interruption(edit self) {
 // The sections to inspect if the run were to end now.
 pub fn Run.unfinished_sections(self) -> [Text] {
   if @interrupted.is_empty() { @sections } else { @interrupted }
+}
+
+// The steps that were done when this run began, and aren't now.
+pub fn Run.taken_back(self) -> List<Text> {
+  var names = List<Text>()
+  for name, standing in @earlier {
+    if standing is :done and not @completed.has(name) { names.push(name) }
+  }
+
+  names
 }
 
 pub fn Run.answer(edit self, request: Request, now: NonNegative) -> Answer {
@@ -271,7 +291,8 @@ fn Run.undo_step(edit self, name: Str, now: NonNegative) -> Answer {
     return @reject(:not_running(name))
   }
 
-  @steps[name] = :undone
+  // Only an announcement shows where a step comes, since steps tend to be undone in reverse.
+  if @steps.has(name) { @steps[name] = :undone }
   :ok
 }
 

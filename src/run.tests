@@ -150,7 +150,7 @@ test "what the command leaves running can't clear its death, or start new work" 
 }
 
 test "an earlier run's step is skipped, but only once" {
-  var run = Run.new(1h, Set.of(["a"]))
+  var run = run_after([], earlier: [("a", :done)])
   expect say(edit run, 0s, "step a 5h 5h") == :skip and not run.is_halted()
   expect say(edit run, 0s, "step a 5h 5h") == :stop and run.mistake == :repeated_step("a")
 }

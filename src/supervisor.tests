@@ -127,7 +127,7 @@ test "the journal keeps what was done, and the sections that weren't left" {
     "enter outer", "enter inner", "leave inner", "done c",
   ])
   expect journal.open("journal").1
-    == journal.History { completed: Set.of(["a"]), sections: ["outer"] }
+    == journal.History { steps: Map.of_pairs([("a", :done), ("b", :undone)]), sections: ["outer"] }
 }
 
 test "a section that was refused needs no inspection" {

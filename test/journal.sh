@@ -17,6 +17,15 @@ expect_exit 0
 expect_answers go ok stop skip go ok
 expect_report "skipped: 1 step done earlier"
 
+echo "a run that takes steps back resumes at the first of them, and so does the next"
+echo 'say enter u; say undone b; say undone a; say leave u' | job
+start --window 1h --journal first ./job
+expect_exit 1
+expect_report "resume: at step a"
+start --window 1h --journal first false
+expect_exit 1
+expect_report "resume: at step a"
+
 echo "a section needs inspection even if the wrapper died along with the command"
 echo 'say enter swap; pause; say leave swap' | job
 start --window 1h --journal second ./job
