@@ -28,8 +28,8 @@
   abandoning that step at a stop is clean. Abandoning any other without `undone` is a failure.
 - While a stop waits for a section to end, steps that fit and inner sections are still admitted.
 - A section has no estimate of its own, so one that's entered before the deadline may overrun.
-- A line that breaks the protocol is answered with `stop`, closes no section, and ends the admission
-  of steps. A last line with no newline is ignored.
+- A line that breaks the protocol is answered with `stop`, and closes no section. Every later step
+  gets `stop` too, even one that would have been skipped. A last line with no newline is ignored.
 - The wrapper never sends SIGKILL by itself. It waits for a command that ignores SIGTERM.
 - Every other signal that can be caught and would end the wrapper is a stop request too, including
   Ctrl-\ and SIGUSR1. Ctrl-Z is ignored.

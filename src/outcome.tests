@@ -1,5 +1,5 @@
 import ./helpers { run_after, say }
-import ./run { Exit }
+import ./run { Exit, Standing }
 
 fn ending(take run: Run, exit: Exit) -> (Outcome, Resume) {
   run.record_exit(exit)
@@ -88,4 +88,17 @@ test resume_without_b {
   ["step b 1m 0s", "done b"]       => :after("b")
   ["step c 1m 0s"]                 => :after_or_at("c", "b")
   ["step new 1m 0s"]               => :at_either("new", "b")
+}
+
+test "a command that carries on after a mistake doesn't move the resume point past it" {
+  var run = run_after(["step a 1m 0s"], earlier: each([], [("c", Standing.done)]))
+  if each(false, true) {
+    expect say(edit run, 0s, "step b 1m 0s") == :stop
+  } else {
+    expect run.reject(:unreadable(:bad_estimate)) == :stop  // as for "step b soon 0s"
+  }
+
+  expect say(edit run, 0s, "done a") == :ok
+  answer = say(edit run, 0s, "step c 1m 0s")
+  expect resume_point(run) == :after("a") and answer == :stop
 }

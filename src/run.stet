@@ -236,6 +236,8 @@ pub fn Run.reject(edit self, take mistake: Mistake) -> Answer {
 }
 
 fn Run.start_step(edit self, step: Step, now: NonNegative) -> Answer {
+  // A mistake may have lost a step, so recording a later one could move the resume point past it.
+  if @mistake is not none { return :stop }
   if @current is some(current) {
     return @reject(:overlapping_step(step.name, current.step.name))
   }
