@@ -54,6 +54,12 @@ pub type Run {
 }
   claim if @is_overridden { @is_signaled }
 
+  // A step shows as done or skipped just while it's complete.
+  claim every name, progress in @steps {
+    (progress is :done(_, _) | :skipped) == @completed.has(name)
+  }
+  claim if @current is some(current) { @steps.get(current.step.name) == :running }
+
   // Neither a refusal nor a signal is ever forgotten.
   claim every method {
     if (old self).is_halted() { @is_halted() }
@@ -75,7 +81,27 @@ pub type Run {
   // Only the command's own requests open and close sections.
   claim every method except [answer, enter, leave] { @sections == old @sections }
 
+  // Only they start, finish and undo steps, too.
+  claim every method except [answer, finish_step, undo_step] {
+    identical(@completed, old @completed)
+  }
+  claim every method except [answer, start_step, finish_step, undo_step, end_step] {
+    @current == old @current
+  }
+
+  // No step is forgotten, or loses its place.
+  claim every method { identical(@earlier, old @earlier) }
+  claim every method except [answer, start_step, skip, refuse] {
+    @steps.keys() == (old @steps).keys()
+  }
+
 pub fn Run.new(window: Positive, take earlier: Map<Text, Standing> = Map()) -> Run {
+  claim result.window == window and identical(result.earlier, old earlier)
+  claim result.steps.is_empty() and result.sections.is_empty() and not result.is_halted()
+  claim every name: Text {
+    result.completed.has(name) == ((old earlier).get(name) == :done)
+  }
+
   var completed = Set<Text>()
   for name, standing in earlier {
     if standing is :done { completed.add(name) }
@@ -191,6 +217,35 @@ pub fn Run.answer(edit self, request: Request, now: NonNegative) -> Answer {
   claim if request is :step(step) and result is :skip { (old @completed).has(step.name) }
   claim if request is :step(step) and result is :go { not (old @completed).has(step.name) }
 
+  // A step is complete from its own accepted `done` until its `undone`, and no other is affected.
+  claim every name: Text {
+    @completed.has(name) == match request {
+      :done(ended) if result is :ok and ended == name => true
+      :undone(ended) if ended == name => false
+      else => (old @completed).has(name)
+    }
+  }
+
+  // Only the step in progress can be done. That's the last one admitted, until it's ended.
+  claim if request is :done(name) { (result is :ok) == is_running(old self, name) }
+  claim if request is :undone(name) {
+    (result is :ok) == (is_running(old self, name) or (old @completed).has(name))
+  }
+
+  claim match request {
+    :step(step) if result is :go =>
+      @current is some(current) and current.step == step and current.started == now
+    :done(name) | :undone(name) if is_running(old self, name) => @current is none
+    else => @current == old @current
+  }
+
+  // Each step goes on record in the order announced, until a mistake puts that order in doubt.
+  claim if request is :step(step) and not (old @steps).has(step.name) and @mistake is none {
+    @steps.keys() == (old @steps).keys() + [step.name]
+  } else {
+    @steps.keys() == (old @steps).keys()
+  }
+
   // No step follows one that was refused.
   claim if request is :step(_) and result is :stop { @is_halted() }
   claim if request is :step(_) and (old self).is_halted() { result is not :go }
@@ -223,6 +278,10 @@ pub spec fn fits(run: Run, step: Step, now: Duration) -> Bool {
   any doing: Int {
     allows_for(run.pace, step.estimate, doing) and allows_for(run.pace, step.rollback, left - doing)
   }
+}
+
+spec fn is_running(run: Run, name: Str) -> Bool {
+  run.current is some(current) and current.step.name == name
 }
 
 spec fn is_ready_for(run: Run, step: Step) -> Bool {
@@ -260,12 +319,16 @@ fn Run.start_step(edit self, step: Step, now: NonNegative) -> Answer {
 
 // If this run has seen the name before, two steps share it, and skipping would lose one of them.
 fn Run.skip(edit self, step: Step) -> Answer {
+  proved require @completed.has(step.name)
+
   if @steps.has(step.name) { return @reject(:repeated_step(step.name)) }
   @steps[step.name] = :skipped
   :skip
 }
 
 fn Run.refuse(edit self, step: Step) -> Answer {
+  proved require @current is none and not @completed.has(step.name)
+
   @steps[step.name] = :refused
   :stop
 }
