@@ -30,7 +30,11 @@ pub fn of(run: Run) -> Outcome {
       and every _, progress in run.steps { progress is :done(_, _) | :skipped }
   }
 
-  // Nor did it leave an earlier run's work undone.
+  // All that it announced is complete, and so is all that earlier runs had done.
+  claim if result.exit_code == 0 {
+    every name, _ in run.steps { run.completed.has(name) }
+  }
+
   claim if result.exit_code == 0 {
     every name, standing in run.earlier { standing is :undone or run.completed.has(name) }
   }
@@ -60,6 +64,22 @@ fn exited_cleanly(run: Run) -> Bool {
 // This run's announcements and the journal each put some of the steps in order, and the point has
 // to be safe by both.
 pub fn resume_point(run: Run) -> Resume {
+  // It's never beyond an unfinished step. If it names two places, each is safe by one order.
+  claim match result {
+    :at(name) | :after(name) =>
+      loses_nothing(run, run.steps.keys(), name) and loses_nothing(run, run.earlier.keys(), name)
+    :at_either(name, undone) | :after_or_at(name, undone) =>
+      loses_nothing(run, run.steps.keys(), name) and loses_nothing(run, run.earlier.keys(), undone)
+    :journal_end => run.steps.is_empty()
+      and every name, _ in run.earlier { run.completed.has(name) }
+    :beginning => run.steps.is_empty() and run.earlier.is_empty()
+  }
+
+  // It's only "after" a step that's complete, and only "at" one that isn't.
+  claim if result is :after(name) | :after_or_at(name, _) { run.completed.has(name) }
+  claim if result is :at(name) | :at_either(name, _) { not run.completed.has(name) }
+  claim if result is :at_either(_, name) | :after_or_at(_, name) { not run.completed.has(name) }
+
   if first_unfinished(run) is some(name) {
     return if undone_before(run, name) is some(undone) {
       :at_either(name, undone)
@@ -78,6 +98,11 @@ pub fn resume_point(run: Run) -> Resume {
 
   if undone_before(run, none) is some(undone) { return :at(undone) }
   if run.earlier.is_empty() { :beginning } else { :journal_end }
+}
+
+// Whether every unfinished step in this order is `start`, or comes after it.
+spec fn loses_nothing(run: Run, order: [Text], start: Text) -> Bool {
+  every at, name in order { run.completed.has(name) or order[..at + 1].has(start) }
 }
 
 // The first of the journal's steps that isn't complete now, unless the journal has `step` by then.
