@@ -60,6 +60,14 @@ pub type Run {
   }
   claim if @current is some(current) { @steps.get(current.step.name) == :running }
 
+  // The time that's kept for a rollback is enough at the present pace, and no more.
+  claim if @current is some(current) {
+    allows_for(@pace, current.step.rollback, current.reserve.micros())
+      and not allows_for(@pace, current.step.rollback, current.reserve.micros() - 1)
+  }
+
+  claim every method { @window == old @window }
+
   // Neither a refusal nor a signal is ever forgotten.
   claim every method {
     if (old self).is_halted() { @is_halted() }
@@ -83,7 +91,7 @@ pub type Run {
 
   // Only they start, finish and undo steps, too.
   claim every method except [answer, finish_step, undo_step] {
-    identical(@completed, old @completed)
+    identical(@completed, old @completed) and @pace == old @pace
   }
   claim every method except [answer, start_step, finish_step, undo_step, end_step] {
     @current == old @current
@@ -97,6 +105,7 @@ pub type Run {
 
 pub fn Run.new(window: Positive, take earlier: Map<Text, Standing> = Map()) -> Run {
   claim result.window == window and identical(result.earlier, old earlier)
+  claim result.pace.estimated == 0s and result.pace.taken == 0s
   claim result.steps.is_empty() and result.sections.is_empty() and not result.is_halted()
   claim every name: Text {
     result.completed.has(name) == ((old earlier).get(name) == :done)
@@ -135,10 +144,21 @@ pub fn Run.record_journal_error(edit self, reason: Str) {
 }
 
 // The last moment at which a stop leaves time to undo the step in progress.
-pub fn Run.deadline(self) -> Duration { @window - (@current?.reserve else 0s) }
+pub fn Run.deadline(self) -> Duration {
+  claim if @current is some(current) {
+    left = @window.micros() - result.micros()
+    allows_for(@pace, current.step.rollback, left)
+      and not allows_for(@pace, current.step.rollback, left - 1)
+  } else {
+    result == @window
+  }
+
+  @window - (@current?.reserve else 0s)
+}
 
 pub fn Run.check_deadline(edit self, now: NonNegative) {
   claim if now >= (old self).deadline() { @stop_request is not none }
+  claim if now < (old self).deadline() { @stop_request == old @stop_request }
 
   if now >= @deadline() { @request_stop(:deadline) }
 }
@@ -239,6 +259,19 @@ pub fn Run.answer(edit self, request: Request, now: NonNegative) -> Answer {
     else => @current == old @current
   }
 
+  // Each finished step adds its estimate and its real time to the pace. One that's undone counts
+  // only if it outlasted its estimate and rollback time together, and nothing else counts.
+  claim match (request, old @current) {
+    (:done(name), some(current)) if name == current.step.name =>
+      has_added(@pace, old @pace, current.step.estimate, now - current.started)
+    (:undone(name), some(current)) if name == current.step.name => {
+      allowed = current.step.estimate + current.step.rollback
+      took = now - current.started
+      if took > allowed { has_added(@pace, old @pace, allowed, took) } else { @pace == old @pace }
+    }
+    else => @pace == old @pace
+  }
+
   // Each step goes on record in the order announced, until a mistake puts that order in doubt.
   claim if request is :step(step) and not (old @steps).has(step.name) and @mistake is none {
     @steps.keys() == (old @steps).keys() + [step.name]
@@ -260,6 +293,11 @@ pub fn Run.answer(edit self, request: Request, now: NonNegative) -> Answer {
   // A signal that's on its way can't land inside a section.
   claim if request is :enter(_) and old @is_signaled { result is :stop }
 
+  // No outermost section starts once the deadline has come.
+  claim if request is :enter(_) and old @sections.size == 0 and now >= (old self).deadline() {
+    result is :stop
+  }
+
   // A stop that was deferred lets no new work start at a safe point.
   claim if old @stop_request is not none and old @sections.size == 0 { result is not :go }
 
@@ -278,6 +316,10 @@ pub spec fn fits(run: Run, step: Step, now: Duration) -> Bool {
   any doing: Int {
     allows_for(run.pace, step.estimate, doing) and allows_for(run.pace, step.rollback, left - doing)
   }
+}
+
+spec fn has_added(pace: Pace, previous: Pace, estimate: Duration, took: Duration) -> Bool {
+  pace.estimated == previous.estimated + estimate and pace.taken == previous.taken + took
 }
 
 spec fn is_running(run: Run, name: Str) -> Bool {

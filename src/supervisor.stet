@@ -66,6 +66,14 @@ fn serve(edit run: Run, edit log: Journal?, line: [u8], stopwatch: Stopwatch) {
   // Permission only ever comes from the rules.
   claim before Job.reply(answer) { answer is not :go or last Run.answer returned :go }
 
+  // They're given the line's request, and a reading of the clock that was taken for it.
+  claim before Run.answer(_, asked, now) {
+    last protocol.parse returned parsed
+      and parsed == asked
+      and last Stopwatch.elapsed returned reading
+      and reading == now
+  }
+
   request = protocol.parse(line) catch problem {
     answer = run.reject(:unreadable(problem))
     return reply(edit run, answer)
