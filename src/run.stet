@@ -75,6 +75,7 @@ pub type Run {
   claim every method {
     if old @is_signaled { @is_signaled }
   }
+  claim every method except [take_stop_signal, override] { @is_signaled == old @is_signaled }
 
   // A request to stop is never withdrawn.
   claim every method {

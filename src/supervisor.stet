@@ -34,6 +34,17 @@ pub fn supervise(edit run: Run, edit log: Journal?, stopwatch: Stopwatch, signal
   claim never uses override except [obey]
   claim never uses Job.reply except [serve]
 
+  // There's one way to answer and one to wait, and neither can be taken while a stop is due.
+  claim never uses Job.reply except [reply]
+  claim never uses Job.wait except [wait_for_news]
+
+  // The command only counts as signaled if it's sent a signal.
+  claim never uses Run.take_stop_signal except [stop_if_safe]
+  claim never uses Run.override except [override]
+
+  // No signal is read and then dropped.
+  claim after SignalQueue.next(_, _) returned some(received) { obey(kind: received) called }
+
   loop {
     while signals.next(wait: 0s) is some(kind) { obey(edit run, kind) }
 
@@ -49,17 +60,32 @@ pub fn supervise(edit run: Run, edit log: Journal?, stopwatch: Stopwatch, signal
     now = stopwatch.elapsed()
     watch_deadline(edit run, now)
     stop_if_safe(edit run)
-    if event is none {
-      wait = if run.stop_request is none {
-        min(run.deadline() - now, longest_wait)
-      } else {
-        longest_wait
-      }
-
-      (_, signal) = tasks.race(() => Job.wait(), () => signals.next(wait: wait))
-      if signal is some(kind) { obey(edit run, kind) }
-    }
+    if event is none { wait_for_news(edit run, now, signals) }
   }
+}
+
+// Whether the command is at a safe point, with a stop that it hasn't been sent.
+spec fn is_stop_due(run: Run) -> Bool {
+  run.stop_request is not none and run.sections.size == 0 and not run.is_signaled
+}
+
+fn wait_for_news(edit run: Run, now: NonNegative, signals: SignalQueue) {
+  proved require not is_stop_due(run)
+  proved require run.stop_request is not none or now < run.deadline()
+
+  // It wakes for the deadline.
+  claim before SignalQueue.next(_, limit) {
+    limit <= 1s and ((old run).stop_request is not none or now + limit <= (old run).deadline())
+  }
+
+  wait = if run.stop_request is none {
+    min(run.deadline() - now, longest_wait)
+  } else {
+    longest_wait
+  }
+
+  (_, signal) = tasks.race(() => Job.wait(), () => signals.next(wait: wait))
+  if signal is some(kind) { obey(edit run, kind) }
 }
 
 fn serve(edit run: Run, edit log: Journal?, line: [u8], stopwatch: Stopwatch) {
@@ -76,6 +102,7 @@ fn serve(edit run: Run, edit log: Journal?, line: [u8], stopwatch: Stopwatch) {
 
   request = protocol.parse(line) catch problem {
     answer = run.reject(:unreadable(problem))
+    stop_if_safe(edit run)
     return reply(edit run, answer)
   }
 
@@ -111,12 +138,15 @@ fn record(edit run: Run, edit log: Journal?, entry: Entry) {
 }
 
 fn reply(edit run: Run, answer: Answer) {
+  proved require not is_stop_due(run)
+
   if not Job.reply(answer) { _ = run.reject(:not_listening) }
 }
 
 // Acts on a signal that the wrapper has received.
 fn obey(edit run: Run, kind: SignalKind) {
   claim before override(_) { kind is :usr2 }
+  claim kind is :chld | :cont | :urg | :winch | :tstp or run.stop_request is not none
 
   match kind {
     :chld | :cont | :urg | :winch => {}
@@ -152,7 +182,11 @@ fn stop_if_safe(edit run: Run) {
   if run.take_stop_signal() { send(:term, "at a safe point") }
 }
 
-fn override(edit run: Run) { send(run.override(), "as an emergency override") }
+fn override(edit run: Run) {
+  claim Job.signal called
+
+  send(run.override(), "as an emergency override")
+}
 
 fn send(kind: SignalKind, why: Str) {
   match Job.signal(kind) {
