@@ -84,6 +84,36 @@ fn wrap(
 }
 
 fn main() -> u8 {
+  // The exit code is the run's outcome, so it's 4 if a section was left open or interrupted.
+  claim every supervisor.supervise(ended, _, _, _) returned _ {
+    result == outcome.of(ended).exit_code
+      and (result == 4) == (ended.sections.size > 0 or ended.interrupted.size > 0)
+  }
+
+  claim supervisor.supervise called or result == 2 or result == 4 or cli.read failed _
+  claim after process.start(_, _, _) returned _ { supervisor.supervise called }
+
+  // An earlier run's unfinished section gives 4 too, and stays in the journal, until it's
+  // inspected.
+  claim every cli.read<Options>(_, _, _, _, _) returned given {
+    every journal.open(_) returned opened {
+      if opened.1.sections.size > 0 and not given.inspected {
+        result == 4 and process.start never called and Journal.add never called
+      }
+    }
+  }
+
+  // The run gets the window and the journal that were asked for.
+  claim before supervisor.supervise(begun, log, _, _) {
+    any cli.read<Options>(_, _, _, _, _) returned given {
+      begun.window == given.window and (log is none) == (given.journal is none)
+    }
+  }
+
+  claim before supervisor.supervise(begun, _, _, _) {
+    every journal.open(_) returned opened { identical(begun.earlier, opened.1.steps) }
+  }
+
   options = cli.read<Options>("safepoint") catch e { return cli.report(e) }
   sockets.receive_signals(supervisor.caught_signals, signals => resume(options, signals))
 }
