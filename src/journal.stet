@@ -22,7 +22,11 @@ pub data History { steps: Map<Text, Standing> = Map(), sections: List<Text> = []
 pub type Damage = not_a_journal | bad_line(Int)
 
 // An Appender's lock can't be shared with a child, so `locked` holds a second one that can.
-pub type Journal { log: io.Appender, pub readonly locked: io.File, sections: List<Text> }
+pub type Journal {
+  log: io.Appender,
+  pub readonly locked: io.File,
+  pub readonly sections: List<Text>,  // as in the last entry that's known to be on the disk
+}
 
 // Creates the file if it's missing. Fails with `busy` if another run has it.
 pub fn open(path: Path) -> (Journal, History) {
@@ -68,8 +72,15 @@ fn replay(lines: [u8]) -> History {
 // Returns once the entry is on the disk. One that says nothing new isn't written, and takes no
 // time.
 pub fn Journal.add(edit self, entry: Entry) {
+  claim @sections == if succeeds { entry.sections } else { old @sections }
+  claim if succeeds and entry != (Entry { sections: old @sections }) {
+    @log.added == old @log.added + line_for(entry).bytes and @log.synced_size == @log.size
+  }
+
   if entry == (Entry { sections: @sections }) { return }
-  @log.add("{json.encode(entry)}\n")
+  @log.add(line_for(entry))
   @log.sync()
   @sections = entry.sections
 }
+
+fn line_for(entry: Entry) -> Text { "{json.encode(entry)}\n" }

@@ -66,6 +66,8 @@ fn wrap(
   stopwatch: Stopwatch,
   signals: SignalQueue,
 ) -> u8 {
+  proved require if log is some(file) { file.sections.size == 0 }
+
   var run = Run.new(options.window, history.steps)
   child = process.start(options.program.setting(), options.arguments.texts(), log?.locked) catch e {
     return refuse("can't start {options.program.text()}: {system.unquoted_line(e.reason)}")

@@ -30,6 +30,11 @@ pub fn Stopwatch.elapsed(self) -> NonNegative {
 
 // Serves the command until all of it has ended, however long after the window that is.
 pub fn supervise(edit run: Run, edit log: Journal?, stopwatch: Stopwatch, signals: SignalQueue) {
+  proved require is_on_record(run, log)
+  claim is_on_record(run, log) and (log is none) == (old log is none)
+  claim never uses Journal.add except [record]
+  claim never uses record except [serve]
+
   claim never uses Job.signal except [stop_if_safe, override]
   claim never uses override except [obey]
   claim never uses Job.reply except [serve]
@@ -46,6 +51,8 @@ pub fn supervise(edit run: Run, edit log: Journal?, stopwatch: Stopwatch, signal
   claim after SignalQueue.next(_, _) returned some(received) { obey(kind: received) called }
 
   loop {
+    invariant is_on_record(run, log)
+
     while signals.next(wait: 0s) is some(kind) { obey(edit run, kind) }
 
     // This comes before the deadline, so that work which is already over isn't interrupted.
@@ -69,6 +76,18 @@ spec fn is_stop_due(run: Run) -> Bool {
   run.stop_request is not none and run.sections.size == 0 and not run.is_signaled
 }
 
+// Whether the journal, if there is one, would have the next run wait for any inspection that's due.
+// After a failure it may lack inner sections, but the stop keeps the command out of any outer one.
+pub spec fn is_on_record(run: Run, log: Journal?) -> Bool {
+  file = log else return true
+  if run.journal_error is none { return file.sections == run.unfinished_sections() }
+  run.stop_request is not none and covers(file.sections, run)
+}
+
+spec fn covers(recorded: [Text], run: Run) -> Bool {
+  recorded.size > 0 or (run.sections.size == 0 and run.interrupted.size == 0)
+}
+
 fn wait_for_news(edit run: Run, now: NonNegative, signals: SignalQueue) {
   proved require not is_stop_due(run)
   proved require run.stop_request is not none or now < run.deadline()
@@ -89,6 +108,9 @@ fn wait_for_news(edit run: Run, now: NonNegative, signals: SignalQueue) {
 }
 
 fn serve(edit run: Run, edit log: Journal?, line: [u8], stopwatch: Stopwatch) {
+  proved require is_on_record(run, log)
+  claim is_on_record(run, log) and (log is none) == (old log is none)
+
   // Permission only ever comes from the rules.
   claim before Job.reply(answer) { answer is not :go or last Run.answer returned :go }
 
@@ -100,10 +122,34 @@ fn serve(edit run: Run, edit log: Journal?, line: [u8], stopwatch: Stopwatch) {
       and reading == now
   }
 
+  // A step is recorded as done or undone only if that was accepted, and then before the answer.
+  claim before record(_, _, entry) {
+    if entry.done is some(name) {
+      last Run.answer(_, asked, _) returned :ok and asked == :done(name)
+    }
+  }
+
+  claim before record(_, _, entry) {
+    if entry.undone is some(name) {
+      last Run.answer(_, asked, _) returned :ok and asked == :undone(name)
+    }
+  }
+
+  claim before Job.reply(_) {
+    every Run.answer(_, asked, _) returned given {
+      match asked {
+        :done(name) if given is :ok => last record(_, _, entry) returned _ and entry.done == name
+        :undone(name) if given is :ok =>
+          last record(_, _, entry) returned _ and entry.undone == name
+        else => true
+      }
+    }
+  }
+
   request = protocol.parse(line) catch problem {
     answer = run.reject(:unreadable(problem))
     stop_if_safe(edit run)
-    return reply(edit run, answer)
+    return reply(edit run, log, answer)
   }
 
   // A section is recorded before it's decided on. So a slow disk can't come between reading the
@@ -117,7 +163,7 @@ fn serve(edit run: Run, edit log: Journal?, line: [u8], stopwatch: Stopwatch) {
 
   // The signal goes first, so that a command that has just left its section goes no further.
   stop_if_safe(edit run)
-  reply(edit run, answer)
+  reply(edit run, log, answer)
 }
 
 fn entry_for(run: Run, request: Request, answer: Answer) -> Entry {
@@ -131,13 +177,20 @@ fn entry_for(run: Run, request: Request, answer: Answer) -> Entry {
 
 // Nothing is written after a failure, so a later entry can't hide the gap by closing a section.
 fn record(edit run: Run, edit log: Journal?, entry: Entry) {
+  // The wrapper may die at any point in the write, so the new entry has to be as safe as the old.
+  proved require covers(entry.sections, run)
+  claim before Journal.add(_, added) { added == entry }
+  claim log is none or run.journal_error is not none or Journal.add returned _
+
   if run.journal_error is not none { return }
   if edit log is some(file) {
     file.add(entry) catch e { run.record_journal_error("{e}") }
   }
 }
 
-fn reply(edit run: Run, answer: Answer) {
+// The command may act on an answer at once, so the journal and any signal have to come first.
+fn reply(edit run: Run, log: Journal?, answer: Answer) {
+  proved require is_on_record(run, log)
   proved require not is_stop_due(run)
 
   if not Job.reply(answer) { _ = run.reject(:not_listening) }
