@@ -45,6 +45,10 @@ pub fn open(path: Path) -> (Journal, History) {
   whole = if entries.find_last('\n') is some(at) { at + 1 } else { 0 }
   history = replay(entries[..whole])
   log.cut_to(header.size + whole)
+
+  // An earlier run may not have synced its last write, or its removal of one that failed. A power
+  // cut mustn't change the history once this run has acted on it.
+  log.sync()
   (Journal { log, locked, sections: history.sections }, history)
 }
 
