@@ -150,7 +150,7 @@ test "a journal that fails inside a section lets it finish, and leaves it to be 
 // Generated runs, which are judged from the command's side by what it sent and received.
 type Name = a | b | c
 type Seconds = Int where 1 <= it <= 40
-type Move = step(Name, Seconds, Seconds) | done | enter | leave | work(Seconds)
+type Move = step(Name, Seconds, Seconds) | done | undone | enter | leave | work(Seconds)
 type Moves = List<Move> where it.size <= 24
 
 fn script_for(moves: [Move]) -> List<Action> {
@@ -160,6 +160,7 @@ fn script_for(moves: [Move]) -> List<Action> {
     script.push(match move {
       :step(name, estimate, rollback) => :send("step {name} {estimate}s {rollback}s")
       :done => :send("done {latest}")
+      :undone => :send("undone {latest}")
       :enter => :send("enter section")
       :leave => :send("leave section")
       :work(seconds) => :work(seconds * 1s)
@@ -172,9 +173,12 @@ fn script_for(moves: [Move]) -> List<Action> {
 test "whatever the command and the operator do, the rules hold" (
   moves: Moves,
   interrupt_at: Seconds?,
+  override_at: Seconds?,
+  has_journal: Bool,
 ) {
   if interrupt_at is some(seconds) { Signals.after(seconds * 1s - 500ms, :int) }
-  run = play(script_for(moves))
+  if override_at is some(seconds) { Signals.after(seconds * 1s - 250ms, :usr2) }
+  run = play(script_for(moves), if has_journal { journal.open("journal").0 } else { none })
 
   var requests = Deque<Move>()
   for move in moves {
@@ -182,9 +186,17 @@ test "whatever the command and the operator do, the rules hold" (
   }
 
   var depth = 0, estimated = 0, taken = 0, step_estimate = 0, step_start = 0, is_signaled = false
+  var step_rollback: Int? = none, depth_at_override = 0
+  var reasons = Notices.told.filter(notice => notice.starts_with("sent "))
   for entry in Job.received {
     (time_text, some(what)) = entry.cut(' ') else panic("an entry has two words")
     now = time_text.to_int() else panic("an entry starts with its time")
+    if what == "term" and reasons.remove(0).ends_with("override") {
+      expect override_at == now + 1
+      (is_signaled, depth_at_override) = (true, depth)
+      continue
+    }
+
     if what == "term" {
       // The signal comes just before the answer to the last `leave`.
       expect not is_signaled and (depth == 0 or (depth == 1 and Job.unanswered_at_signal))
@@ -199,9 +211,16 @@ test "whatever the command and the operator do, the rules hold" (
       :step(_, estimate, rollback) => {
         expect not is_signaled and estimate + rollback <= 60 - now
         expect (estimate + rollback) * taken <= (60 - now) * estimated
-        (step_estimate, step_start) = (estimate, now)
+        (step_estimate, step_rollback, step_start) = (estimate, rollback, now)
       }
-      :done => (estimated, taken) = (estimated + step_estimate, taken + now - step_start)
+      :done => {
+        (estimated, taken) = (estimated + step_estimate, taken + now - step_start)
+        step_rollback = none
+      }
+      :undone => if step_rollback.take() is some(rollback)
+          and now - step_start > step_estimate + rollback {
+        (estimated, taken) = (estimated + step_estimate + rollback, taken + now - step_start)
+      }
       :enter => {
         expect not is_signaled
         depth += 1
@@ -214,7 +233,10 @@ test "whatever the command and the operator do, the rules hold" (
     if depth == 0 and is_stop_due and move is :leave { expect is_signaled }
   }
 
-  expect (outcome.of(run) == :needs_inspection) == (depth > 0)
+  to_inspect = if depth_at_override > 0 { depth_at_override } else { depth }
+  expect (outcome.of(run) == :needs_inspection) == (to_inspect > 0)
+  expect report.text(run, 0s).contains("NEEDS INSPECTION") == (to_inspect > 0)
+  if has_journal { expect journal.open("journal").1.sections.size == to_inspect }
 }
 
 // Generated migrations of the steps a, b and c, over several nights with one journal. What the
