@@ -32,7 +32,12 @@
   gets `stop` too, even one that would have been skipped. A last line with no newline is ignored.
 - The wrapper never sends SIGKILL by itself. It waits for a command that ignores SIGTERM.
 - Every other signal that can be caught and would end the wrapper is a stop request too, including
-  Ctrl-\ and SIGUSR1. Ctrl-Z is ignored.
+  Ctrl-\, SIGUSR1 and SIGABRT. Ctrl-Z is ignored. SIGKILL, a real fault, and signals 32 and 33, which
+  the C library keeps for itself, end it with no report.
+- Stet can't catch SIGABRT, SIGTRAP, SIGSYS, SIGSTKFLT, SIGILL, SIGBUS, SIGFPE or SIGSEGV. So the
+  wrapper first restarts itself under `env --block-signal`, with the same pid but no STET_ variables,
+  and notices them within a second. Without /proc and coreutils 8.31 or later, it runs all the same,
+  and those eight kill it.
 - The command runs in a session of its own, so it can read standard input but can't open /dev/tty.
 - The run lasts until the command's whole process group has ended. A process that leaves the group,
   such as a daemon, is neither signaled nor waited for.

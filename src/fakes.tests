@@ -1,6 +1,7 @@
 // A command that plays a script in simulated time.
 import sim
 import unix { SignalKind }
+import ./blocked { BlockedSignal, BlockedSignals }
 import ./job { Event, Job, Notices }
 import ./protocol { Answer }
 import ./run { Exit }
@@ -78,4 +79,13 @@ pub shared type FakeNotices { pub told: List<Text> = [] }
 
 pub FakeNotices is Notices {
   fn tell(edit self, message: Str) { @told.push(message) }
+}
+
+pub shared type FakeBlockedSignals { pub arrival: (MonotonicTime, BlockedSignal)? = none }
+
+pub FakeBlockedSignals is BlockedSignals {
+  fn next(edit self) -> BlockedSignals.next {
+    is_due = @arrival is some((time, _)) and Clock.monotonic() >= time
+    :ok(if is_due { @arrival.take().map(((_, signal)) => signal) } else { none })
+  }
 }

@@ -3,6 +3,7 @@ import cli
 import io
 import sockets { SignalQueue }
 import system
+import ./blocked { BlockedSignals, PendingSignals }
 import ./job { Job, Notices }
 import ./journal { Damage, Entry, History, Journal }
 import ./notices { StandardError }
@@ -73,7 +74,7 @@ fn wrap(
     return refuse("can't start {options.program.text()}: {system.unquoted_line(e.reason)}")
   }
 
-  with Job = take child, Notices = StandardError.open() {
+  with Job = take child, Notices = StandardError.open(), BlockedSignals = PendingSignals.new() {
     supervisor.supervise(edit run, edit log, stopwatch, signals)
   }
 
@@ -117,5 +118,6 @@ fn main() -> u8 {
   }
 
   options = cli.read<Options>("safepoint") catch e { return cli.report(e) }
+  blocked.restart_with_signals_blocked()
   sockets.receive_signals(supervisor.caught_signals, signals => resume(options, signals))
 }

@@ -72,6 +72,7 @@ pub fn path(sections: [Text]) -> Text { sections.join(" > ") }
 pub fn describe_request(request: StopRequest) -> Text {
   match request {
     :signal(kind) => "requested by {signal_name(kind)}"
+    :blocked_signal(signal) => "requested by SIG{signal.name.upper_ascii()}"
     :deadline => "the deadline was reached"
     :emergency => "requested as an emergency"
     :journal_failed => "the journal couldn't be written"

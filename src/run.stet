@@ -1,6 +1,7 @@
 // The rules of one run: what the command may do, and when it may be stopped. Nothing here touches
 // the system, and every `now` is the time since the window opened.
 import unix { SignalKind }
+import ./blocked { BlockedSignal }
 import ./pace { Pace, allows_for }
 import ./protocol { Answer, NonNegative, Positive, Request, Step, Unreadable }
 
@@ -24,7 +25,12 @@ pub type Mistake =
   | not_innermost(Text)
   | not_listening
 
-pub type StopRequest = signal(SignalKind) | deadline | emergency | journal_failed
+pub type StopRequest =
+  | signal(SignalKind)
+  | blocked_signal(BlockedSignal)
+  | deadline
+  | emergency
+  | journal_failed
 
 // How the command's own process ended: its exit code, or the number of the signal that killed it.
 pub type Exit = exited(Int) | killed(Int)

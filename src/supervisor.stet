@@ -2,6 +2,7 @@
 import sockets { SignalQueue }
 import tasks
 import unix { Process, SignalKind }
+import ./blocked { BlockedSignals }
 import ./job { Job, Notices }
 import ./journal { Entry, Journal }
 import ./protocol { Answer, NonNegative, Request }
@@ -11,7 +12,8 @@ import ./run { Run, StopRequest }
 // No key sends this signal, so impatience at the terminal can't become an override.
 pub const emergency_signal: SignalKind = :usr2
 
-// The others that would end the wrapper are all taken as requests to stop.
+// The others that would end the wrapper are all taken as requests to stop. blocked.stet has those
+// that can't be received here.
 pub const caught_signals: List<SignalKind> = SignalKind.all.filter(kind => kind.can_be_received)
 
 // Timers stand still while the machine sleeps, so look at the clock at least this often.
@@ -49,11 +51,14 @@ pub fn supervise(edit run: Run, edit log: Journal?, stopwatch: Stopwatch, signal
 
   // No signal is read and then dropped.
   claim after SignalQueue.next(_, _) returned some(received) { obey(kind: received) called }
+  claim after BlockedSignals.next returned :ok(some(_)) { Run.request_stop called }
 
   loop {
     invariant is_on_record(run, log)
 
     while signals.next(wait: 0s) is some(kind) { obey(edit run, kind) }
+    if BlockedSignals.next() is :ok(some(signal)) { ask_to_stop(edit run, :blocked_signal(signal)) }
+    prove is_on_record(run, log)
 
     // This comes before the deadline, so that work which is already over isn't interrupted.
     :ok(event) = Job.next_event() else panic("nothing cancels the supervisor")
@@ -64,6 +69,7 @@ pub fn supervise(edit run: Run, edit log: Journal?, stopwatch: Stopwatch, signal
       none => {}
     }
 
+    prove is_on_record(run, log)
     now = stopwatch.elapsed()
     watch_deadline(edit run, now)
     stop_if_safe(edit run)
@@ -205,11 +211,13 @@ fn obey(edit run: Run, kind: SignalKind) {
     :chld | :cont | :urg | :winch => {}
     :tstp => Notices.tell("not suspending, since the command may be waiting for an answer")
     _ if kind == emergency_signal => override(edit run)
-    else => {
-      run.request_stop(:signal(kind))
-      explain_delay(run, :signal(kind))
-    }
+    else => ask_to_stop(edit run, :signal(kind))
   }
+}
+
+fn ask_to_stop(edit run: Run, request: StopRequest) {
+  run.request_stop(request)
+  explain_delay(run, request)
 }
 
 fn watch_deadline(edit run: Run, now: NonNegative) {

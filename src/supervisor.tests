@@ -1,11 +1,13 @@
 import sockets { FakeSignals }
 import system { FakeDisk }
 import unix { FakeProcess }
-import ./fakes { Action, FakeJob, FakeNotices }
+import ./blocked { BlockedSignal }
+import ./fakes { Action, FakeBlockedSignals, FakeJob, FakeNotices }
 import ./outcome
 
 with Job = FakeJob.new(),
   Notices = FakeNotices {},
+  BlockedSignals = FakeBlockedSignals {},
   Signals = FakeSignals.new(),
   Process = FakeProcess.new(),
   Fs, Disk, FileInfo, FileControl = FakeDisk.new()
@@ -62,6 +64,18 @@ test "no ordinary signal gets into a section, however often it's repeated" {
   run = play(nested)
   expect Job.received == ["0 go", "0 go", "40 ok", "80 term", "80 ok"]
   expect run.stop_request == :signal(kind) and outcome.of(run) == :stopped
+}
+
+test "a signal that can only be blocked is a stop request too" {
+  signal = each(BlockedSignal.all)
+  BlockedSignals.arrival = (Clock.monotonic() + 4500ms, signal)
+  (script, received): (List<Action>, List<Text>) = if each(false, true) {
+    (nested, ["0 go", "0 go", "40 ok", "80 term", "80 ok"])
+  } else {
+    ([:work(30s)], ["5 term"])
+  }
+
+  expect play(script).stop_request == :blocked_signal(signal) and Job.received == received
 }
 
 test "a second request doesn't interrupt the rollback" {
