@@ -69,3 +69,24 @@ test "a run shows the earlier work that it took back" {
   expect say(edit run, 1s, "done new") == :ok
   expect text(run, 1s).ends_with("resume: after step new or at step a, whichever comes first")
 }
+
+test "an overridden section is named, even if the command then leaves it" {
+  var run = run_after(["enter swap"])
+  expect run.override() == :term and say(edit run, 0s, "leave swap") == :ok
+  run.record_exit(:exited(0))
+  expect text(run, 1s) == """
+    safepoint: NEEDS INSPECTION
+      inspect: protected section swap was cut short
+      stop: requested as an emergency
+      override: the emergency override was used
+      command: exited with 0
+      time: 1s of 1h0m0s
+      resume: from the beginning, once it has been inspected
+    """
+}
+
+test describe_resume {
+  :at("a")     => "at step a"
+  :after("a")  => "after step a"
+  :journal_end => "where the journal left off"
+}

@@ -144,6 +144,14 @@ test "the journal keeps what was done, and the sections that weren't left" {
     == journal.History { steps: Map.of_pairs([("a", :done), ("b", :undone)]), sections: ["outer"] }
 }
 
+test "the journal keeps an overridden section, even if the command then leaves it" {
+  Signals.after(5s, :usr2)
+  Job.on_term = [:send("leave inner"), :send("leave outer")]
+  _ = play(nested, journal.open("journal").0)
+  expect Job.received == ["0 go", "0 go", "5 term", "5 ok", "5 ok"]
+  expect journal.open("journal").1.sections == ["outer", "inner"]
+}
+
 test "a section that was refused needs no inspection" {
   _ = play_with_journal(["step a 2m 0s", "enter swap"])
   expect Job.received == ["0 stop", "0 stop"] and journal.open("journal").1.sections.is_empty()
