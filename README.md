@@ -58,24 +58,64 @@ A safe point is any time when no protected section is open.
 - **SIGUSR2 is the emergency override.** It sends SIGTERM at once, even inside a section, and a
   second one sends SIGKILL.
 
+Other signals that would end the wrapper ask for a stop too. For SIGABRT and a few more, that needs
+`env` from coreutils 8.31 or later ([NOTES.md](NOTES.md) lists them).
+
 Ctrl-C also ends a `tee` that the command writes to, and a broken pipe can kill the command anywhere.
 So send its output to a file, or use `tee -i`.
 
 ## What's proved
-These are proved of the wrapper's decisions, given the clock's readings, the requests as it parsed
-them and the totals of time taken and estimated:
+The proofs are about the wrapper's decisions, given the clock's readings, the requests as it parsed
+them and the journal as it read it. They follow the five rules in [NOTES.md](NOTES.md).
+
+**1. Steps fit the window.**
 - A step is admitted only if its corrected duration and rollback time fit what's left of the window.
-  A new step that fits is admitted, unless the run is stopping or another step is running.
-- A correction never shortens an estimate, and stretches it no more than the totals call for.
-- No step is admitted after one was refused, and only a completed step is skipped.
+  A new step that fits is admitted, unless the run is stopping or another step is running. None is
+  admitted after one was refused.
+- Each finished step adds its estimate and its real time to the pace. So does an undone step that
+  overran, with its rollback time, and nothing else does.
+- A correction never shortens an estimate, and stretches it no more than the pace calls for.
+- The deadline leaves just the running step's corrected rollback time. The wrapper never sets out to
+  wait for the command past it, unless a stop has been requested.
+
+Only tested: reading requests and the clock, and waking on time.
+
+**2. Only the override interrupts a section.**
 - A section stays open until the command leaves it. While one is open, only the handling of SIGUSR2
   sends a stop signal. Once the command has been signaled, it's let into no new section.
-- A stop request is never withdrawn, and no step or section starts at a safe point after it.
-- A run that ends with a section open, or saw the command's exit or an override while one was open,
-  has the outcome "needs inspection". The outcome "finished" needs an exit code of 0, no refused step,
-  and no step on record as unfinished.
 
-The rest is only tested: reading requests, recording the steps and their times, acting on the deadline
-and on a deferred stop, the resume point, the report and exit code that carry the outcome, the journal
-(with simulated disk failures and power cuts), and all that touches real processes, pipes and signals.
-The scripts in test/ try those on the built program.
+Only tested: which processes get the signal, and that the terminal's signals don't reach the command.
+
+**3. A stop isn't forgotten.**
+- A stop request is never withdrawn, and no step or section starts at a safe point after it.
+- At a safe point, the wrapper tries to send a waiting stop before it answers anything, including the
+  last `leave`, and before it waits for the command again.
+
+Only tested: that each signal reaches the wrapper, and that its own reaches the command.
+
+**4. An interrupted section needs inspection.**
+- A run exits with 4 if, and only if, it ends with a section open, or saw the command's exit or an
+  override while one was open.
+- Before each answer, the sections to inspect have been written to the journal and synced. After a
+  failed write, the last good entry may lack inner ones, but it names a section if any is open.
+- If the journal has an unfinished section, then without `--inspected` the wrapper exits with 4,
+  doesn't start the command and adds no entry.
+
+Only tested: noticing the command's end, the report's words, and that the journal reads back as it
+was written, after a kill, a disk failure or a power cut. Nothing is proved of the exit code if the
+wrapper panics.
+
+**5. Unfinished work isn't passed over.**
+- A step is complete only if the journal has it as done, or its own `done` was accepted while it was
+  running. That lasts until its `undone`. Only a complete step is skipped.
+- Just the accepted `done` and `undone` lines are written to the journal, each before its answer,
+  until a write fails.
+- A run exits with 0 only if the command did, no step was refused, and every step that it announced
+  or that the journal had as done is complete.
+- The resume point is never beyond an unfinished step, in the order that this run announced them or
+  in the journal's. If it names two places, each is safe by one of those orders.
+
+Only tested: the report's words, reading the journal, and that those orders match the command's own,
+on generated migrations that span several runs. The wrapper knows nothing of a step that's in neither.
+
+The scripts in test/ try real processes, pipes and signals on the built program.
