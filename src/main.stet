@@ -17,6 +17,12 @@ import ./supervisor { Stopwatch }
 claim never uses ProcessControl.signal_group except [supervisor.supervise]
 claim never uses Exec.signal
 
+// Those of `resume` and `wrap` cover every run.
+claim never uses process.start except [wrap]
+claim never uses supervisor.supervise except [wrap]
+claim never uses wrap except [resume]
+claim never uses Journal.add except [clear_inspected, supervisor.supervise]
+
 // Fits a stepwise command into a window of time, and stops it only at safe points.
 data Options {
   window: Window,      // how long the command has, such as 45m or 1h30m
@@ -35,6 +41,23 @@ const not_started: u8 = 2
 
 // Begins where the journal left off, if there is one.
 fn resume(options: Options, signals: SignalQueue) -> u8 {
+  claim every wrap(_, _, _, _, _) returned code { result == code }
+  claim wrap called or result == 2 or result == 4
+
+  // An earlier run's unfinished section gives 4, and stays in the journal, until it's inspected.
+  claim every journal.open(_) returned found {
+    if found.1.sections.size > 0 and not options.inspected {
+      result == 4 and wrap never called and clear_inspected never called
+    }
+  }
+
+  // The run gets the options and the journal that were asked for.
+  claim before wrap(passed, kept, earlier, _, _) {
+    identical(passed, options)
+      and (kept is none) == (options.journal is none)
+      and every journal.open(_) returned found { identical(earlier, found.1) }
+  }
+
   stopwatch = Stopwatch.start()
   file = options.journal else return wrap(options, none, History {}, stopwatch, signals)
   opened = journal.open(file.path()) catch e {
@@ -53,9 +76,14 @@ fn resume(options: Options, signals: SignalQueue) -> u8 {
     return Outcome.needs_inspection.exit_code
   }
 
-  // This clears the sections that have been inspected.
-  log.add(Entry {}) catch e { return refuse("{e}") }
+  clear_inspected(edit log) catch e { return refuse("{e}") }
   wrap(options, log, history, stopwatch, signals)
+}
+
+fn clear_inspected(edit log: Journal) {
+  claim if succeeds { log.sections.size == 0 }
+
+  log.add(Entry {})
 }
 
 fn refuse(reason: LogLine) -> u8 { io.report(not_started, "safepoint: {reason}") }
@@ -68,6 +96,20 @@ fn wrap(
   signals: SignalQueue,
 ) -> u8 {
   proved require if log is some(file) { file.sections.size == 0 }
+
+  // The exit code is the run's outcome, so it's 4 if a section was left open or interrupted.
+  claim every supervisor.supervise(ended, _, _, _) returned _ {
+    result == outcome.of(ended).exit_code
+      and (result == 4) == (ended.sections.size > 0 or ended.interrupted.size > 0)
+  }
+
+  claim supervisor.supervise called or result == 2
+  claim after process.start(_, _, _) returned _ { supervisor.supervise called }
+  claim before supervisor.supervise(begun, kept, _, _) {
+    begun.window == options.window
+      and identical(begun.earlier, history.steps)
+      and (kept is none) == (old log is none)
+  }
 
   var run = Run.new(options.window, history.steps)
   child = process.start(options.program.setting(), options.arguments.texts(), log?.locked) catch e {
@@ -87,34 +129,10 @@ fn wrap(
 }
 
 fn main() -> u8 {
-  // The exit code is the run's outcome, so it's 4 if a section was left open or interrupted.
-  claim every supervisor.supervise(ended, _, _, _) returned _ {
-    result == outcome.of(ended).exit_code
-      and (result == 4) == (ended.sections.size > 0 or ended.interrupted.size > 0)
-  }
-
-  claim supervisor.supervise called or result == 2 or result == 4 or cli.read failed _
-  claim after process.start(_, _, _) returned _ { supervisor.supervise called }
-
-  // An earlier run's unfinished section gives 4 too, and stays in the journal, until it's
-  // inspected.
-  claim every cli.read<Options>(_, _, _, _, _) returned given {
-    every journal.open(_) returned opened {
-      if opened.1.sections.size > 0 and not given.inspected {
-        result == 4 and process.start never called and Journal.add never called
-      }
-    }
-  }
-
-  // The run gets the window and the journal that were asked for.
-  claim before supervisor.supervise(begun, log, _, _) {
-    any cli.read<Options>(_, _, _, _, _) returned given {
-      begun.window == given.window and (log is none) == (given.journal is none)
-    }
-  }
-
-  claim before supervisor.supervise(begun, _, _, _) {
-    every journal.open(_) returned opened { identical(begun.earlier, opened.1.steps) }
+  claim every resume(_, _) returned code { result == code }
+  claim resume called or cli.read failed _
+  claim before resume(passed, _) {
+    any cli.read<Options>(_, _, _, _, _) returned given { identical(passed, given) }
   }
 
   options = cli.read<Options>("safepoint") catch e { return cli.report(e) }
