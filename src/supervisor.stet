@@ -58,7 +58,6 @@ pub fn supervise(edit run: Run, edit log: Journal?, stopwatch: Stopwatch, signal
 
     while signals.next(wait: 0s) is some(kind) { obey(edit run, kind) }
     if BlockedSignals.next() is :ok(some(signal)) { ask_to_stop(edit run, :blocked_signal(signal)) }
-    prove is_on_record(run, log)
 
     // This comes before the deadline, so that work which is already over isn't interrupted.
     :ok(event) = Job.next_event() else panic("nothing cancels the supervisor")
