@@ -42,6 +42,14 @@ test "a step that was undone may be tried again, and only slows the pace if it o
   expect run.pace == Pace { estimated: 5m, taken: 10m } and run.completed.is_empty()
 }
 
+test "giving up on a step doesn't make room for one that wouldn't have fit" {
+  var run = run_after(["step a 1m 0s"])
+  expect say(edit run, 4m, "done a") == :ok
+  expect say(edit run, 4m, "step b 9m 1m") == :go and say(edit run, 15m, "undone b") == :ok
+  expect say(edit run, 15m, "step b 9m 1m") == :go and run.deadline() == 56m
+  expect say(edit run, 26m, "undone b") == :ok and say(edit run, 26m, "step b 9m 1m") == :stop
+}
+
 test "a completed step can be taken back" {
   var run = Run.new(1h)
   for line in ["step a 1m 1m", "done a", "step b 1m 1m", "done b", "undone b"] {
