@@ -32,3 +32,11 @@ pub spec fn allows_for(pace: Pace, estimate: Duration, micros: Int) -> Bool {
     and (pace.estimated == 0s
       or micros * pace.estimated.micros() >= estimate.micros() * pace.taken.micros())
 }
+
+// Whether `pace` stretches estimates at least as far as `previous` did.
+pub spec fn is_no_quicker(pace: Pace, previous: Pace) -> Bool {
+  not previous.is_behind()
+    or (pace.is_behind()
+      and pace.taken.micros() * previous.estimated.micros()
+        >= previous.taken.micros() * pace.estimated.micros())
+}

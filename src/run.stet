@@ -2,7 +2,7 @@
 // the system, and every `now` is the time since the window opened.
 import unix { SignalKind }
 import ./blocked { BlockedSignal }
-import ./pace { Pace, allows_for }
+import ./pace { Pace, allows_for, is_no_quicker }
 import ./protocol { Answer, NonNegative, Positive, Request, Step, Unreadable }
 
 pub type Progress = running | done(estimate: Duration, took: Duration) | skipped | undone | refused
@@ -277,6 +277,12 @@ pub fn Run.answer(edit self, request: Request, now: NonNegative) -> Answer {
       if took > allowed { has_added(@pace, old @pace, allowed, took) } else { @pace == old @pace }
     }
     else => @pace == old @pace
+  }
+
+  // Only finished work can show that the command is quicker than it seemed. That leaves out a total
+  // of 36,000 years, where a Duration stops growing.
+  claim if request is not :done(_) and @pace.taken.micros() < (1 << 60) {
+    is_no_quicker(@pace, old @pace)
   }
 
   // Each step goes on record in the order announced, until a mistake puts that order in doubt.
