@@ -23,7 +23,7 @@
 - The window opens when the wrapper starts. It counts time that the machine spends asleep, and
   ignores changes to the date.
 - The pace starts afresh in each run, so one bad night can't rule a step out for good. A step that
-  was undone counts toward it only if it took longer than its estimate and rollback time together.
+  was undone counts toward it only if it outlasted its corrected estimate and rollback time together.
 - An estimate has to be above zero. A rollback time of `0s` means that there's nothing to undo, so
   abandoning that step at a stop is clean. Abandoning any other without `undone` is a failure.
 - While a stop waits for a section to end, steps that fit and inner sections are still admitted.

@@ -73,7 +73,8 @@ them and the journal as it read it. They follow the five rules in [NOTES.md](NOT
   A new step that fits is admitted, unless the run is stopping or another step is running. None is
   admitted after one was refused.
 - Each finished step adds its estimate and its real time to the pace. So does an undone step that
-  overran, with its rollback time, and nothing else does.
+  outlasted its corrected estimate and rollback time together, and nothing else does. Only a finished
+  step can quicken the pace.
 - A correction never shortens an estimate, and stretches it no more than the pace calls for.
 - The deadline leaves just the running step's corrected rollback time. The wrapper never sets out to
   wait for the command past it, unless a stop has been requested.

@@ -267,14 +267,19 @@ pub fn Run.answer(edit self, request: Request, now: NonNegative) -> Answer {
   }
 
   // Each finished step adds its estimate and its real time to the pace. One that's undone counts
-  // only if it outlasted its estimate and rollback time together, and nothing else counts.
+  // only if it outlasted its corrected estimate and rollback time together, and nothing else
+  // counts.
   claim match (request, old @current) {
     (:done(name), some(current)) if name == current.step.name =>
       has_added(@pace, old @pace, current.step.estimate, now - current.started)
     (:undone(name), some(current)) if name == current.step.name => {
       allowed = current.step.estimate + current.step.rollback
       took = now - current.started
-      if took > allowed { has_added(@pace, old @pace, allowed, took) } else { @pace == old @pace }
+      if allows_for(old @pace, allowed, took.micros() - 1) {
+        has_added(@pace, old @pace, allowed, took)
+      } else {
+        @pace == old @pace
+      }
     }
     else => @pace == old @pace
   }
@@ -401,10 +406,12 @@ fn Run.finish_step(edit self, name: Str, now: NonNegative) -> Answer {
 fn Run.undo_step(edit self, name: Str, now: NonNegative) -> Answer {
   if @end_step(name) is some(current) {
     // How far it got isn't known, so its time only shows the pace if it's more than a whole step
-    // and its rollback should have taken.
+    // and its rollback should have taken at the pace so far.
     estimate = current.step.estimate + current.step.rollback
     took = now - current.started
-    if took > estimate { @pace.record(estimate, took) }
+    if @pace.correct(estimate) is some(expected) and took > expected {
+      @pace.record(estimate, took)
+    }
   } else if @completed.has(name) {
     @completed.retain(other => other != name)
   } else {
