@@ -58,6 +58,22 @@ proceed
 expect_exit 4
 [ -e survived ] || fail "it was killed inside the section"
 
+echo "nor can it by leaving the section before the wrapper has seen the death"
+job <<'END'
+say enter swap
+(pause; echo leave swap >&3; touch left; read -r _ <&4) &
+wait
+END
+start --window 1h ./job
+await_pause
+suspend_wrapper
+kill -s KILL "$(cat paused)"
+await_zombie "$(cat paused)"
+proceed
+eventually test -e left
+kill -s CONT $wrapper
+expect_exit 4
+
 echo "a rollback is waited for even if the shell above it dies at once"
 job <<'END'
 trap 'sleep 0.5; say undone a; exit 0' TERM
