@@ -1,0 +1,48 @@
+#!/bin/sh
+# A late wrapper finds the command's end and a `leave` together, and can't see which came first.
+set -eu
+. "$(dirname "$0")/helpers.sh"
+
+# Lets the job go from its pause to its end while the wrapper is suspended.
+end_unseen() {
+  rm -f journal ended left
+  start --window 1h --journal journal ./job
+  await_pause
+  suspend_wrapper
+  proceed
+  await_zombie "$(cat paused)"
+  touch ended
+}
+
+cat > survivor <<'END'
+for _ in $(seq 1200); do [ -e ended ] && break; sleep 0.05; done
+echo leave swap >&3
+echo $$ > left
+[ "$1" = exits ] || read -r _ <&4
+END
+
+# try_survivor ENDING LAUNCHER waits|exits
+try_survivor() {
+  echo "a section needs inspection after '$1', if a survivor under '$2' leaves it and $3"
+  echo "say enter swap; $2 sh survivor $3 & pause; $1" | job
+  end_unseen
+  eventually test -s left
+  if [ "$3" = exits ]; then await_zombie "$(cat left)"; fi
+  kill -s CONT $wrapper
+  expect_exit 4
+  start --window 1h --journal journal true
+  expect_exit 4
+}
+
+for ending in 'exit 0' 'exit 7' 'kill $$' 'kill -s KILL $$'; do
+  for launcher in env 'timeout 60' setsid; do try_survivor "$ending" "$launcher" waits; done
+done
+
+# After `exit 0`, this would look just like the case below.
+for ending in 'exit 7' 'kill $$' 'kill -s KILL $$'; do try_survivor "$ending" env exits; done
+
+echo "a command that leaves its section and exits with 0 needn't wait for the answer"
+echo 'say enter swap; pause; echo leave swap >&3' | job
+end_unseen
+kill -s CONT $wrapper
+expect_exit 0
