@@ -41,6 +41,8 @@
 - The command runs in a session of its own, so it can read standard input but can't open /dev/tty.
 - The run lasts until the command's whole process group has ended. A process that leaves the group,
   such as a daemon, is neither signaled nor waited for.
+- A `leave` that's still unread when the command ends counts as its own only if it exited with 0 and
+  left nothing running. Otherwise the section needs inspection.
 - If the wrapper is killed, the command gets no signal, and finds that its answers have ended. The
   journal stays locked until it exits. Descriptors 5 and 6 are held open for this.
 - A section is in the journal, on disk, before it's entered. If the journal can't be written, the run

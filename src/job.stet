@@ -6,7 +6,7 @@ import ./run { Exit }
 
 pub type Event =
   | line(List<u8>)  // The command sent this line.
-  | exited(Exit)    // Its own process ended, and all that it sent has been reported.
+  | exited(Exit)    // Its own process ended. No line that was sent later comes before this.
   | gone            // So has every other process in its group. This comes last.
 
 // The running command, with whatever it has started.

@@ -8,6 +8,7 @@ import tasks
 import unix { ProcessControl, SignalKind }
 import ./job { Event, Job }
 import ./protocol { Answer }
+import ./run { Exit }
 
 const read_bytes = 65_536
 
@@ -18,7 +19,9 @@ pub type Child {
   answers: Conn,
   received: List<u8> = [],
   lines: LineReader,
-  has_exited: Bool = false,
+  held_line: List<u8>? = none,  // has been read, and waits for the exit to be reported
+  exit: Exit? = none,
+  is_exit_reported: Bool = false,
 }
 
 type Group = Int where it > 1
@@ -107,27 +110,52 @@ pub Child is Job {
 }
 
 fn Child.poll(edit self) -> Event? {
-  if @buffered_line() is some(line) { return :line(line) }
+  // Look at the pipe first and for the exit second, so that a line which came after the command's
+  // death is never reported before it. That line could close the section that it died in.
+  if @held_line is none { @held_line = @read_line(to_end: false) }
+  if @exit is none and Exec.has_ended(@id) {
+    exit = @collect_exit()
 
-  // Look for the end first and at the pipe second, so that no line is reported after an end that
-  // it came before.
-  has_ended = if @has_exited { @is_group_gone() } else { Exec.has_ended(@id) }
-  while Net.read_some(@requests, edit @received, read_bytes) is :ok(count) and count > 0 {
-    if @buffered_line() is some(line) { return :line(line) }
-
-    // A line that never ends mustn't keep the supervisor from its deadline.
-    if not has_ended { return none }
+    // If it succeeded and nothing has outlived it, the lines that are waiting are its own.
+    has_last_word = exit is :exited(0) and Exec.adopted() is :ok([])
+    if not has_last_word { return @report_exit(exit) }
   }
 
-  if not has_ended { return none }
-  if @has_exited { return :gone }
+  if @held_line.take() is some(line) { return :line(line) }
+  exit = try @exit
+  if @is_exit_reported and not @is_group_gone() { return none }
 
-  @has_exited = true
-  match exec.wait_for_end(@id) {
-    :exited(code) => :exited(:exited(code))
-    :killed(number) => :exited(:killed(number))
+  // More may have been sent between that look at the pipe and the end.
+  if @read_line(to_end: true) is some(line) { return :line(line) }
+  if @is_exit_reported { :gone } else { @report_exit(exit) }
+}
+
+fn Child.collect_exit(edit self) -> Exit {
+  exit: Exit = match exec.wait_for_end(@id) {
+    :exited(code) => :exited(code)
+    :killed(number) => :killed(number)
     :gone | :timed_out => panic("the command has ended, and nothing else waits for it")
   }
+
+  @exit = exit
+  exit
+}
+
+fn Child.report_exit(edit self, exit: Exit) -> Event {
+  @is_exit_reported = true
+  :exited(exit)
+}
+
+// Never waits. It reads the pipe just once unless `to_end` is set, since a line that never ends
+// mustn't keep the supervisor from its deadline.
+fn Child.read_line(edit self, to_end: Bool) -> List<u8>? {
+  if @buffered_line() is some(line) { return line }
+  while Net.read_some(@requests, edit @received, read_bytes) is :ok(count) and count > 0 {
+    if @buffered_line() is some(line) { return line }
+    if not to_end { break }
+  }
+
+  none
 }
 
 // A last line with no newline isn't returned, since it may have been cut short.
