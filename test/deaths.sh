@@ -46,3 +46,19 @@ echo 'say enter swap; pause; echo leave swap >&3' | job
 end_unseen
 kill -s CONT $wrapper
 expect_exit 0
+
+# On one CPU, the survivor and the wrapper tend to run before the command has finished dying.
+echo "a survivor that leaves as soon as the command's files close doesn't hide its death"
+mkfifo lifeline
+cpu=$(sed -n 's/^Cpus_allowed_list:.\([0-9]*\).*/\1/p' /proc/self/status)
+job <<'END'
+say enter swap
+(read -r _ < lifeline; say leave swap) &
+exec 8> lifeline
+sleep 0.02; kill -s KILL $$
+END
+for _ in $(seq 30); do
+  taskset -c "$cpu" "$PROGRAM" --window 1h ./job 2> report &
+  wrapper=$!
+  expect_exit 4
+done
