@@ -7,6 +7,7 @@ import system { FsError }
 import tasks
 import unix { ProcessControl, SignalKind }
 import ./job { Event, Job }
+import ./procfs
 import ./protocol { Answer }
 import ./run { Exit }
 
@@ -113,6 +114,7 @@ fn Child.poll(edit self) -> Event? {
   // Look at the pipe first and for the exit second, so that a line which came after the command's
   // death is never reported before it. That line could close the section that it died in.
   if @held_line is none { @held_line = @read_line(to_end: false) }
+  if @is_leaving_as_it_dies() { return none }
   if @exit is none and Exec.has_ended(@id) {
     exit = @collect_exit()
 
@@ -128,6 +130,14 @@ fn Child.poll(edit self) -> Event? {
   // More may have been sent between that look at the pipe and the end.
   if @read_line(to_end: true) is some(line) { return :line(line) }
   if @is_exit_reported { :gone } else { @report_exit(exit) }
+}
+
+// A survivor can see the command's files close, and send a line, before the exit shows. That only
+// matters for a `leave`, so other lines are spared the look in /proc.
+fn Child.is_leaving_as_it_dies(self) -> Bool {
+  line = @held_line else return false
+  request = protocol.parse(line) catch _ { return false }
+  request is :leave(_) and @exit is none and procfs.stat(@group)?.is_dying == true
 }
 
 fn Child.collect_exit(edit self) -> Exit {
