@@ -29,6 +29,15 @@ expect_exit 3
 expect_answers go ok
 expect_report "undone: late"
 
+echo "so is one that runs under timeout, which makes a process group of its own"
+job <<'END'
+trap 'trap "" TERM; say undone late; exit 0' TERM
+say step late 1ms 59m57s; pause
+END
+start --window 1h sh -c 'timeout 20 ./job; exit $?'
+expect_exit 3
+expect_report "undone: late"
+
 echo "a section outlasts the window, and the overrun is reported"
 job <<'END'
 say enter swap; pause; touch swapped; say leave swap; sleep 30
