@@ -39,8 +39,8 @@
   and notices them within a second. Without /proc and coreutils 8.31 or later, it runs all the same,
   and those eight kill it.
 - The command runs in a session of its own, so it can read standard input but can't open /dev/tty.
-- The run lasts until the command's whole process group has ended. A process that leaves the group,
-  such as a daemon, is neither signaled nor waited for.
+- The run lasts until the command's whole session has ended, and a signal goes to every process
+  group in it. A process that leaves the session, such as a daemon, is neither signaled nor waited for.
 - A `leave` that's still unread when the command ends counts as its own only if it exited with 0 and
   left nothing running. Otherwise the section needs inspection.
 - If the wrapper is killed, the command gets no signal, and finds that its answers have ended. The

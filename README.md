@@ -52,8 +52,8 @@ if that's above 1. The step is admitted if their sum fits in what's left of the 
 ## Stopping
 A safe point is any time when no protected section is open.
 
-- **Ctrl-C, SIGTERM or SIGHUP** asks for a stop. At the first safe point, the command's process
-  group gets one SIGTERM. Asking again does no more.
+- **Ctrl-C, SIGTERM or SIGHUP** asks for a stop. At the first safe point, each of the command's
+  process groups gets one SIGTERM. Asking again does no more.
 - **The deadline** does the same, when all that's left is the running step's corrected rollback time.
 - **SIGUSR2 is the emergency override.** It sends SIGTERM at once, even inside a section, and a
   second one sends SIGKILL.

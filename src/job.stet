@@ -7,7 +7,7 @@ import ./run { Exit }
 pub type Event =
   | line(List<u8>)  // The command sent this line.
   | exited(Exit)    // Its own process ended. No line that was sent later comes before this.
-  | gone            // So has every other process in its group. This comes last.
+  | gone            // So has every other process in its session. This comes last.
 
 // The running command, with whatever it has started.
 pub port Job {
@@ -20,7 +20,8 @@ pub port Job {
   // Never waits, so it returns false if the pipe is full of answers that haven't been read.
   reply(answer: Answer) -> Bool
 
-  signal(kind: SignalKind) -> sent | failed(FsError)
+  // Doesn't wait for the signal to be handled, though finding the processes counts as a wait.
+  signal(kind: SignalKind) within forever -> sent | failed(FsError)
 }
 
 // Tells the operator what's happening as it happens.

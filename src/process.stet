@@ -15,7 +15,7 @@ const read_bytes = 65_536
 
 pub type Child {
   id: ChildId,
-  group: Group,
+  pid: Pid,  // also names its session and its first process group
   requests: Conn,
   answers: Conn,
   received: List<u8> = [],
@@ -25,7 +25,7 @@ pub type Child {
   is_exit_reported: Bool = false,
 }
 
-type Group = Int where it > 1
+type Pid = Int where it > 1
 
 pub data CannotStart { reason: Text }
 
@@ -62,8 +62,8 @@ pub fn start(program: Setting, arguments: [Text], locked: read io.File?) -> Chil
 
   Net.close(their_requests)
   Net.close(their_answers)
-  group = Group.of(Exec.pid(id)) else panic("a child has a pid until it's waited for")
-  Child { id, group, requests, answers, lines: LineReader.new(system.no_limit) }
+  pid = Pid.of(Exec.pid(id)) else panic("a child has a pid until it's waited for")
+  Child { id, pid, requests, answers, lines: LineReader.new(system.no_limit) }
 }
 
 fn share(file: io.File) -> Conn {
@@ -102,11 +102,20 @@ pub Child is Job {
   }
 
   fn signal(self, kind: SignalKind) -> Job.signal {
-    if ProcessControl.signal_group(@group, kind) is :failed(cause) { return :failed(cause) }
+    // They're all found first, so that a rollback which the signal sets off isn't signaled too.
+    var failure: FsError? = none, is_sent = false
+    for group in @groups() {
+      match ProcessControl.signal_group(group, kind) {
+        :done => is_sent = true
+        :failed(:missing) => {}
+        :failed(cause) => failure = cause
+      }
 
-    // A suspended process wouldn't act on it.
-    _ = ProcessControl.signal_group(@group, :cont)
-    :sent
+      // A suspended process wouldn't act on it.
+      _ = ProcessControl.signal_group(group, :cont)
+    }
+
+    if is_sent and failure is none { :sent } else { :failed(failure else :missing) }
   }
 }
 
@@ -125,7 +134,7 @@ fn Child.poll(edit self) -> Event? {
 
   if @held_line.take() is some(line) { return :line(line) }
   exit = try @exit
-  if @is_exit_reported and not @is_group_gone() { return none }
+  if @is_exit_reported and not @is_session_over() { return none }
 
   // More may have been sent between that look at the pipe and the end.
   if @read_line(to_end: true) is some(line) { return :line(line) }
@@ -137,7 +146,7 @@ fn Child.poll(edit self) -> Event? {
 fn Child.is_leaving_as_it_dies(self) -> Bool {
   line = @held_line else return false
   request = protocol.parse(line) catch _ { return false }
-  request is :leave(_) and @exit is none and procfs.stat(@group)?.is_dying == true
+  request is :leave(_) and @exit is none and procfs.stat(@pid)?.is_dying == true
 }
 
 fn Child.collect_exit(edit self) -> Exit {
@@ -177,10 +186,17 @@ fn Child.buffered_line(edit self) -> List<u8>? {
   if has_line { copy @lines.line() } else { none }
 }
 
+// The command's own process group, and then any that programs such as `timeout` have made in its
+// session. If /proc can't be listed, the first still has to be supervised.
+fn Child.groups(self) -> List<Pid> {
+  found = procfs.groups_in(@pid) catch _ { return [@pid] }
+  [@pid] + found.filter_map(group => if group == @pid { none } else { Pid.of(group) })
+}
+
 // SIGURG is ignored by default, so it can ask whether there's anyone to receive it.
-fn Child.is_group_gone(self) -> Bool {
+fn Child.is_session_over(self) -> Bool {
   reap_orphans()
-  ProcessControl.signal_group(@group, :urg) is :failed(:missing)
+  ProcessControl.signal_group(@pid, :urg) is :failed(:missing) and @groups() == [@pid]
 }
 
 fn reap_orphans() {

@@ -252,5 +252,6 @@ fn send(kind: SignalKind, why: Str) {
   match Job.signal(kind) {
     :sent => Notices.tell("sent {report.signal_name(kind)} {why}")
     :failed(cause) => Notices.tell("couldn't send {report.signal_name(kind)} {why}: {cause}")
+    :timed_out | :canceled | :malformed => panic("nothing cancels the supervisor")
   }
 }
