@@ -36,6 +36,11 @@ test "a torn last line is dropped" {
   expect history() == History { steps: Map.of_pairs([("b", :done)]) }
 }
 
+test "a step that the operator marks as undone needs no newline after it" {
+  io.save("journal", header + `{"done":"swap"}` + "\n" + `{"undone":"swap"}`)
+  expect history().steps["swap"] == :undone
+}
+
 test "any other file is refused, and left as it was" {
   contents = each("", "notes", `{"done":"a"}`)
   io.save("journal", contents)
