@@ -41,6 +41,27 @@ test "a step that the operator marks as undone needs no newline after it" {
   expect history().steps["swap"] == :undone
 }
 
+test "a last entry about a step means the same with or without its newline" (
+  entries: List<Entry>,
+  name: Text,
+  sections: List<Text>,
+) {
+  last = each(Entry { done: name, sections }, Entry { undone: name, sections })
+  contents = header + (entries + [last]).map(line_for).join("")
+  io.save("journal", contents)
+  expected = history()
+  io.save("journal", contents.trim_end())
+  expect history() == expected and io.read_text("journal") == contents
+}
+
+test "no part of an entry is taken for a whole one" (entry: Entry) {
+  line = line_for(entry).into_bytes()
+  for size in 0..line.size - 1 {
+    io.save("journal", concat([header, line[..size]]))
+    expect history() == History {} and io.read_text("journal") == header
+  }
+}
+
 test "any other file is refused, and left as it was" {
   contents = each("", "notes", `{"done":"a"}`)
   io.save("journal", contents)
