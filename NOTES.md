@@ -48,8 +48,8 @@
 - A section is in the journal, on disk, before it's entered. If the journal can't be written, the run
   stops at the next safe point and fails.
 - A journal knows steps only by name, so each migration needs its own. Between runs, the operator can
-  add a line such as `{"done":"swap"}` or `{"undone":"swap"}`. Like `--inspected`, that also clears
-  the need for an inspection.
+  add a line such as `{"done":"swap"}` or `{"undone":"swap"}`, with or without a last newline. Like
+  `--inspected`, that also clears the need for an inspection.
 - The order of steps comes from this run's announcements, and from when each first reached the
   journal. If the command adds, moves or passes over a step while the journal has one as undone, the
   report names two places to resume, "whichever comes first".

@@ -41,10 +41,12 @@ pub fn open(path: Path) -> (Journal, History) {
   contents = log.file.read_all()
   entries = contents.strip_prefix(header) else fail Damage.not_a_journal
 
-  // A crash may have left part of a line. The command never got an answer to that request.
+  // A crash may have left part of a line. The command never got an answer to that request. But a
+  // whole entry about a step may be the operator's, from an editor that adds no last newline.
   whole = if entries.find_last('\n') is some(at) { at + 1 } else { 0 }
-  history = replay(entries[..whole])
-  log.cut_to(header.size + whole)
+  keeps_rest = is_step_entry(entries[whole..])
+  history = replay(if keeps_rest { entries } else { entries[..whole] })
+  if keeps_rest { log.add("\n") } else { log.cut_to(header.size + whole) }
 
   // An earlier run may not have synced its last write, or its removal of one that failed. A power
   // cut mustn't change the history once this run has acted on it.
@@ -57,6 +59,11 @@ pub fn Journal.unlock(self) { set_lock(@locked, :unlock) }
 
 fn set_lock(file: io.File, mode: system.Lock) {
   if Disk.lock(file.handle, 0, 1, mode) is :failed(cause) { fail file.error(cause) }
+}
+
+fn is_step_entry(line: [u8]) -> Bool {
+  entry = json.decode_saved<Entry>(line) catch _ { return false }
+  entry.done is not none or entry.undone is not none
 }
 
 fn replay(lines: [u8]) -> History {
