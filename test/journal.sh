@@ -70,3 +70,16 @@ start --window 1h --journal fourth true
 expect_exit 0
 proceed
 eventually test -e daemon-ended
+
+echo "the command can't write to the journal through any descriptor that it's given"
+job <<'END'
+say step a 1m 0s; say done a
+for descriptor in 4 5 6 7 8 9; do (eval "echo progress >&$descriptor"); done
+exit 0
+END
+start --window 1h --journal fifth ./job
+expect_exit 0
+echo 'say step a 1m 0s' | job
+start --window 1h --journal fifth ./job
+expect_exit 0
+expect_answers skip
