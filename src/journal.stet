@@ -36,8 +36,7 @@ pub fn open(path: Path) -> (Journal, History) {
   }
 
   var log = io.open_appender(path, wait: 0s)
-  locked = io.open_to_write(path)
-  set_lock(locked, :exclusive)
+  locked = lock_for_command(path)
   contents = log.file.read_all()
   entries = contents.strip_prefix(header) else fail Damage.not_a_journal
 
@@ -52,6 +51,19 @@ pub fn open(path: Path) -> (Journal, History) {
   // cut mustn't change the history once this run has acted on it.
   log.sync()
   (Journal { log, locked, sections: history.sections }, history)
+}
+
+// The command mustn't be able to write through this file, and one that's only open to read can only
+// hold a shared lock. So an exclusive one first shows that no earlier command is still running. The
+// Appender keeps other runs out between the two.
+fn lock_for_command(path: Path) -> io.File {
+  trial = io.open_to_write(path)
+  set_lock(trial, :exclusive)
+  set_lock(trial, :unlock)
+
+  locked = io.open(path)
+  set_lock(locked, :shared)
+  locked
 }
 
 // Releases the lock even if a daemon that the command started has a copy of the file open.
