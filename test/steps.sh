@@ -8,6 +8,10 @@ echo input | "$PROGRAM" --window 1m sh -c 'cat; echo "$@"' sh --window 'a b' > o
 [ "$(cat output)" = "$(printf 'input\n--window a b')" ] || fail "the output was $(cat output)"
 expect_report "safepoint: finished"
 
+echo "it gets the other descriptors that the operator opened, as for <(...)"
+echo plan | "$PROGRAM" --window 1m cat /dev/fd/9 9<&0 < /dev/null > output 2> report || true
+[ "$(cat output)" = plan ] || fail "the output was '$(cat output)'"
+
 echo "a step that would fit by its own estimate is refused after a slow one"
 job <<'END'
 say step slow 10ms 0s; sleep 0.2; say done slow
