@@ -39,6 +39,7 @@
   and notices them within a second. Without /proc and coreutils 8.31 or later, it runs all the same,
   and those eight kill it.
 - The command runs in a session of its own, so it can read standard input but can't open /dev/tty.
+  It inherits the operator's descriptors, except for 3 to 5, and 6 if there's a journal.
 - The run lasts until the command's whole session has ended, and a signal goes to every process
   group in it. A process that leaves the session, such as a daemon, is neither signaled nor waited for.
 - A `leave` that's still unread when the command ends counts as its own only if it exited with 0 and

@@ -49,6 +49,7 @@ pub fn start(program: Setting, arguments: [Text], locked: read io.File?) -> Chil
     output: :inherit,
     error: :inherit,
     extra_fds,
+    passes_inherited_fds: true,
     // The terminal's Ctrl-C and hangup can't reach another session.
     group: :new_session,
   }
