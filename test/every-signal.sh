@@ -28,6 +28,15 @@ for number in 13 17 20 23 25 28 21 22 18; do kill -$number $wrapper; done
 proceed
 expect_exit 0
 
+# These need job control, since Linux drops them for the lone process group that `start` makes.
+for signal in TSTP TTIN TTOU; do
+  echo "SIG$signal doesn't suspend the wrapper past its deadline"
+  echo "kill -s $signal \$PPID; sleep 10; kill -s CONT \$PPID" | job
+  bash -c 'set -m; "$PROGRAM" --window 1s ./job 2> report & wait -f $!' || true
+  expect_report "command: killed by SIGTERM"
+  ! grep -q "time: [0-9][0-9]" report || fail "the stop was late"
+done
+
 echo "the command starts with no signal blocked"
 start --window 1h grep -q '^SigBlk:.0*$' /proc/self/status
 expect_exit 0
