@@ -32,8 +32,8 @@
   gets `stop` too, even one that would have been skipped. A last line with no newline is ignored.
 - The wrapper never sends SIGKILL by itself. It waits for a command that ignores SIGTERM.
 - Every other signal that can be caught and would end the wrapper is a stop request too, including
-  Ctrl-\, SIGUSR1 and SIGABRT. Ctrl-Z is ignored. SIGKILL, a real fault, and signals 32 and 33, which
-  the C library keeps for itself, end it with no report.
+  Ctrl-\, SIGUSR1 and SIGABRT. Ctrl-Z, SIGTTIN and SIGTTOU are ignored. SIGKILL, a real fault, and
+  signals 32 and 33, which the C library keeps for itself, end it with no report.
 - Stet can't catch SIGABRT, SIGTRAP, SIGSYS, SIGSTKFLT, SIGILL, SIGBUS, SIGFPE or SIGSEGV. So the
   wrapper first restarts itself under `env --block-signal`, with the same pid but no STET_ variables,
   and notices them within a second. Without /proc and coreutils 8.31 or later, it runs all the same,

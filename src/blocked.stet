@@ -3,7 +3,7 @@
 // fault still ends it, and the command starts with nothing blocked.
 import exec
 import io
-import unix { Process }
+import unix { Process, SignalKind }
 
 pub table BlockedSignal | number: Int {
   ill                   | 4
@@ -16,6 +16,14 @@ pub table BlockedSignal | number: Int {
   sys                   | 31
 }
 
+// These would suspend the wrapper in the background. They're blocked too, and then ignored.
+const suspending_signals: List<SignalKind> = [:ttin, :ttou]
+
+const blocked_numbers: List<Int> =
+  BlockedSignal.all.map(signal => signal.number) + suspending_signals.map(kind => Int(kind.number))
+
+const blocked_mask = blocked_numbers.sum(number => 1 << (number - 1))
+
 pub port BlockedSignals {
   // Doesn't wait for a signal, though reading /proc counts as a wait. One stays pending for good,
   // so each is only returned once.
@@ -25,7 +33,7 @@ pub port BlockedSignals {
 // Returns only if they're blocked already, or can't be on this machine.
 pub fn restart_with_signals_blocked() {
   own = own_status() else return
-  if signals_in(own, "SigBlk") == BlockedSignal.all { return }
+  if (mask_in(own, "SigBlk") & blocked_mask) == blocked_mask { return }
   :ok(program) = Process.program_path() else return
   if not can_block() { return }
 
@@ -36,15 +44,14 @@ pub fn restart_with_signals_blocked() {
 
 // There's no way back from a replacement, so this tries the machine's env on another program first.
 fn can_block() -> Bool {
-  mask = BlockedSignal.all.sum(signal => 1 << (signal.number - 1))
-  trial = blocking(["grep", "-q", "^SigBlk:.*{mask.hex(8)}$", "/proc/self/status"])
+  trial = blocking(["grep", "-q", "^SigBlk:.*{blocked_mask.hex(8)}$", "/proc/self/status"])
   :started(id) = exec.start_detached(trial, exec.Start {}) else return false
   exec.wait_for_end(id) is :exited(0)
 }
 
 // Without `nice`, which changes nothing here, env would take a path with an = in it for a variable.
 fn blocking(words: [Text]) -> exec.Command {
-  numbers = BlockedSignal.all.map(signal => "{signal.number}").join(",")
+  numbers = blocked_numbers.map(number => "{number}").join(",")
   prefix: List<Text> = ["--block-signal={numbers}", "nice", "-n", "0"]
   exec.any_program("env", prefix + words)
 }
@@ -54,14 +61,18 @@ fn own_status() -> Text? {
 }
 
 // Reads a line such as "SigBlk: 0000000000000020", whose lowest bit is signal 1.
-fn signals_in(status: Str, field: Str) -> List<BlockedSignal> {
+fn mask_in(status: Str, field: Str) -> Int {
   for line in status.lines() {
     digits = line.strip_prefix("{field}:") else continue
-    mask = digits.trim().last_bytes(8).parse_digits(16) else continue
-    return BlockedSignal.all.filter(signal => ((mask >> (signal.number - 1)) & 1) == 1)
+    if digits.trim().last_bytes(8).parse_digits(16) is some(mask) { return Int(mask) }
   }
 
-  []
+  0
+}
+
+fn signals_in(status: Str, field: Str) -> List<BlockedSignal> {
+  mask = mask_in(status, field)
+  BlockedSignal.all.filter(signal => ((mask >> (signal.number - 1)) & 1) == 1)
 }
 
 // Reading /proc for every request would slow a command that has many short steps.
