@@ -41,6 +41,12 @@ echo "the command starts with no signal blocked"
 start --window 1h grep -q '^SigBlk:.0*$' /proc/self/status
 expect_exit 0
 
+for setting in --ignore-signal=TERM --ignore-signal --block-signal; do
+  echo "a stop reaches the command if the wrapper was started with $setting"
+  env $setting "$PROGRAM" --window 1h sh -c 'kill $PPID; exec sleep 10' 2> report || true
+  expect_report "command: killed by SIGTERM"
+done
+
 echo "the restart keeps an odd path, the arguments and the environment"
 cp "$PROGRAM" 'safe=point x'
 KEPT=yes './safe=point x' --window 1h sh -c 'printf "%s|" "$KEPT" "$@"; kill -6 $PPID; exec sleep 30' \
