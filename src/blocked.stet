@@ -50,9 +50,11 @@ fn can_block() -> Bool {
 }
 
 // Without `nice`, which changes nothing here, env would take a path with an = in it for a variable.
+// SIGTERM is reset because the command would otherwise ignore it whenever the wrapper's caller
+// does.
 fn blocking(words: [Text]) -> exec.Command {
   numbers = blocked_numbers.map(number => "{number}").join(",")
-  prefix: List<Text> = ["--block-signal={numbers}", "nice", "-n", "0"]
+  prefix: List<Text> = ["--block-signal={numbers}", "--default-signal=TERM", "nice", "-n", "0"]
   exec.any_program("env", prefix + words)
 }
 

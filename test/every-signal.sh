@@ -56,7 +56,7 @@ expect_exit 3
 expect_report "stop: requested by SIGABRT"
 [ "$(cat output)" = "$(printf 'yes||a=b|\377|')" ] || fail "the output was $(cat output)"
 
-for ending in 'exit 125' 'shift; exec "$@"'; do
+for ending in 'exit 125' 'shift 2; exec "$@"'; do
   echo "it still runs if env can't block signals: $ending"
   printf '#!/bin/sh\n%s\n' "$ending" > env
   chmod +x env
