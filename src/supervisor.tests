@@ -39,6 +39,11 @@ test "a command that's idle when the window closes is stopped" {
   expect Job.received == ["60 term"] and run.stop_request == :deadline
 }
 
+test "a command that has already ended when the deadline is noticed has finished" {
+  run = play([:send("step a 10s 0s"), :send("done a"), :work(1m)])
+  expect Job.received == ["0 go", "0 ok"] and outcome.of(run) == :finished
+}
+
 const nested: List<Action> = [
   :send("enter outer"),
   :send("enter inner"),
