@@ -266,6 +266,20 @@ test "whatever the command and the operator do, the rules hold" (
   if has_journal { expect journal.open("journal").1.sections.size == to_inspect }
 }
 
+type Times = List<Seconds> where it.size <= 6
+
+test "a command that does all its work within the window finishes, unsignaled" (times: Times) {
+  var script = List<Action>(), left = 60
+  for at, seconds in times {
+    if seconds >= left { break }
+    script.append([:send("step s{at} {seconds}s 0s"), :work(seconds * 1s), :send("done s{at}")])
+    left -= seconds
+  }
+
+  script.push(:work(each(0, left - 1, left) * 1s))
+  expect outcome.of(play(script)) == :finished and Job.signal.calls.is_empty()
+}
+
 // Generated migrations of the steps a, b and c, over several nights with one journal. What the
 // operator is told is judged by what the command has really done.
 type Act =
