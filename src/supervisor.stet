@@ -63,7 +63,10 @@ pub fn supervise(edit run: Run, edit log: Journal?, stopwatch: Stopwatch, signal
     :ok(event) = Job.next_event() else panic("nothing cancels the supervisor")
     match event {
       some(:line(line)) => serve(edit run, edit log, line, stopwatch)
-      some(:exited(exit)) => run.record_exit(exit)
+      some(:exited(exit)) => {
+        run.record_exit(exit)
+        continue
+      }
       some(:gone) => return
       none => {}
     }

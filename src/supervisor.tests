@@ -1,3 +1,4 @@
+import sim
 import sockets { FakeSignals }
 import system { FakeDisk }
 import unix { FakeProcess }
@@ -40,6 +41,7 @@ test "a command that's idle when the window closes is stopped" {
 }
 
 test "a command that has already ended when the deadline is noticed has finished" {
+  sim.set_max_delay(0ms)  // Any delay would put the command's end after the window's.
   run = play([:send("step a 10s 0s"), :send("done a"), :work(1m)])
   expect Job.received == ["0 go", "0 ok"] and outcome.of(run) == :finished
 }
@@ -269,6 +271,7 @@ test "whatever the command and the operator do, the rules hold" (
 type Times = List<Seconds> where it.size <= 6
 
 test "a command that does all its work within the window finishes, unsignaled" (times: Times) {
+  sim.set_max_delay(0ms)  // Any delay would put the command's end after the window's.
   var script = List<Action>(), left = 60
   for at, seconds in times {
     if seconds >= left { break }
