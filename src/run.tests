@@ -59,6 +59,16 @@ test "a completed step can be taken back" {
   expect run.completed.keys() == ["a"] and run.steps["b"] == :undone
 }
 
+test "many steps can be taken back quickly" {
+  var run = Run.new(1h)
+  for i in 0..100_000 {
+    expect say(edit run, 0s, "step s{i} 1s 0s") == :go and say(edit run, 0s, "done s{i}") == :ok
+  }
+
+  for i in reverse 0..100_000 { expect say(edit run, 0s, "undone s{i}") == :ok }
+  expect run.completed.is_empty()
+}
+
 // Returns the mistake in the last of these lines.
 fn mistake_in(lines: [Str]) -> Mistake? {
   var run = Run.new(1h)
