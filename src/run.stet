@@ -413,7 +413,7 @@ fn Run.undo_step(edit self, name: Str, now: NonNegative) -> Answer {
       @pace.record(estimate, took)
     }
   } else if @completed.has(name) {
-    @completed.retain(other => other != name)
+    _ = @completed.swap_remove(name)
   } else {
     return @reject(:not_running(name))
   }
