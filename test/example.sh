@@ -28,3 +28,14 @@ expect_report "resume: after step swap"
 start --window 1h --journal journal "$example"
 expect_exit 0
 expect_report "skipped: 3 steps"
+
+echo "its functions get to the end of a long section after the wrapper has been killed"
+{
+  sed '/^step /d' "$example"
+  echo 'enter all; kill -s KILL $PPID'
+  echo 'for row in $(seq 50000); do enter row-$row; leave row-$row; done'
+  echo 'leave all; touch ended'
+} > long
+start --window 1h sh long
+expect_exit 137
+eventually test -e ended
