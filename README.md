@@ -44,6 +44,7 @@ streams stay its own. [example/migrate.sh](example/migrate.sh) has shell functio
 - At `stop` or SIGTERM, undo the step in progress, say `undone`, leave any sections and exit with 0.
 - If a section finishes a step, say `done` before `leave`, since a waiting stop comes at the `leave`.
   A step that was interrupted before its `done` is run again next time.
+- If the answers end, the wrapper has died. Send no more lines, since they'd fill the pipe and block.
 - Undo a step that's already done only inside a section, so that a crash can't leave it marked as done.
 
 Both of a step's times are multiplied by (time taken ÷ time estimated) over this run's steps so far,

@@ -2,8 +2,11 @@
 # A pretend migration, to run under safepoint and to copy from. Each `sleep` stands for real work.
 set -eu
 
-# Sends a request, and waits for its answer. If the wrapper has died, the answer is "gone".
+# Sends a request, and waits for its answer. If the wrapper has died, the answer is "gone", and no
+# more are sent, since they'd fill the pipe and block.
+answer=
 ask() {
+  if [ "$answer" = gone ]; then return; fi
   echo "$*" >&3
   read -r answer <&4 || answer=gone
 }
