@@ -121,6 +121,9 @@ pub Child is Job {
 }
 
 fn Child.poll(edit self) -> Event? {
+  // Looking at the command never stops it.
+  claim before ProcessControl.signal_group(_, kind) { kind is :urg }
+
   // Look at the pipe first and for the exit second, so that a line which came after the command's
   // death is never reported before it. That line could close the section that it died in.
   if @held_line is none { @held_line = @read_line(to_end: false) }

@@ -73,6 +73,7 @@ pub type Run {
   }
 
   claim every method { @window == old @window }
+  claim every method except [record_exit] { @exit == old @exit }
 
   // Neither a refusal nor a signal is ever forgotten.
   claim every method {
@@ -91,6 +92,14 @@ pub type Run {
   // Nothing clears the need for an inspection.
   claim every method {
     if old @interrupted.size > 0 { @interrupted == old @interrupted }
+  }
+
+  // Only a death or an override inside a section calls for one.
+  claim every method except [override, record_exit, note_interruption] {
+    @interrupted == old @interrupted
+  }
+  claim every method {
+    @interrupted == old @interrupted or @interrupted == old @sections
   }
 
   // Only the command's own requests open and close sections.
@@ -201,6 +210,7 @@ pub fn Run.override(edit self) -> SignalKind {
 }
 
 pub fn Run.record_exit(edit self, exit: Exit) {
+  claim @exit == exit
   claim if @sections.size > 0 { @interrupted.size > 0 }
 
   @exit = exit

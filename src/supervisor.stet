@@ -53,6 +53,10 @@ pub fn supervise(edit run: Run, edit log: Journal?, stopwatch: Stopwatch, signal
   claim after SignalQueue.next(_, _) returned some(received) { obey(kind: received) called }
   claim after BlockedSignals.next returned :ok(some(_)) { Run.request_stop called }
 
+  // Nor is a line or the command's exit.
+  claim after Job.next_event returned :ok(some(:line(_))) { serve called }
+  claim after Job.next_event returned :ok(some(:exited(how))) { Run.record_exit(exit: how) called }
+
   loop {
     invariant is_on_record(run, log)
 
@@ -119,8 +123,10 @@ fn serve(edit run: Run, edit log: Journal?, line: [u8], stopwatch: Stopwatch) {
   proved require is_on_record(run, log)
   claim is_on_record(run, log) and (log is none) == (old log is none)
 
-  // Permission only ever comes from the rules.
-  claim before Job.reply(answer) { answer is not :go or last Run.answer returned :go }
+  // Any answer but `stop` comes from the rules.
+  claim before Job.reply(answer) {
+    answer is :stop or (last Run.answer returned given and given == answer)
+  }
 
   // They're given the line's request, and a reading of the clock that was taken for it.
   claim before Run.answer(_, asked, now) {
@@ -207,6 +213,7 @@ fn reply(edit run: Run, log: Journal?, answer: Answer) {
 // Acts on a signal that the wrapper has received.
 fn obey(edit run: Run, kind: SignalKind) {
   claim before override(_) { kind is :usr2 }
+  claim if kind is :usr2 { Job.signal called }
   claim kind is :chld | :cont | :urg | :winch | :tstp or run.stop_request is not none
 
   match kind {
