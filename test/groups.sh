@@ -21,6 +21,7 @@ do
   echo "it's stopped after its section, and its rollback is waited for: $command"
   job <<'END'
 trap 'trap "" TERM; sleep 0.2; say undone a; exit 0' TERM
+sleep 0.5  # A shell that doesn't wait has to exit before the section, or it would need inspection.
 say step a 1m 1m; say enter swap; pause; say leave swap; sleep 30
 END
   start --window 1h bash -c "$command"

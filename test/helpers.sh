@@ -20,8 +20,9 @@ say() {
 }
 
 pause() {
+  ticks=$(seq 1200)  # This comes first, or a prompt signal could cut it short.
   echo $$ > paused
-  for _ in $(seq 1200); do
+  for _ in $ticks; do
     if [ -e proceed ]; then return; fi
     sleep 0.05
   done
