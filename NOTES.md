@@ -10,6 +10,14 @@
   inside one step.
 - **Has a run finished if it never announces a step that an earlier run undid?** It has here, since
   the step may have been dropped from the migration. A run that itself leaves a step undone hasn't.
+- **Has a run finished if a stop comes just after its last step?** It hasn't here: it exits with 3,
+  and the next run skips everything. The wrapper can't know that a step was the last, unless the
+  protocol gains a line to say so.
+- **Should a line that the operator adds to the journal clear an inspection?** It does here, even if
+  it's about another step. The alternative is that only `--inspected` does.
+- **Should a section survive a broken output pipe?** It doesn't here: Ctrl-C on `safepoint … | tee`
+  ends `tee`, and SIGPIPE can then kill the command, which is reported for inspection. The wrapper
+  could relay the output, but the command would then lose its terminal.
 
 ## Rules that must always hold
 1. No step starts unless there's time left to finish it and then undo it, at the pace so far.
@@ -36,8 +44,9 @@
   signals 32 and 33, which the C library keeps for itself, end it with no report.
 - Stet can't catch SIGABRT, SIGTRAP, SIGSYS, SIGSTKFLT, SIGILL, SIGBUS, SIGFPE or SIGSEGV. So the
   wrapper first restarts itself under `env --block-signal`, with the same pid but no STET_ variables,
-  and notices them within a second. Without /proc and coreutils 8.31 or later, it runs all the same,
-  and those eight kill it.
+  and notices them within a second. Without coreutils 8.31 or later, it runs all the same. Those eight
+  then kill it, SIGTTIN and SIGTTOU suspend it, and the command ignores SIGTERM if the caller does.
+- It needs /proc.
 - The command runs in a session of its own, so it can read standard input but can't open /dev/tty.
   It inherits the operator's descriptors, except for 3 to 5, and 6 if there's a journal.
 - The run lasts until the command's whole session has ended, and a signal goes to every process

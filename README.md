@@ -21,11 +21,13 @@ Run it again in the next window, and the journal has it skip what's done:
 
 | Exit code | Meaning |
 |-|-|
-| 0 | Finished. If it overran the window, the report says by how much. |
+| 0 | Finished. |
 | 1 | The command failed, broke the protocol or left a step half done, or the journal couldn't be written. |
 | 2 | The command wasn't started. |
 | 3 | Stopped at a safe point, and can be resumed. |
 | 4 | **Needs inspection:** the command ended, or was overridden, inside a protected section. With a journal, nothing runs again until you pass `--inspected`. |
+
+If the run overran the window, the report says by how much.
 
 ## Writing a command
 It writes one line to descriptor 3, and waits for a one-line answer on descriptor 4. Its standard
@@ -85,11 +87,13 @@ Only tested: reading requests and the clock, and waking on time.
 **2. Only the override interrupts a section.**
 - A section stays open until the command leaves it. While one is open, only the handling of SIGUSR2
   sends a stop signal. Once the command has been signaled, it's let into no new section.
+- The wrapper tries to send a signal for each SIGUSR2 that it reads.
 
 Only tested: which processes get the signal, and that the terminal's signals don't reach the command.
 
 **3. A stop isn't forgotten.**
-- A stop request is never withdrawn, and no step or section starts at a safe point after it.
+- Once the wrapper has read a stop request, it's never withdrawn, and no step or section starts at a
+  safe point. One that arrives while a line is being answered is read after that answer.
 - At a safe point, the wrapper tries to send a waiting stop before it answers anything, including the
   last `leave`, and before it waits for the command again.
 
@@ -103,9 +107,9 @@ Only tested: that each signal reaches the wrapper, and that its own reaches the 
 - If the journal has an unfinished section, then without `--inspected` the wrapper exits with 4,
   doesn't start the command and adds no entry.
 
-Only tested: noticing the command's end, the report's words, and that the journal reads back as it
-was written, after a kill, a disk failure or a power cut. Nothing is proved of the exit code if the
-wrapper panics.
+Only tested: noticing the command's end, and doing so before a `leave` from a process that outlived
+it; the report's words; and that the journal reads back as it was written, after a kill, a disk
+failure or a power cut. Nothing is proved of the exit code if the wrapper panics.
 
 **5. Unfinished work isn't passed over.**
 - A step is complete only if the journal has it as done, or its own `done` was accepted while it was
@@ -119,5 +123,6 @@ wrapper panics.
 
 Only tested: the report's words, reading the journal, and that those orders match the command's own,
 on generated migrations that span several runs. The wrapper knows nothing of a step that's in neither.
+It's also only tested that a command which does all its work in time gets exit code 0.
 
 The scripts in test/ try real processes, pipes and signals on the built program.
