@@ -69,6 +69,7 @@ pub fn supervise(edit run: Run, edit log: Journal?, stopwatch: Stopwatch, signal
       some(:line(line)) => serve(edit run, edit log, line, stopwatch)
       some(:exited(exit)) => {
         run.record_exit(exit)
+        prove is_on_record(run, log)
         continue
       }
       some(:gone) => return
