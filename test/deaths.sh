@@ -62,3 +62,30 @@ for _ in $(seq 30); do
   wrapper=$!
   expect_exit 4
 done
+
+for ending in 'os._exit(0)' 'start_threads(); os.kill(os.getpid(), 9)'; do
+  echo "nor does one that doesn't wait for its answer, after $ending"
+  cat > die.py <<END
+import os, threading, time
+def start_threads():
+    for _ in range(8):
+        threading.Thread(target=time.sleep, args=(9,), daemon=True).start()
+    time.sleep(0.005)
+os.write(3, b"enter s\n")
+print(os.read(4, 99).decode(), end="", flush=True)
+r, w = os.pipe()
+if os.fork() == 0:
+    os.close(w)
+    os.read(r, 1)
+    os.write(3, b"leave s\n")
+    os._exit(0)
+os.close(r)
+$ending
+END
+  for _ in $(seq 100); do
+    start --window 1m python3 -S die.py
+    expect_exit 4
+    expect_report "inspect: protected section s was cut short"
+    [ "$(cat output)" = go ] || fail "the output was $(cat output)"
+  done
+done
