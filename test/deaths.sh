@@ -36,10 +36,25 @@ try_survivor() {
 
 for ending in 'exit 0' 'exit 7' 'kill $$' 'kill -s KILL $$'; do
   for launcher in env 'timeout 60' setsid; do try_survivor "$ending" "$launcher" waits; done
+  try_survivor "$ending" env exits
+
+  echo "so does one whose \`enter\` and \`leave\` are both unread at '$ending'"
+  echo "sh survivor waits & pause; echo enter swap >&3; $ending" | job
+  end_unseen
+  eventually test -s left
+  kill -s CONT $wrapper
+  expect_exit 4
 done
 
-# After `exit 0`, this would look just like the case below.
-for ending in 'exit 7' 'kill $$' 'kill -s KILL $$'; do try_survivor "$ending" env exits; done
+echo "a survivor may have a section of its own, even if the wrapper is late"
+job <<'END'
+(until [ -e ended ]; do sleep 0.05; done; echo enter swap >&3; touch left; read -r _ <&4; say leave swap) &
+pause
+END
+end_unseen
+eventually test -e left
+kill -s CONT $wrapper
+expect_exit 0
 
 echo "a command that leaves its section and exits with 0 needn't wait for the answer"
 echo 'say enter swap; pause; echo leave swap >&3' | job
