@@ -51,8 +51,9 @@
   It inherits the operator's descriptors, except for 3 to 5, and 6 if there's a journal.
 - The run lasts until the command's whole session has ended, and a signal goes to every process
   group in it. A process that leaves the session, such as a daemon, is neither signaled nor waited for.
-- A `leave` that's still unread when the command ends counts as its own only if it exited with 0 and
-  left nothing running. Otherwise the section needs inspection.
+- A `leave` counts only if the command is seen alive after the line has been read, or the section was
+  begun by a process that had already outlived it. The command is alive while any of its threads
+  works on, and dead from when a signal kills it. If /proc hides it, only its exit shows that.
 - If the wrapper is killed, the command gets no signal, and finds that its answers have ended. The
   journal stays locked until it exits. Descriptors 5 and 6 are held open for this.
 - A section is in the journal, on disk, before it's entered. If the journal can't be written, the run

@@ -46,6 +46,8 @@ streams stay its own. [example/migrate.sh](example/migrate.sh) has shell functio
 - At `stop` or SIGTERM, undo the step in progress, say `undone`, leave any sections and exit with 0.
 - If a section finishes a step, say `done` before `leave`, since a waiting stop comes at the `leave`.
   A step that was interrupted before its `done` is run again next time.
+- Wait for the answer to `leave`. One that can't be told to have come before the command's end doesn't
+  count, so a command that exits without awaiting that answer may need inspection.
 - If the answers end, the wrapper has died. Send no more lines, since they'd fill the pipe and block.
 - Undo a step that's already done only inside a section, so that a crash can't leave it marked as done.
 

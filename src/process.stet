@@ -12,6 +12,7 @@ import ./protocol { Answer }
 import ./run { Exit }
 
 const read_bytes = 65_536
+const look_interval = 10ms
 
 pub type Child {
   id: ChildId,
@@ -20,9 +21,8 @@ pub type Child {
   answers: Conn,
   received: List<u8> = [],
   lines: LineReader,
-  held_line: List<u8>? = none,  // has been read, and waits for the exit to be reported
-  exit: Exit? = none,
-  is_exit_reported: Bool = false,
+  events: Deque<Event> = Deque(),  // are known, and have yet to be reported
+  has_exited: Bool = false,
 }
 
 type Pid = Int where it > 1
@@ -88,6 +88,12 @@ pub Child is Job {
   fn wait(edit self) -> Job.wait {
     reap_orphans()
 
+    // A `leave` is being held back. No signal comes if the command turns out to be alive.
+    if not @events.is_empty() {
+      _ = tasks.sleep(look_interval)
+      return :woke
+    }
+
     match Net.read(@requests, edit @received, read_bytes) {
       // Once the command has closed the pipe, only a signal or the time can bring news.
       :closed | :malformed => _ = tasks.sleep(forever)
@@ -124,49 +130,44 @@ fn Child.poll(edit self) -> Event? {
   // Looking at the command never stops it.
   claim before ProcessControl.signal_group(_, kind) { kind is :urg }
 
-  // Look at the pipe first and for the exit second, so that a line which came after the command's
-  // death is never reported before it. That line could close the section that it died in.
-  if @held_line is none { @held_line = @read_line(to_end: false) }
-  if @is_leaving_as_it_dies() { return none }
-  if @exit is none and Exec.has_ended(@id) {
-    exit = @collect_exit()
-
-    // If it succeeded and nothing has outlived it, the lines that are waiting are its own.
-    has_last_word = exit is :exited(0) and Exec.adopted() is :ok([])
-    if not has_last_word { return @report_exit(exit) }
+  if @events.is_empty() and @read_line(to_end: false) is some(line) {
+    @events.push_back(:line(line))
   }
 
-  if @held_line.take() is some(line) { return :line(line) }
-  exit = try @exit
-  if @is_exit_reported and not @is_session_over() { return none }
+  // A `leave` only comes before the exit if the command is seen alive after it's been read. Until
+  // either is seen, it's held back. Other lines are spared the look in /proc.
+  if not @has_exited {
+    is_in_doubt = @events.first() is some(event) and is_leave(event) and procfs.is_dying(@pid)
+    if Exec.has_ended(@id) { @queue_exit() } else if is_in_doubt { return none }
+  }
+
+  if @events.pop_front() is some(event) { return event }
+  if not @has_exited or not @is_session_over() { return none }
 
   // More may have been sent between that look at the pipe and the end.
-  if @read_line(to_end: true) is some(line) { return :line(line) }
-  if @is_exit_reported { :gone } else { @report_exit(exit) }
+  if @read_line(to_end: true) is some(line) { :line(line) } else { :gone }
 }
 
-// A survivor can see the command's files close, and send a line, before the exit shows. That only
-// matters for a `leave`, so other lines are spared the look in /proc.
-fn Child.is_leaving_as_it_dies(self) -> Bool {
-  line = @held_line else return false
-  request = protocol.parse(line) catch _ { return false }
-  request is :leave(_) and @exit is none and procfs.stat(@pid)?.is_dying == true
-}
-
-fn Child.collect_exit(edit self) -> Exit {
+// A `leave` that's waiting may have come after the death, so the exit goes just before the first
+// one, where it finds that section open. If there's none, any `enter` is a survivor's own.
+fn Child.queue_exit(edit self) {
   exit: Exit = match exec.wait_for_end(@id) {
     :exited(code) => :exited(code)
     :killed(number) => :killed(number)
     :gone | :timed_out => panic("the command has ended, and nothing else waits for it")
   }
 
-  @exit = exit
-  exit
+  @has_exited = true
+  @received.reserve(read_bytes)
+  _ = Net.read_some(@requests, edit @received, read_bytes)
+  while @buffered_line() is some(line) { @events.push_back(:line(line)) }
+  @events.insert(@events.map(is_leave).find(true) else 0, :exited(exit))
 }
 
-fn Child.report_exit(edit self, exit: Exit) -> Event {
-  @is_exit_reported = true
-  :exited(exit)
+fn is_leave(event: Event) -> Bool {
+  :line(line) = event else return false
+  request = protocol.parse(line) catch _ { return false }
+  request is :leave(_)
 }
 
 // Never waits. It reads the pipe just once unless `to_end` is set, since a line that never ends

@@ -1,16 +1,27 @@
-fn line_for(name: [u8], state: Str, flags: Int) -> List<u8> {
-  concat(["5761 (", name, ") {state} 4973 4972 2101 0 -1 {flags} 102 0 0 0 0 0 0 0 20 0 1 0\n"])
+fn line_for(name: [u8], state: Str, flags: Int, pending: Int = 0, exit: Int = 0) -> List<u8> {
+  rest = "{flags} {"0 ".repeat(21)}{pending} {"0 ".repeat(20)}{exit}\n"
+  concat(["5761 (", name, ") {state} 4973 4972 2101 0 -1 {rest}"])
 }
 
 test "a name can't pass for the fields after it" {
   expect parse_stat(line_for(each("tail", "a) R 1 2 3 4 5 6 (\n"), "S", 0))
-    == Stat { group: 4972, session: 2101, is_dying: false }
+    == Stat { group: 4972, session: 2101, is_exiting: false, is_killed: false }
 }
 
-test "a process is dying from when it begins to exit until it's a zombie" (name: List<u8>) {
-  expect parse_stat(line_for(name, "S", 4_194_304))?.is_dying == false
-  expect parse_stat(line_for(name, "R", 4_195_340))?.is_dying == true
-  expect parse_stat(line_for(name, "Z", 4_228_108))?.is_dying == false
+test "a thread is exiting from when it begins to, and stays so as a zombie" (name: List<u8>) {
+  expect parse_stat(line_for(name, "S", 4_194_304))?.is_exiting == false
+  expect parse_stat(line_for(name, "R", 4_195_340))?.is_exiting == true
+  expect parse_stat(line_for(name, "Z", 4_228_108))?.is_exiting == true
+}
+
+fn is_killed(flags: Int, pending: Int, exit: Int) -> Bool? {
+  parse_stat(line_for("sh", "R", flags, pending, exit))?.is_killed
+}
+
+test "a process is killed from when the signal is sent, and not if it's only suspended" {
+  expect is_killed(0, 256, 0) == true and is_killed(0x400, 0, 0) == true
+  expect is_killed(0, 0, each(9, 15, 128 + 6)) == true
+  expect is_killed(0x4, each(0, 2), each(0, 19, 20, 7 << 8)) == false
 }
 
 test "a line that's cut short describes no process" {

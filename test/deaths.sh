@@ -56,10 +56,18 @@ eventually test -e left
 kill -s CONT $wrapper
 expect_exit 0
 
-echo "a command that leaves its section and exits with 0 needn't wait for the answer"
+echo "the command's own \`leave\` looks just the same, if it exits without waiting for the answer"
 echo 'say enter swap; pause; echo leave swap >&3' | job
 end_unseen
 kill -s CONT $wrapper
+expect_exit 4
+
+echo "a command that's only suspended is alive"
+echo 'say enter swap; (pause; say leave swap; kill -s CONT $$) & kill -s STOP $$; wait' | job
+start --window 1h ./job
+await_pause
+eventually grep -q '^State:.T' "/proc/$(cat paused)/status"
+proceed
 expect_exit 0
 
 # On one CPU, the survivor and the wrapper tend to run before the command has finished dying.

@@ -56,6 +56,7 @@ expect_report "overrun: "
 echo "a line may arrive in pieces, or with others"
 job <<'END'
 printf 'step a 1' >&3; sleep 0.1; printf 'm 0s\r\nenter b\nleave b\ndone a\n' >&3
+for request in step enter leave; do read -r _ <&4; done
 END
 start --window 1h ./job
 expect_exit 0
