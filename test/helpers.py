@@ -3,6 +3,7 @@ import concurrent.futures, os, pty, select, socket, subprocess, sys, tempfile, t
 
 PROGRAM = os.environ["PROGRAM"]
 LOST = "\n  output: some of the command's output was lost\n"
+PLACES = ["pipe", "named pipe", "socket", "terminal"]
 
 # What a job can call, as in helpers.sh.
 PRELUDE = """

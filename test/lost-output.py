@@ -1,9 +1,9 @@
 #!/usr/bin/env python3
 # Losing the terminal, or the reader of the output, never interrupts a section.
-import os, signal, sys
+import itertools, os, signal, sys
 
 sys.dont_write_bytecode = True
-from helpers import LOST, PROGRAM, eventually, read_until, run_all
+from helpers import LOST, PLACES, PROGRAM, eventually, read_until, run_all
 
 EXAMPLE = os.path.join(os.path.dirname(os.path.abspath(__file__)), "../example/migrate.sh")
 MIGRATE = [PROGRAM, "--window", "1m", "--journal", "journal", EXAMPLE]
@@ -41,8 +41,42 @@ def the_example_outlasts_head(case):
     assert LOST in case.read("report")
 
 
+STREAMS = [["stdout"], ["stderr"], ["stdout", "stderr"]]
+WRITES = "echo out; echo err >&2; head -c 3000000 /dev/zero; head -c 3000000 /dev/zero >&2"
+
+
+def a_section_is_finished(case, place, streams, lost_when):
+    reader, writer = case.place(place)
+    if lost_when == "before the start":
+        os.close(reader)
+    job = f"say enter s; pause; {WRITES}; sleep 0.5; touch swapped; say leave s; sleep 60"
+    case.start(job, **{stream: writer for stream in streams})
+    case.await_file("paused")
+    if lost_when == "during a write":
+        case.proceed()
+        read_until(reader, b"\n")
+    if lost_when != "before the start":
+        os.close(reader)
+    case.proceed()
+    case.expect_exit(3)
+    assert case.has("swapped")
+    assert "stderr" in streams or LOST in case.read("report")
+
+
+def a_section_is_finished_without_the_wrapper(case, place, streams):
+    reader, writer = case.place(place)
+    case.start(f"say enter s; pause; {WRITES}; touch swapped", **{stream: writer for stream in streams})
+    case.await_file("paused")
+    os.killpg(case.wrapper.pid, signal.SIGKILL)
+    os.close(reader)
+    case.proceed()
+    case.await_file("swapped")
+
+
 run_all([
     (the_example_outlasts_its_terminal,),
     (the_example_outlasts_ctrl_c_under_tee,),
     (the_example_outlasts_head,),
+    *itertools.product([a_section_is_finished], PLACES, STREAMS, ["before the start", "in a pause", "during a write"]),
+    *itertools.product([a_section_is_finished_without_the_wrapper], PLACES, STREAMS),
 ])
