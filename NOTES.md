@@ -15,9 +15,10 @@
   protocol gains a line to say so.
 - **Should a line that the operator adds to the journal clear an inspection?** It does here, even if
   it's about another step. The alternative is that only `--inspected` does.
-- **Should a section survive a broken output pipe?** It doesn't here: Ctrl-C on `safepoint … | tee`
-  ends `tee`, and SIGPIPE can then kill the command, which is reported for inspection. The wrapper
-  could relay the output, but the command would then lose its terminal.
+- **Should the report wait for a stalled reader of standard output, if it goes somewhere else?** All
+  output has to come before the report, but a stalled reader mustn't hold up a stop. Here it waits
+  until a stop has been asked for or the window has closed, and then for 2s more. After that a
+  notice says that the rest will follow, and the report can't say whether it does.
 
 ## Rules that must always hold
 1. No step starts unless there's time left to finish it and then undo it, at the pace so far.
@@ -26,6 +27,7 @@
 3. A stop that had to wait isn't forgotten. It takes effect at the first safe point.
 4. If the command dies inside a protected section, I'm told to inspect it, whatever its exit code.
 5. I'm never told that unfinished work is done, or to resume beyond it.
+6. Losing my terminal, or the reader of the output, never interrupts a protected section.
 
 ## Other rules that a user would notice
 - The window opens when the wrapper starts. It counts time that the machine spends asleep, and
@@ -64,4 +66,7 @@
 - The order of steps comes from this run's announcements, and from when each first reached the
   journal. If the command adds, moves or passes over a step while the journal has one as undone, the
   report names two places to resume, "whichever comes first".
-- Notices during the run are dropped if standard error is full. The final report waits for room.
+- Notices during the run are dropped if standard error is full, and may overtake the command's
+  output. The final report waits for room. Its time is the command's, without any wait for a reader.
+- A relay lasts for as long as anything, such as a daemon, keeps its stream open. If one can't be
+  started, nor is the command.

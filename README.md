@@ -31,7 +31,7 @@ If the run overran the window, the report says by how much.
 
 ## Writing a command
 It writes one line to descriptor 3, and waits for a one-line answer on descriptor 4. Its standard
-streams stay its own. [example/migrate.sh](example/migrate.sh) has shell functions to copy.
+input stays its own. [example/migrate.sh](example/migrate.sh) has shell functions to copy.
 
 | It sends | Answer | Meaning |
 |-|-|-|
@@ -66,8 +66,17 @@ A safe point is any time when no protected section is open.
 Other signals that would end the wrapper ask for a stop too. For SIGABRT and a few more, that needs
 `env` from coreutils 8.31 or later ([NOTES.md](NOTES.md) lists them).
 
-Ctrl-C also ends a `tee` that the command writes to, and a broken pipe can kill the command anywhere.
-So send its output to a file, or use `tee -i`.
+## Output
+If your terminal closes, or the reader of a pipe goes away as `tee` does at Ctrl-C, the command's
+writes go on succeeding, and what can't be delivered is dropped.
+
+For that, output to anything but a plain file or /dev/null passes through a pipe to a relay, which
+`ps` shows as `/proc/self/exe --relay`. **So the command has no terminal on standard output or
+standard error.** It may leave out colors, or hold its lines back until it flushes them, which
+`stdbuf -oL` or `python3 -u` prevents.
+
+The output arrives in order, and before the report. A stalled reader can hold up the command, but
+not a deadline, a stop or an override. If the wrapper is killed, the output still flows.
 
 ## What's proved
 The proofs are about the wrapper's decisions, given the clock's readings, the requests as it parsed

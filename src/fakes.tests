@@ -4,6 +4,7 @@ import unix { SignalKind }
 import ./blocked { BlockedSignal, BlockedSignals }
 import ./job { Event, Job, Notices }
 import ./protocol { Answer }
+import ./relay { Stream }
 import ./run { Exit }
 
 pub type Action = send(Text) | work(Duration) | exit(Exit)
@@ -12,6 +13,7 @@ pub shared type FakeJob {
   pub script: List<Action> = [],
   pub on_term: List<Action>? = none,  // replaces the script at SIGTERM, which otherwise kills it
   pub is_deaf: Bool = false,
+  pub stalled_until: Map<Stream, Duration> = Map(),  // when a stream's reader takes what's left
   // What it was sent, each with its time in whole seconds, as in "60 go" or "90 term".
   pub received: List<Text> = [],
   pub unanswered_at_signal: Bool = false,
@@ -72,6 +74,14 @@ pub FakeJob is Job {
     }
 
     :sent
+  }
+
+  fn flush(self, stream: Stream) -> Job.flush {
+    if @stalled_until.get(stream) is some(time) and Clock.monotonic() < @started + time {
+      Sim.delay((@started + time - Clock.monotonic()).round_up(1ms).ms())
+    }
+
+    :flushed
   }
 }
 

@@ -2,6 +2,7 @@
 import system { FsError }
 import unix { SignalKind }
 import ./protocol { Answer }
+import ./relay { Stream }
 import ./run { Exit }
 
 pub type Event =
@@ -22,6 +23,10 @@ pub port Job {
 
   // Doesn't wait for the signal to be handled, though finding the processes counts as a wait.
   signal(kind: SignalKind) within forever -> sent | failed(FsError)
+
+  // Once it's gone, waits until what it wrote has been delivered or dropped. If both streams go to
+  // one place, that counts as :error.
+  flush(stream: Stream) within forever -> flushed
 }
 
 // Tells the operator what's happening as it happens.

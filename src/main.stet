@@ -9,6 +9,7 @@ import ./journal { Damage, Entry, History, Journal }
 import ./notices { StandardError }
 import ./outcome { Outcome }
 import ./process
+import ./relay
 import ./report
 import ./run { Run }
 import ./supervisor { Stopwatch }
@@ -121,23 +122,26 @@ fn wrap(
 
   with Job = take child, Notices = StandardError.open(), BlockedSignals = PendingSignals.new() {
     supervisor.supervise(edit run, edit log, stopwatch, signals)
+    elapsed = stopwatch.elapsed()
+    if log is some(file) {
+      file.unlock() catch e { Log.line("safepoint: {e}") }
+    }
+
+    supervisor.await_output(run, stopwatch, signals)
+    io.print_error(report.text(run, elapsed))
   }
 
-  if log is some(file) {
-    file.unlock() catch e { Log.line("safepoint: {e}") }
-  }
-
-  io.print_error(report.text(run, stopwatch.elapsed()))
   outcome.of(run).exit_code
 }
 
 fn main() -> u8 {
   claim every resume(_, _) returned code { result == code }
-  claim resume called or cli.read failed _
+  claim resume called or cli.read failed _ or relay.requested_stream returned some(_)
   claim before resume(passed, _) {
     any cli.read<Options>(_, _, _, _, _) returned given { identical(passed, given) }
   }
 
+  if relay.requested_stream() is some(stream) { return relay.serve(stream) }
   options = cli.read<Options>("safepoint") catch e { return cli.report(e) }
   blocked.restart_with_signals_blocked()
   sockets.receive_signals(supervisor.caught_signals, signals => resume(options, signals))

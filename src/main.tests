@@ -21,10 +21,20 @@ test "a window and a command are required" with scenarios {
 test "a command that can't be started is named" with scenarios {
   scenarios.run(main, autostart: false, () => {
     Exec.only_scripts = true
+    Exec.register("/proc/self/exe", exec.Script { steps: [] })  // the relays
     expect run_command("--window 1h migrate --all") == CommandResult {
       exit_code: 2,
       stderr: "safepoint: can't start migrate: no such file or folder\n",
     }
+  })
+}
+
+test "the command isn't started without its relays" with scenarios {
+  scenarios.run(main, autostart: false, () => {
+    Exec.only_scripts = true
+    result = run_command("--window 1h migrate")
+    expect result.exit_code == 2 and result.stderr.contains("its output can't be relayed")
+    expect not Exec.calls.has(["migrate"])
   })
 }
 

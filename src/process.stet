@@ -7,8 +7,10 @@ import system { FsError }
 import tasks
 import unix { ProcessControl, SignalKind }
 import ./job { Event, Job }
+import ./output { Output, open_pipe }
 import ./procfs
 import ./protocol { Answer }
+import ./relay { Stream }
 import ./run { Exit }
 
 const read_bytes = 65_536
@@ -19,6 +21,7 @@ pub type Child {
   pid: Pid,  // also names its session and its first process group
   requests: Conn,
   answers: Conn,
+  output: Output,
   received: List<u8> = [],
   lines: LineReader,
   events: Deque<Event> = Deque(),  // are known, and have yet to be reported
@@ -35,8 +38,12 @@ pub fn start(program: Setting, arguments: [Text], locked: read io.File?) -> Chil
   // Processes that outlive the command become this one's children, so that their end can be seen.
   if Exec.adopt_orphans() is :failed(cause) { fail CannotStart { reason: "{cause}" } }
 
-  (requests, their_requests) = open_pipe()
-  (their_answers, answers) = open_pipe()
+  output = Output.open() catch e {
+    fail CannotStart { reason: "its output can't be relayed: {e}" }
+  }
+
+  (requests, their_requests) = open_pipe() catch e { fail CannotStart { reason: "{e}" } }
+  (their_answers, answers) = open_pipe() catch e { fail CannotStart { reason: "{e}" } }
 
   // Descriptors 3, 4 and 5. The last keeps a reader on the first, so that if the wrapper is killed,
   // the command's next request doesn't raise SIGPIPE in the middle of a section.
@@ -46,8 +53,8 @@ pub fn start(program: Setting, arguments: [Text], locked: read io.File?) -> Chil
 
   options = exec.Start {
     input: :inherit,
-    output: :inherit,
-    error: :inherit,
+    output: output.stdio(:output),
+    error: output.stdio(:error),
     extra_fds,
     passes_inherited_fds: true,
     // The terminal's Ctrl-C and hangup can't reach another session.
@@ -64,21 +71,13 @@ pub fn start(program: Setting, arguments: [Text], locked: read io.File?) -> Chil
   Net.close(their_requests)
   Net.close(their_answers)
   pid = Pid.of(Exec.pid(id)) else panic("a child has a pid until it's waited for")
-  Child { id, pid, requests, answers, lines: LineReader.new(system.no_limit) }
+  Child { id, pid, requests, answers, output, lines: LineReader.new(system.no_limit) }
 }
 
 fn share(file: io.File) -> Conn {
   match Exec.from_file(file.handle, 0) {
     :ok(copied) => copied
     :failed(cause) => fail CannotStart { reason: "the journal can't be passed on: {cause}" }
-  }
-}
-
-// Returns the read end and the write end.
-fn open_pipe() -> (Conn, Conn) {
-  match Exec.pipe() {
-    :ok(read_end, write_end) => (read_end, write_end)
-    :failed(cause) => fail CannotStart { reason: "{cause}" }
   }
 }
 
@@ -124,6 +123,10 @@ pub Child is Job {
 
     if is_sent and failure is none { :sent } else { :failed(failure else :missing) }
   }
+
+  fn flush(edit self, stream: Stream) -> Job.flush {
+    if @output.flush(stream) { :flushed } else { :canceled }
+  }
 }
 
 fn Child.poll(edit self) -> Event? {
@@ -158,8 +161,7 @@ fn Child.queue_exit(edit self) {
   }
 
   @has_exited = true
-  @received.reserve(read_bytes)
-  _ = Net.read_some(@requests, edit @received, read_bytes)
+  _ = relay.read_waiting(@requests.id(), edit @received)
   while @buffered_line() is some(line) { @events.push_back(:line(line)) }
   @events.insert(@events.map(is_leave).find(true) else 0, :exited(exit))
 }

@@ -19,6 +19,9 @@ pub const caught_signals: List<SignalKind> = SignalKind.all.filter(kind => kind.
 // Timers stand still while the machine sleeps, so look at the clock at least this often.
 const longest_wait = 1s
 
+// What a slow reader of standard output still gets, once the run has to be over.
+const last_wait = 2s
+
 // The window keeps running while the machine sleeps, and isn't moved by a change of the date.
 pub type Stopwatch { started_nanos: Int }
 
@@ -82,6 +85,26 @@ pub fn supervise(edit run: Run, edit log: Journal?, stopwatch: Stopwatch, signal
     stop_if_safe(edit run)
     if event is none { wait_for_news(edit run, now, signals) }
   }
+}
+
+// Lets the command's output arrive before the report. Whatever isn't waited for still arrives
+// later.
+pub fn await_output(run: Run, stopwatch: Stopwatch, signals: SignalQueue) {
+  var is_hurried = run.stop_request is not none
+  while not is_hurried and stopwatch.elapsed() < run.window {
+    wait = min(run.window - stopwatch.elapsed(), longest_wait)
+    (flush, signal) = tasks.race(() => Job.flush(:output), () => signals.next(wait: wait))
+    if flush is :flushed { break }
+    is_hurried = signal is some(kind) and kind is not :chld | :cont | :urg | :winch | :tstp
+      or BlockedSignals.next() is :ok(some(_))
+  }
+
+  if tasks.limit_waits(last_wait, () => Job.flush(:output)) is not :flushed {
+    Notices.tell("the rest of the command's output will follow when its reader is ready")
+  }
+
+  // The report would have to wait for this reader anyway.
+  _ = Job.flush(:error)
 }
 
 // Whether the command is at a safe point, with a stop that it hasn't been sent.

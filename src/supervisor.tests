@@ -5,6 +5,7 @@ import unix { FakeProcess }
 import ./blocked { BlockedSignal }
 import ./fakes { Action, FakeBlockedSignals, FakeJob, FakeNotices }
 import ./outcome
+import ./relay { Stream }
 
 with Job = FakeJob.new(),
   Notices = FakeNotices {},
@@ -18,7 +19,9 @@ fn play(script: [Action], take log: Journal? = none) -> Run {
   Job.script = script
   var run = Run.new(1m)
   sockets.receive_signals(caught_signals, signals => {
-    supervise(edit run, edit log, Stopwatch.start(), signals)
+    stopwatch = Stopwatch.start()
+    supervise(edit run, edit log, stopwatch, signals)
+    await_output(run, stopwatch, signals)
   })
 
   run
@@ -132,6 +135,40 @@ test "the operator is told if the signal can't be sent" {
   Job.signal.answer_next(:failed(:denied))
   _ = play([:work(70s)])
   expect Notices.told == ["couldn't send SIGTERM at a safe point: access is denied"]
+}
+
+// The second at which the report can be written, for a command that works for ten.
+fn report_time(stream: Stream, stalled_until: Duration) -> Int {
+  Job.stalled_until[stream] = stalled_until
+  stopwatch = Stopwatch.start()
+  _ = play([:work(10s)])
+  stopwatch.elapsed().seconds()
+}
+
+test "the report waits for a slow reader" {
+  Signals.after(20s, each(SignalKind.tstp, :winch, :cont, :chld, :urg))
+  expect report_time(each(Stream.all), 50s) == 50 and Job.received.is_empty()
+}
+
+test "a stalled reader of standard output doesn't keep the wrapper from the window's end" {
+  expect report_time(:output, 1h) == 62 and Job.received.is_empty()
+  expect Notices.told == ["the rest of the command's output will follow when its reader is ready"]
+}
+
+test "nor from a stop or an override, before or after the command's end" {
+  seconds = each(5, 20)
+  if each(false, true) {
+    Signals.after(seconds * 1s, each(SignalKind.int, :usr2))
+  } else {
+    BlockedSignals.arrival = (Clock.monotonic() + seconds * 1s - 500ms, :abrt)
+  }
+
+  expect report_time(:output, 1h) == seconds + 2
+}
+
+test "the report never overtakes the output that shares its place" {
+  Signals.after(5s, :int)
+  expect report_time(:error, 1h) == 3600 and Job.received == ["5 term"]
 }
 
 fn play_with_journal(lines: [Str], syncs_before_failure: Int? = none) -> Run {

@@ -3,7 +3,7 @@
 import itertools, os, signal, sys, time
 
 sys.dont_write_bytecode = True
-from helpers import LOST, PLACES, eventually, read_until, run_all
+from helpers import LOST, PLACES, PROGRAM, eventually, read_until, run_all
 
 COUNT = "".join(f"{number}\n" for number in range(1, 200_001)).encode()
 
@@ -17,6 +17,24 @@ def both_streams_keep_their_order_before_the_report(case, place):
     assert output == b"".join(b"out %d\nerr %d\n" % (i, i) for i in range(1, 3001)) + COUNT + b"\xff\0"
     assert report.startswith(b"finished")
     case.expect_exit(0)
+
+
+def so_they_do_on_one_terminal_by_two_names(case):
+    reader, writer = case.place("terminal")
+    job = "for i in $(seq 3000); do echo out; echo err >&2; done"
+    words = ["setsid", "--ctty", "sh", "-c", '"$@" 2> /dev/tty', "sh", PROGRAM, "--window", "1h", "sh", "-c", job]
+    case.launch(words, stdin=writer, stdout=writer)
+    assert read_until(reader).startswith(b"out\nerr\n" * 3000 + b"safepoint: finished")
+
+
+def the_largest_pipe_is_emptied_before_the_report(case, blocking):
+    reader, writer = case.place("pipe")
+    os.set_blocking(writer, blocking)
+    enlarge = "import fcntl; fcntl.fcntl(1, fcntl.F_SETPIPE_SZ, 1 << 20)"
+    job = f"python3 -c '{enlarge}'; head -c 100000 /dev/zero; sleep 0.1; head -c 1000000 /dev/zero"
+    case.start(job, stdout=writer, stderr=writer)
+    time.sleep(1)
+    assert read_until(reader).startswith(bytes(1_100_000) + b"safepoint: finished")
 
 
 def each_stream_arrives_at_once_in_its_own_place(case, place):
@@ -95,6 +113,8 @@ run_all([
     *itertools.product([both_streams_keep_their_order_before_the_report], PLACES),
     *itertools.product([each_stream_arrives_at_once_in_its_own_place], PLACES),
     *itertools.product([output_flows_after_the_wrapper_is_killed], PLACES),
+    *itertools.product([the_largest_pipe_is_emptied_before_the_report], [True, False]),
+    (so_they_do_on_one_terminal_by_two_names,),
     (a_daemon_is_not_waited_for_and_can_still_write,),
     (nor_is_one_that_never_stops_writing,),
     (input_and_pipelines_are_the_commands_own,),
