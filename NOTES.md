@@ -68,5 +68,7 @@
   report names two places to resume, "whichever comes first".
 - Notices during the run are dropped if standard error is full, and may overtake the command's
   output. The final report waits for room. Its time is the command's, without any wait for a reader.
+- Only a write that's dropped asks for a stop, and not a reader's leaving. It counts even if the
+  command has ended by then, so a run that would have finished exits with 3.
 - A relay lasts for as long as anything, such as a daemon, keeps its stream open. If one can't be
   started, nor is the command.

@@ -60,6 +60,7 @@ A safe point is any time when no protected section is open.
 - **Ctrl-C, SIGTERM or SIGHUP** asks for a stop. At the first safe point, each of the command's
   process groups gets one SIGTERM. Asking again does no more.
 - **The deadline** does the same, when all that's left is the running step's corrected rollback time.
+- **Lost output** does too (see below).
 - **SIGUSR2 is the emergency override.** It sends SIGTERM at once, even inside a section, and a
   second one sends SIGKILL.
 
@@ -68,7 +69,9 @@ Other signals that would end the wrapper ask for a stop too. For SIGABRT and a f
 
 ## Output
 If your terminal closes, or the reader of a pipe goes away as `tee` does at Ctrl-C, the command's
-writes go on succeeding, and what can't be delivered is dropped.
+writes go on succeeding, and what can't be delivered is dropped. That asks for a stop, and the report
+has the line `output: some of the command's output was lost`. The exit code is the usual one, even if
+the report can't be delivered.
 
 For that, output to anything but a plain file or /dev/null passes through a pipe to a relay, which
 `ps` shows as `/proc/self/exe --relay`. **So the command has no terminal on standard output or

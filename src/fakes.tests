@@ -13,6 +13,7 @@ pub shared type FakeJob {
   pub script: List<Action> = [],
   pub on_term: List<Action>? = none,  // replaces the script at SIGTERM, which otherwise kills it
   pub is_deaf: Bool = false,
+  pub output_lost_at: Duration? = none,
   pub stalled_until: Map<Stream, Duration> = Map(),  // when a stream's reader takes what's left
   // What it was sent, each with its time in whole seconds, as in "60 go" or "90 term".
   pub received: List<Text> = [],
@@ -53,7 +54,12 @@ pub FakeJob is Job {
   fn next_event(edit self) -> Job.next_event { :ok(@advance()) }
 
   fn wait(self) -> Job.wait {
-    Sim.delay((@busy_until - Clock.monotonic()).round_up(1ms).ms())
+    var until = @busy_until
+    if @output_lost_at is some(time) and not @has_lost_output() {
+      until = min(until, @started + time)
+    }
+
+    Sim.delay((until - Clock.monotonic()).round_up(1ms).ms())
     :woke
   }
 
@@ -74,6 +80,10 @@ pub FakeJob is Job {
     }
 
     :sent
+  }
+
+  fn has_lost_output(self) -> Bool {
+    @output_lost_at is some(time) and Clock.monotonic() >= @started + time
   }
 
   fn flush(self, stream: Stream) -> Job.flush {

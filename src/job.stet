@@ -15,7 +15,8 @@ pub port Job {
   // Doesn't wait for an event, though collecting an exit status counts as a wait.
   next_event() within forever -> Event?
 
-  // Waits until the command sends something. A process that ends raises SIGCHLD instead.
+  // Waits until the command sends something, or output is lost. A process that ends raises SIGCHLD
+  // instead.
   wait() within forever -> woke
 
   // Never waits, so it returns false if the pipe is full of answers that haven't been read.
@@ -23,6 +24,9 @@ pub port Job {
 
   // Doesn't wait for the signal to be handled, though finding the processes counts as a wait.
   signal(kind: SignalKind) within forever -> sent | failed(FsError)
+
+  // Whether any of its output is known to have been dropped.
+  has_lost_output() -> Bool
 
   // Once it's gone, waits until what it wrote has been delivered or dropped. If both streams go to
   // one place, that counts as :error.

@@ -102,10 +102,16 @@ fn wrap(
   proved require if log is some(file) { file.sections.size == 0 }
 
   // The exit code is the run's outcome, so it's 4 if a section was left open or interrupted.
-  claim every supervisor.supervise(ended, _, _, _) returned _ {
+  claim every supervisor.await_output(ended, _, _) returned _ {
     result == outcome.of(ended).exit_code
-      and (result == 4) == (ended.sections.size > 0 or ended.interrupted.size > 0)
   }
+
+  claim every supervisor.supervise(ended, _, _, _) returned _ {
+    (result == 4) == (ended.sections.size > 0 or ended.interrupted.size > 0)
+      and (result != 0 or outcome.of(ended) is :finished)
+  }
+
+  claim after supervisor.supervise(_, _, _, _) returned _ { supervisor.await_output called }
 
   claim supervisor.supervise called or result == 2
   claim after process.start(_, _, _) returned _ { supervisor.supervise called }
@@ -127,7 +133,7 @@ fn wrap(
       file.unlock() catch e { Log.line("safepoint: {e}") }
     }
 
-    supervisor.await_output(run, stopwatch, signals)
+    supervisor.await_output(edit run, stopwatch, signals)
     io.print_error(report.text(run, elapsed))
   }
 

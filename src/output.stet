@@ -2,7 +2,7 @@
 // relay, so that the command's writes to it always succeed.
 import exec { Stdio }
 import io
-import net { Conn }
+import net { Conn, ConnId }
 import system { FsError }
 import unix { Terminal }
 import ./relay { Stream }
@@ -83,6 +83,15 @@ pub fn open_pipe() -> (Conn, Conn) {
     :failed(cause) => fail cause
   }
 }
+
+// Never waits.
+pub fn Output.is_any_lost(edit self) -> Bool {
+  for _, edit each in @relays { _ = Net.read_some(each.news, edit each.heard, 2) }
+  @relays.any((_, each) => each.heard.contains(relay.lost))
+}
+
+// What `is_any_lost` reads.
+pub fn Output.news(self) -> List<ConnId> { @relays.map((_, each) => each.news.id()) }
 
 // Waits until all that has been written to this stream has been passed on or dropped. Returns false
 // if the wait is canceled first.

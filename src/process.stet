@@ -26,6 +26,7 @@ pub type Child {
   lines: LineReader,
   events: Deque<Event> = Deque(),  // are known, and have yet to be reported
   has_exited: Bool = false,
+  has_closed_requests: Bool = false,
 }
 
 type Pid = Int where it > 1
@@ -93,12 +94,11 @@ pub Child is Job {
       return :woke
     }
 
-    match Net.read(@requests, edit @received, read_bytes) {
-      // Once the command has closed the pipe, only a signal or the time can bring news.
-      :closed | :malformed => _ = tasks.sleep(forever)
-      :ok(_) | :timed_out | :canceled => {}
-    }
-
+    // Once the command has closed its pipe, only a relay, a signal or the time can bring news.
+    var watched = @output.news()
+    if not @has_closed_requests { watched.push(@requests.id()) }
+    if watched.is_empty() { _ = tasks.sleep(forever) } else { _ = Net.wait_for_any(watched, []) }
+    @has_closed_requests = Net.read_some(@requests, edit @received, read_bytes) is not :ok(_)
     :woke
   }
 
@@ -123,6 +123,8 @@ pub Child is Job {
 
     if is_sent and failure is none { :sent } else { :failed(failure else :missing) }
   }
+
+  fn has_lost_output(edit self) -> Bool { @output.is_any_lost() }
 
   fn flush(edit self, stream: Stream) -> Job.flush {
     if @output.flush(stream) { :flushed } else { :canceled }

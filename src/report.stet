@@ -20,6 +20,10 @@ pub fn text(run: Run, elapsed: Duration) -> Text {
   if run.shortfall is some(shortfall) { lines.push("  refused: {describe_shortfall(shortfall)}") }
   if run.stop_request is some(request) { lines.push("  stop: {describe_request(request)}") }
   if run.is_overridden { lines.push("  override: the emergency override was used") }
+  if run.has_lost_output {
+    lines.push("  output: some of the command's output was lost")
+  }
+
   if run.exit is some(exit) { lines.push("  command: {describe_exit(exit)}") }
 
   lines.push("  time: {show(elapsed)} of {show(run.window)}")
@@ -76,6 +80,7 @@ pub fn describe_request(request: StopRequest) -> Text {
     :deadline => "the deadline was reached"
     :emergency => "requested as an emergency"
     :journal_failed => "the journal couldn't be written"
+    :output_lost => "output couldn't be delivered"
   }
 }
 

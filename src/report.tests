@@ -85,6 +85,21 @@ test "an overridden section is named, even if the command then leaves it" {
     """
 }
 
+test "lost output is reported, even if something else asked for the stop first" {
+  var run = run_after([])
+  run.request_stop(:signal(:hup))
+  run.record_lost_output()
+  run.record_exit(:exited(0))
+  expect text(run, 1s) == """
+    safepoint: stopped at a safe point
+      stop: requested by SIGHUP
+      output: some of the command's output was lost
+      command: exited with 0
+      time: 1s of 1h0m0s
+      resume: from the beginning
+    """
+}
+
 test describe_resume {
   :at("a")     => "at step a"
   :after("a")  => "after step a"

@@ -31,6 +31,7 @@ pub type StopRequest =
   | deadline
   | emergency
   | journal_failed
+  | output_lost
 
 // How the command's own process ended: its exit code, or the number of the signal that killed it.
 pub type Exit = exited(Int) | killed(Int)
@@ -57,8 +58,13 @@ pub type Run {
   pub readonly shortfall: Shortfall? = none,
   pub readonly mistake: Mistake? = none,  // only the first, since others tend to follow from it
   pub readonly journal_error: Text? = none,
+  pub readonly has_lost_output: Bool = false,
 }
   claim if @is_overridden { @is_signaled }
+
+  // Lost output asks for a stop, and stays on record.
+  claim if @has_lost_output { @stop_request is not none }
+  claim every method except [record_lost_output] { @has_lost_output == old @has_lost_output }
 
   // A step shows as done or skipped just while it's complete.
   claim every name, progress in @steps {
@@ -157,6 +163,13 @@ pub fn Run.request_stop(edit self, request: StopRequest) {
 pub fn Run.record_journal_error(edit self, reason: Str) {
   @journal_error = reason
   @request_stop(:journal_failed)
+}
+
+pub fn Run.record_lost_output(edit self) {
+  claim @has_lost_output
+
+  @request_stop(:output_lost)
+  @has_lost_output = true
 }
 
 // The last moment at which a stop leaves time to undo the step in progress.

@@ -60,6 +60,9 @@ pub fn supervise(edit run: Run, edit log: Journal?, stopwatch: Stopwatch, signal
   claim after Job.next_event returned :ok(some(:line(_))) { serve called }
   claim after Job.next_event returned :ok(some(:exited(how))) { Run.record_exit(exit: how) called }
 
+  // Nor is the news of lost output.
+  claim after Job.has_lost_output returned true { Run.record_lost_output called }
+
   loop {
     invariant is_on_record(run, log)
 
@@ -68,6 +71,7 @@ pub fn supervise(edit run: Run, edit log: Journal?, stopwatch: Stopwatch, signal
 
     // This comes before the deadline, so that work which is already over isn't interrupted.
     :ok(event) = Job.next_event() else panic("nothing cancels the supervisor")
+    watch_output(edit run)
     match event {
       some(:line(line)) => serve(edit run, edit log, line, stopwatch)
       some(:exited(exit)) => {
@@ -89,7 +93,10 @@ pub fn supervise(edit run: Run, edit log: Journal?, stopwatch: Stopwatch, signal
 
 // Lets the command's output arrive before the report. Whatever isn't waited for still arrives
 // later.
-pub fn await_output(run: Run, stopwatch: Stopwatch, signals: SignalQueue) {
+pub fn await_output(edit run: Run, stopwatch: Stopwatch, signals: SignalQueue) {
+  claim Job.flush(:error) called
+  claim if last Job.has_lost_output returned true { run.has_lost_output }
+
   var is_hurried = run.stop_request is not none
   while not is_hurried and stopwatch.elapsed() < run.window {
     wait = min(run.window - stopwatch.elapsed(), longest_wait)
@@ -105,6 +112,7 @@ pub fn await_output(run: Run, stopwatch: Stopwatch, signals: SignalQueue) {
 
   // The report would have to wait for this reader anyway.
   _ = Job.flush(:error)
+  if Job.has_lost_output() { run.record_lost_output() }
 }
 
 // Whether the command is at a safe point, with a stop that it hasn't been sent.
@@ -257,6 +265,12 @@ fn watch_deadline(edit run: Run, now: NonNegative) {
   if run.stop_request is not none { return }
   run.check_deadline(now)
   if run.stop_request is some(request) { explain_delay(run, request) }
+}
+
+fn watch_output(edit run: Run) {
+  if run.has_lost_output or not Job.has_lost_output() { return }
+  run.record_lost_output()
+  explain_delay(run, :output_lost)
 }
 
 // Says why a request to stop has no effect yet, if so.

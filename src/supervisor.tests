@@ -21,7 +21,7 @@ fn play(script: [Action], take log: Journal? = none) -> Run {
   sockets.receive_signals(caught_signals, signals => {
     stopwatch = Stopwatch.start()
     supervise(edit run, edit log, stopwatch, signals)
-    await_output(run, stopwatch, signals)
+    await_output(edit run, stopwatch, signals)
   })
 
   run
@@ -137,6 +137,26 @@ test "the operator is told if the signal can't be sent" {
   expect Notices.told == ["couldn't send SIGTERM at a safe point: access is denied"]
 }
 
+test "lost output stops the command at the first safe point" {
+  Job.output_lost_at = 4500ms
+  (script, received): (List<Action>, List<Text>) = if each(false, true) {
+    (nested, ["0 go", "0 go", "40 ok", "80 term", "80 ok"])
+  } else {
+    ([:work(30s)], ["4 term"])
+  }
+
+  run = play(script)
+  expect Job.received == received and outcome.of(run) == :stopped
+  expect run.stop_request == :output_lost and run.has_lost_output
+}
+
+test "output that's lost after the command's end counts as a stop after its last step" {
+  Job.stalled_until[each(Stream.all)] = 30s
+  Job.output_lost_at = 30s
+  run = play([:work(10s)])
+  expect run.has_lost_output and outcome.of(run) == :stopped and Job.received.is_empty()
+}
+
 // The second at which the report can be written, for a command that works for ten.
 fn report_time(stream: Stream, stalled_until: Duration) -> Int {
   Job.stalled_until[stream] = stalled_until
@@ -240,8 +260,10 @@ test "whatever the command and the operator do, the rules hold" (
   moves: Moves,
   interrupt_at: Seconds?,
   override_at: Seconds?,
+  output_lost_at: Seconds?,
   has_journal: Bool,
 ) {
+  Job.output_lost_at = output_lost_at.map(seconds => seconds * 1s - 400ms)
   if interrupt_at is some(seconds) { Signals.after(seconds * 1s - 500ms, :int) }
   if override_at is some(seconds) { Signals.after(seconds * 1s - 250ms, :usr2) }
   run = play(script_for(moves), if has_journal { journal.open("journal").0 } else { none })
@@ -295,7 +317,7 @@ test "whatever the command and the operator do, the rules hold" (
       :work(_) => panic("work isn't a request")
     }
 
-    is_stop_due = now >= 60 or (interrupt_at is some(seconds) and now >= seconds)
+    is_stop_due = [60, interrupt_at else 60, output_lost_at else 60].any(time => now >= time)
     if depth == 0 and is_stop_due and move is :leave { expect is_signaled }
   }
 

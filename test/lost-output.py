@@ -73,10 +73,21 @@ def a_section_is_finished_without_the_wrapper(case, place, streams):
     case.await_file("swapped")
 
 
+def the_exit_code_needs_no_report(case, place, job, code):
+    reader, writer = case.place(place)
+    os.close(reader)
+    case.start(job, stdout=writer, stderr=writer)
+    case.expect_exit(code)
+
+
+ENDINGS = [("true", 0), ("echo last", 3), ("echo a; sleep 60", 3), ("trap '' TERM; echo a; exit 7", 1),
+           ("say enter s; echo a", 4)]
+
 run_all([
     (the_example_outlasts_its_terminal,),
     (the_example_outlasts_ctrl_c_under_tee,),
     (the_example_outlasts_head,),
     *itertools.product([a_section_is_finished], PLACES, STREAMS, ["before the start", "in a pause", "during a write"]),
     *itertools.product([a_section_is_finished_without_the_wrapper], PLACES, STREAMS),
+    *((the_exit_code_needs_no_report, place, *ending) for place in PLACES for ending in ENDINGS),
 ])
