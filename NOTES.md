@@ -71,4 +71,5 @@
 - Only a write that's dropped asks for a stop, and not a reader's leaving. It counts even if the
   command has ended by then, so a run that would have finished exits with 3.
 - A relay lasts for as long as anything, such as a daemon, keeps its stream open. If one can't be
-  started, nor is the command.
+  started, nor is the command. It ignores the signals that Stet can catch. If it's killed, the wrapper
+  drops the rest of that stream, which counts as lost output.

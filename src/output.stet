@@ -12,7 +12,14 @@ pub type Output {
   is_one_place: Bool,  // Then both go through the relay for :error, which keeps them in order.
 }
 
-type Relay { write_end: Conn, flush_request: Conn, news: Conn, heard: List<u8> = [] }
+type Relay {
+  read_end: Conn,  // is kept so that the pipe doesn't break if the relay is killed
+  write_end: Conn,
+  flush_request: Conn,
+  news: Conn,
+  heard: List<u8> = [],
+  has_died: Bool = false,
+}
 
 pub fn Output.open() -> Output {
   (out, err) = (place("/proc/self/fd/1"), place("/proc/self/fd/2"))
@@ -73,7 +80,7 @@ fn Relay.start(stream: Stream) -> Relay {
     :failed(cause) => fail cause
   }
 
-  Relay { write_end, flush_request, news }
+  Relay { read_end, write_end, flush_request, news }
 }
 
 // Returns the read end and the write end.
@@ -84,14 +91,25 @@ pub fn open_pipe() -> (Conn, Conn) {
   }
 }
 
-// Never waits.
 pub fn Output.is_any_lost(edit self) -> Bool {
-  for _, edit each in @relays { _ = Net.read_some(each.news, edit each.heard, 2) }
-  @relays.any((_, each) => each.heard.contains(relay.lost))
+  @poll()
+  @relays.any((_, each) => each.has_died or each.heard.contains(relay.lost))
 }
 
-// What `is_any_lost` reads.
-pub fn Output.news(self) -> List<ConnId> { @relays.map((_, each) => each.news.id()) }
+// What `poll` reads.
+pub fn Output.watched(self) -> List<ConnId> {
+  @relays.map((_, each) => if each.has_died { each.read_end.id() } else { each.news.id() })
+}
+
+// Reads the relays' news, and drops the output of any that has died. Never waits.
+pub fn Output.poll(edit self) {
+  for _, edit each in @relays {
+    if Net.read_some(each.news, edit each.heard, 2) is :ok(_) { continue }
+    each.has_died = true
+    var dropped = List<u8>()
+    _ = relay.read_waiting(each.read_end.id(), edit dropped)
+  }
+}
 
 // Waits until all that has been written to this stream has been passed on or dropped. Returns false
 // if the wait is canceled first.

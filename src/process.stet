@@ -95,9 +95,10 @@ pub Child is Job {
     }
 
     // Once the command has closed its pipe, only a relay, a signal or the time can bring news.
-    var watched = @output.news()
+    var watched = @output.watched()
     if not @has_closed_requests { watched.push(@requests.id()) }
     if watched.is_empty() { _ = tasks.sleep(forever) } else { _ = Net.wait_for_any(watched, []) }
+    @output.poll()
     @has_closed_requests = Net.read_some(@requests, edit @received, read_bytes) is not :ok(_)
     :woke
   }

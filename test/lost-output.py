@@ -1,6 +1,6 @@
 #!/usr/bin/env python3
 # Losing the terminal, or the reader of the output, never interrupts a section.
-import itertools, os, signal, sys
+import contextlib, itertools, os, pathlib, signal, sys
 
 sys.dont_write_bytecode = True
 from helpers import LOST, PLACES, PROGRAM, eventually, read_until, run_all
@@ -73,6 +73,26 @@ def a_section_is_finished_without_the_wrapper(case, place, streams):
     case.await_file("swapped")
 
 
+def relay_of(wrapper):
+    for entry in pathlib.Path("/proc").glob("[0-9]*"):
+        with contextlib.suppress(OSError):
+            if b"\nPPid:\t%d\n" % wrapper in (entry / "status").read_bytes():
+                if b"--relay" in (entry / "cmdline").read_bytes():
+                    return int(entry.name)
+
+
+def a_section_outlasts_a_signal_to_the_relay(case, kind):
+    reader, writer = case.place("pipe")
+    case.start(f"say enter s; echo ready; pause; {WRITES}; touch swapped; say leave s", stdout=writer)
+    read_until(reader, b"ready\n")
+    os.kill(relay_of(case.wrapper.pid), kind)
+    case.proceed()
+    is_killed = kind == signal.SIGKILL
+    assert is_killed or read_until(reader) == b"out\n" + bytes(3_000_000)
+    case.expect_exit(3 if is_killed else 0)
+    assert case.has("swapped") and (LOST in case.read("report")) == is_killed
+
+
 def the_exit_code_needs_no_report(case, place, job, code):
     reader, writer = case.place(place)
     os.close(reader)
@@ -89,5 +109,6 @@ run_all([
     (the_example_outlasts_head,),
     *itertools.product([a_section_is_finished], PLACES, STREAMS, ["before the start", "in a pause", "during a write"]),
     *itertools.product([a_section_is_finished_without_the_wrapper], PLACES, STREAMS),
+    *itertools.product([a_section_outlasts_a_signal_to_the_relay], [signal.SIGTERM, signal.SIGUSR2, signal.SIGKILL]),
     *((the_exit_code_needs_no_report, place, *ending) for place in PLACES for ending in ENDINGS),
 ])
