@@ -50,6 +50,19 @@ expect_exit 0
 start --window 1h --journal second true
 expect_exit 0
 
+echo "a line that the operator adds counts for its step, and clears no inspection"
+printf '%s\n' 'safepoint journal 1' '{"done":"backfill","sections":[]}' '{"sections":["tables"]}' \
+  '{"undone":"backfill"}' > noted
+printf '{"done":"swap"}' >> noted
+echo 'say step backfill 1s 1s; say done backfill; say step swap 1s 1s' | job
+start --window 1m --journal noted ./job
+expect_exit 4
+expect_report "inspect: an earlier run ended inside protected section tables"
+[ ! -e answers ] || fail "the command was started"
+start --window 1m --journal noted --inspected ./job
+expect_exit 0
+expect_answers go ok skip
+
 echo "of several runs at once, only one starts"
 echo 'echo started >> starts; pause' | job
 for run in 1 2 3; do
