@@ -54,6 +54,39 @@ test "a last entry about a step means the same with or without its newline" (
   expect history() == expected and io.read_text("journal") == contents
 }
 
+// What an operator might add, whether from NOTES.md or by copying one of the wrapper's lines.
+type Name = a | b | c
+
+data Note { step: (Standing, Name)?, copied_sections: List<Name>? }
+  where step is not none or copied_sections is none
+
+fn Note.line(self) -> Text {
+  var fields = List<Text>()
+  if @step is some((standing, name)) { fields.push("\"{standing}\":\"{name}\"") }
+  if @copied_sections is some(names) {
+    fields.push("\"sections\":{json.encode(names.map(name => "{name}"))}")
+  }
+
+  "\{{fields.join(",")}}"
+}
+
+test "whatever the operator notes, it counts for its step and the inspection stays" (
+  notes: List<Note>,
+) {
+  sections: List<Text> = ["tables", "views"]
+  written = header + line_for(Entry { sections }) + notes.map(note => note.line()).join("\n")
+  io.save("journal", written + each("", "\n"))
+
+  var steps = Map<Text, Standing>()
+  for note in notes {
+    if note.step is some((standing, name)) { steps[name.name] = standing }
+  }
+
+  expect history() == History { steps, sections }
+  write([Entry { sections: [] }])  // as --inspected does
+  expect history() == History { steps }
+}
+
 test "no part of an entry is taken for a whole one" (entry: Entry) {
   line = line_for(entry).into_bytes()
   for size in 0..line.size - 1 {
