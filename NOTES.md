@@ -13,8 +13,6 @@
 - **Has a run finished if a stop comes just after its last step?** It hasn't here: it exits with 3,
   and the next run skips everything. The wrapper can't know that a step was the last, unless the
   protocol gains a line to say so.
-- **Should a line that the operator adds to the journal clear an inspection?** It does here, even if
-  it's about another step. The alternative is that only `--inspected` does.
 - **Should the report wait for a stalled reader of standard output, if it goes somewhere else?** All
   output has to come before the report, but a stalled reader mustn't hold up a stop. Here it waits
   until a stop has been asked for or the window has closed, and then for 2s more. After that a
@@ -26,6 +24,7 @@
    it's nested.
 3. A stop that had to wait isn't forgotten. It takes effect at the first safe point.
 4. If the command dies inside a protected section, I'm told to inspect it, whatever its exit code.
+   With a journal, nothing runs until I pass `--inspected`.
 5. I'm never told that unfinished work is done, or to resume beyond it.
 6. Losing my terminal, or the reader of the output, never interrupts a protected section.
 
@@ -61,8 +60,9 @@
 - A section is in the journal, on disk, before it's entered. If the journal can't be written, the run
   stops at the next safe point and fails.
 - A journal knows steps only by name, so each migration needs its own. Between runs, the operator can
-  add a line such as `{"done":"swap"}` or `{"undone":"swap"}`, with or without a last newline. Like
-  `--inspected`, that also clears the need for an inspection.
+  add a line such as `{"done":"swap"}` or `{"undone":"swap"}`, with or without a last newline. That
+  never clears an inspection, even in a journal where an older version let it. `{"sections":[]}` is
+  what `--inspected` writes, so that line can't be told from it.
 - The order of steps comes from this run's announcements, and from when each first reached the
   journal. If the command adds, moves or passes over a step while the journal has one as undone, the
   report names two places to resume, "whichever comes first".

@@ -16,6 +16,16 @@ pub data Entry {
 
 pub Entry is Json { is_saved = true }
 
+// What needs inspection once this entry has been added. The wrapper changes that by an entry of its
+// own, so one about a step, which may be the operator's, never clears or replaces it.
+pub fn Entry.sections_after(self, earlier: [Text]) -> [Text] {
+  claim if earlier.size > 0 and (@done is not none or @undone is not none) { result == earlier }
+
+  if @is_about_step() and not earlier.is_empty() { earlier } else { @sections }
+}
+
+fn Entry.is_about_step(self) -> Bool { @done is not none or @undone is not none }
+
 // What the entries add up to. The steps are in the order of their first entries.
 pub data History { steps: Map<Text, Standing> = Map(), sections: List<Text> = [] }
 
@@ -25,7 +35,7 @@ pub type Damage = not_a_journal | bad_line(Int)
 pub type Journal {
   log: io.Appender,
   pub readonly locked: io.File,
-  pub readonly sections: List<Text>,  // as in the last entry that's known to be on the disk
+  pub readonly sections: List<Text>,  // as the entries that are known to be on the disk have it
 }
 
 // Creates the file if it's missing. Fails with `busy` if another run has it.
@@ -75,7 +85,7 @@ fn set_lock(file: io.File, mode: system.Lock) {
 
 fn is_step_entry(line: [u8]) -> Bool {
   entry = json.decode_saved<Entry>(line) catch _ { return false }
-  entry.done is not none or entry.undone is not none
+  entry.is_about_step()
 }
 
 fn replay(lines: [u8]) -> History {
@@ -86,7 +96,9 @@ fn replay(lines: [u8]) -> History {
     entry = json.decode_saved<Entry>(line) catch _ { fail Damage.bad_line(line_number) }
     if entry.done is some(name) { history.steps[name] = :done }
     if entry.undone is some(name) { history.steps[name] = :undone }
-    history.sections = entry.sections
+
+    // The wrapper always writes that field, so a line without it, such as {}, is the operator's.
+    if line.contains(`"sections"`) { history.sections = entry.sections_after(history.sections) }
   }
 
   history
@@ -95,7 +107,7 @@ fn replay(lines: [u8]) -> History {
 // Returns once the entry is on the disk. One that says nothing new isn't written, and takes no
 // time.
 pub fn Journal.add(edit self, entry: Entry) {
-  claim @sections == if succeeds { entry.sections } else { old @sections }
+  claim @sections == if succeeds { entry.sections_after(old @sections) } else { old @sections }
   claim if succeeds and entry != (Entry { sections: old @sections }) {
     @log.added == old @log.added + line_for(entry).bytes and @log.synced_size == @log.size
   }
@@ -103,7 +115,7 @@ pub fn Journal.add(edit self, entry: Entry) {
   if entry == (Entry { sections: @sections }) { return }
   @log.add(line_for(entry))
   @log.sync()
-  @sections = entry.sections
+  @sections = entry.sections_after(@sections)
 }
 
 fn line_for(entry: Entry) -> Text { "{json.encode(entry)}\n" }

@@ -30,9 +30,9 @@ test "an entry with nothing new isn't written" {
 }
 
 test "a torn last line is dropped" {
-  io.save("journal", header + `{"sections":["a"]}` + "\n" + each(`{"sec`, "\{}"))
+  io.save("journal", header + `{"sections":["a"]}` + "\n" + each(`{"sec`, "\{}", `{"sections":[]}`))
   expect history().sections == ["a"]
-  write([Entry { done: "b" }])
+  write([Entry {}, Entry { done: "b" }])
   expect history() == History { steps: Map.of_pairs([("b", :done)]) }
 }
 
@@ -113,10 +113,12 @@ test "only one run has the journal at a time" {
 }
 
 test "whatever fails, an entry that was accepted survives a power cut" {
-  var accepted = List<Text>()
+  var accepted = List<Text>(), entered: Text? = none
   simulate(() => {
     var journal = open("journal").0 catch _ { return }
     for name in ["a", "b", "c"] {
+      journal.add(Entry { sections: [name] }) catch _ { return }
+      entered = name
       journal.add(Entry { done: name, sections: [name] }) catch _ { return }
       accepted.push(name)
     }
@@ -126,5 +128,9 @@ test "whatever fails, an entry that was accepted survives a power cut" {
   survivors = history()
   expect survivors.steps.all((_, standing) => standing is :done)
   expect survivors.steps.keys().first_items(accepted.size) == accepted
-  expect survivors.sections.last() == survivors.steps.keys().last()
+
+  // The write that failed may have survived too.
+  next = ["a", "b", "c"].get(accepted.size)
+  section = survivors.sections.last()
+  expect section == entered or (section == next and survivors.steps.size == accepted.size)
 }
