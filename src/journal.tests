@@ -41,6 +41,11 @@ test "a step that the operator marks as undone needs no newline after it" {
   expect history().steps["swap"] == :undone
 }
 
+test "an editor that drops the last newline doesn't clear an inspection" {
+  io.save("journal", header + `{"undone":"backfill"}` + "\n" + `{"sections":["tables"]}`)
+  expect history().sections == ["tables"]
+}
+
 test "a last entry about a step means the same with or without its newline" (
   entries: List<Entry>,
   name: Text,
