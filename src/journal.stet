@@ -51,9 +51,10 @@ pub fn open(path: Path) -> (Journal, History) {
   entries = contents.strip_prefix(header) else fail Damage.not_a_journal
 
   // A crash may have left part of a line. The command never got an answer to that request. But a
-  // whole entry about a step may be the operator's, from an editor that adds no last newline.
+  // whole entry that names a step or a section may only have lost its newline to the operator's
+  // editor.
   whole = if entries.find_last('\n') is some(at) { at + 1 } else { 0 }
-  keeps_rest = is_step_entry(entries[whole..])
+  keeps_rest = names_anything(entries[whole..])
   history = replay(if keeps_rest { entries } else { entries[..whole] })
   if keeps_rest { log.add("\n") } else { log.cut_to(header.size + whole) }
 
@@ -83,9 +84,9 @@ fn set_lock(file: io.File, mode: system.Lock) {
   if Disk.lock(file.handle, 0, 1, mode) is :failed(cause) { fail file.error(cause) }
 }
 
-fn is_step_entry(line: [u8]) -> Bool {
+fn names_anything(line: [u8]) -> Bool {
   entry = json.decode_saved<Entry>(line) catch _ { return false }
-  entry.is_about_step()
+  entry != (Entry {})
 }
 
 fn replay(lines: [u8]) -> History {

@@ -46,12 +46,16 @@ test "an editor that drops the last newline doesn't clear an inspection" {
   expect history().sections == ["tables"]
 }
 
-test "a last entry about a step means the same with or without its newline" (
+test "a last entry about a step or a section means the same with or without its newline" (
   entries: List<Entry>,
   name: Text,
   sections: List<Text>,
 ) {
-  last = each(Entry { done: name, sections }, Entry { undone: name, sections })
+  last = each(
+    Entry { done: name, sections },
+    Entry { undone: name, sections },
+    Entry { sections: sections + [name] },
+  )
   contents = header + (entries + [last]).map(line_for).join("")
   io.save("journal", contents)
   expected = history()
