@@ -70,6 +70,44 @@ test "a run shows the earlier work that it took back" {
   expect text(run, 1s).ends_with("resume: after step new or at step a, whichever comes first")
 }
 
+test "a step that's undone and then refused is still shown as undone" {
+  var run = if each(false, true) {
+    run_after(["step b 1s 1s", "undone b"])
+  } else {
+    run_after(["enter u", "undone b", "leave u"], earlier: [("b", :done)])
+  }
+
+  expect say(edit run, 0s, "step b 2h 1s") == :stop
+  run.record_exit(:exited(0))
+  expect text(run, 1s) == """
+    safepoint: stopped at a safe point
+      refused: b needs 2h0m0s and 1s to roll back, with only 1h0m0s left
+      command: exited with 0
+      time: 1s of 1h0m0s
+      undone: b
+      resume: at step b
+    """
+}
+
+test "a finished run names the undone steps that it never announced" {
+  var run = run_after(["step a 1s 1s", "step c 1s 1s", "done c"], earlier: [
+    ("z", :undone),
+    ("a", :done),
+    ("c", :undone),
+    ("b", :undone),
+  ])
+  run.record_exit(:exited(0))
+  expect text(run, 1s) == """
+    safepoint: finished
+      command: exited with 0
+      time: 1s of 1h0m0s
+      skipped: 1 step done earlier
+      done: c in 0s (estimated 1s)
+      not announced: z, which an earlier run undid
+      not announced: b, which an earlier run undid
+    """
+}
+
 test "an overridden section is named, even if the command then leaves it" {
   var run = run_after(["enter swap"])
   expect run.override() == :term and say(edit run, 0s, "leave swap") == :ok

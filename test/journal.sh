@@ -26,6 +26,28 @@ start --window 1h --journal first false
 expect_exit 1
 expect_report "resume: at step a"
 
+echo "a rollback is reported even if the step is then refused"
+echo 'say step b 1s 1s; say undone b; say step b 2m 1s' | job
+start --window 1m ./job
+expect_exit 3
+expect_answers go ok stop
+expect_report "undone: b"
+
+printf '%s\n' 'safepoint journal 1' '{"done":"b","sections":[]}' > had-b
+echo 'say enter u; say undone b; say leave u; say step b 2m 1s' | job
+start --window 1m --journal had-b ./job
+expect_exit 3
+expect_answers go ok ok stop
+expect_report "undone: b"
+
+echo "so is an earlier run's, if this one finishes without the step"
+printf '%s\n' 'safepoint journal 1' '{"done":"a","sections":[]}' '{"undone":"b","sections":[]}' > undid-b
+echo 'say step a 1s 1s; say step c 1s 1s; say done c' | job
+start --window 1m --journal undid-b ./job
+expect_exit 0
+expect_answers skip go ok
+expect_report "not announced: b, which an earlier run undid"
+
 echo "a section needs inspection even if the wrapper died along with the command"
 echo 'say enter swap; pause; say leave swap' | job
 start --window 1h --journal second ./job
