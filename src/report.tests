@@ -1,4 +1,5 @@
 import ./helpers { run_after, say }
+import ./run { Standing }
 
 test "a stopped run shows its work, why it stopped and where to resume" {
   var run = run_after(["step add-column 10m 1m"])
@@ -136,6 +137,55 @@ test "lost output is reported, even if something else asked for the stop first" 
       time: 1s of 1h0m0s
       resume: from the beginning
     """
+}
+
+// Generated runs, whose reports are judged by what the command was told.
+type Name = a | b | c
+type Move = begin(Name) | too_long(Name) | finish(Name) | undo(Name) | whole(Name) | stop
+
+fn lines_for(move: Move) -> List<Text> {
+  match move {
+    :begin(name) => ["step {name} 1s 1s"]
+    :too_long(name) => ["step {name} 2h 1s"]
+    :finish(name) => ["done {name}"]
+    :undo(name) => ["undone {name}"]
+    :whole(name) => ["step {name} 1s 1s", "done {name}"]
+    :stop => []
+  }
+}
+
+test "each rollback that still stands is reported once" (
+  journal: List<(Name, Standing)>,
+  moves: List<Move>,
+) {
+  earlier = Map.of(journal, ((name, standing)) => ("{name}", standing))
+  var run = Run.new(1h, earlier), undone = Set<Text>(), announced = Set<Text>()
+  for move in moves {
+    if move is :stop { run.request_stop(:signal(:int)) }
+    for line in lines_for(move) {
+      [verb, name, ..] = line.words().list() else panic("a request names its step")
+      answer = say(edit run, 0s, line)
+      if verb == "step" { announced.add(name) }
+      if answer is :go { undone.swap_remove(name) }
+      if answer is :ok and verb == "undone" { undone.add(name) }
+    }
+  }
+
+  run.record_exit(:exited(0))
+  report = text(run, 1s)
+  lines = report.lines()
+  expect lines.filter_map(line => line.strip_prefix("  undone: ").map(name => "{name}")).sorted()
+    == undone.keys().sorted()
+
+  // A run that has finished ends with the earlier runs' rollbacks that it didn't make good.
+  passed_over = earlier.filter_map((name, standing) => {
+    is_due =
+      report.starts_with("safepoint: finished") and standing is :undone and not announced.has(name)
+    if is_due { "\n  not announced: {name}, which an earlier run undid" } else { none }
+  })
+
+  expect report.ends_with(passed_over.join(""))
+    and report.count("not announced") == passed_over.size
 }
 
 test describe_resume {

@@ -70,6 +70,11 @@ pub type Run {
   claim every name, progress in @steps {
     (progress is :done(_, _) | :skipped) == @completed.has(name)
   }
+
+  // One that an earlier run did can only be refused after its rollback, which is what it shows.
+  claim every name, progress in @steps {
+    if progress is :refused { @earlier.get(name) != :done }
+  }
   claim if @current is some(current) { @steps.get(current.step.name) == :running }
 
   // The time that's kept for a rollback is enough at the present pace, and no more.
@@ -274,6 +279,11 @@ pub fn Run.answer(edit self, request: Request, now: NonNegative) -> Answer {
       :undone(ended) if ended == name => false
       else => (old @completed).has(name)
     }
+  }
+
+  // A rollback stays on record until its step is admitted again.
+  claim every name, progress in old @steps {
+    if progress is :undone and not is_running(self, name) { @steps.get(name) == :undone }
   }
 
   // Only the step in progress can be done. That's the last one admitted, until it's ended.
