@@ -29,7 +29,11 @@ pub fn text(run: Run, elapsed: Duration) -> Text {
   lines.push("  time: {show(elapsed)} of {show(run.window)}")
   if elapsed > run.window { lines.push("  overrun: {show(elapsed - run.window)}") }
   lines.append(step_lines(run))
-  if verdict is not :finished {
+  if verdict is :finished {
+    for name in run.passed_over() {
+      lines.push("  not announced: {name}, which an earlier run undid")
+    }
+  } else {
     condition = if verdict is :needs_inspection { ", once it has been inspected" } else { "" }
     lines.push("  resume: {describe_resume(outcome.resume_point(run))}{condition}")
   }

@@ -254,6 +254,15 @@ pub fn Run.taken_back(self) -> List<Text> {
   names
 }
 
+// The steps that earlier runs undid, and that this one hasn't announced.
+pub fn Run.passed_over(self) -> List<Text> {
+  @earlier.filter_map((name, standing) => if standing is :undone and not @steps.has(name) {
+    name
+  } else {
+    none
+  })
+}
+
 pub fn Run.answer(edit self, request: Request, now: NonNegative) -> Answer {
   // A step is admitted only if its corrected times fit the rest of the window.
   claim if request is :step(step) and result is :go { fits(old self, step, now) }
@@ -419,10 +428,12 @@ fn Run.skip(edit self, step: Step) -> Answer {
   :skip
 }
 
+// A step that this run has undone goes on showing that, whichever run had done it.
 fn Run.refuse(edit self, step: Step) -> Answer {
   proved require @current is none and not @completed.has(step.name)
 
-  @steps[step.name] = :refused
+  is_undone = @steps.get(step.name) == :undone or @earlier.get(step.name) == :done
+  @steps[step.name] = if is_undone { :undone } else { :refused }
   :stop
 }
 
