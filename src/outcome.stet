@@ -26,6 +26,7 @@ pub fn of(run: Run) -> Outcome {
   claim if result.exit_code == 0 {
     run.exit == :exited(0)
       and not run.is_halted()
+      and not run.has_lost_output
       and run.current is none
       and every _, progress in run.steps { progress is :done(_, _) | :skipped }
   }

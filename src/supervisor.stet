@@ -96,6 +96,7 @@ pub fn supervise(edit run: Run, edit log: Journal?, stopwatch: Stopwatch, signal
 pub fn await_output(edit run: Run, stopwatch: Stopwatch, signals: SignalQueue) {
   claim Job.flush(:error) called
   claim if last Job.has_lost_output returned true { run.has_lost_output }
+  claim identical(run, old run) or run.has_lost_output
 
   var is_hurried = run.stop_request is not none
   while not is_hurried and stopwatch.elapsed() < run.window {
