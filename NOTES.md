@@ -1,22 +1,12 @@
 # Notes
 
 ## Open questions about the spec
-- **May a correction shorten an estimate?** It doesn't here. A few quick steps say little about the
-  next one, and a refused step costs less than an overrun.
-- **Is the middle of a step a safe point?** It is here, unless a protected section is open. So a
-  stop request interrupts such a step, and its rollback time is what's kept for undoing it.
-- **What if a step inside a protected section doesn't fit?** It's refused like any other, with no
-  signal, and the command has to back out of the section itself. To rule that out, put the section
-  inside one step.
-- **Has a run finished if it never announces a step that an earlier run undid?** It has here, since
-  the step may have been dropped from the migration. A run that itself leaves a step undone hasn't.
-- **Has a run finished if a stop comes just after its last step?** It hasn't here: it exits with 3,
-  and the next run skips everything. The wrapper can't know that a step was the last, unless the
-  protocol gains a line to say so.
 - **Should the report wait for a stalled reader of standard output, if it goes somewhere else?** All
   output has to come before the report, but a stalled reader mustn't hold up a stop. Here it waits
   until a stop has been asked for or the window has closed, and then for 2s more. After that a
   notice says that the rest will follow, and the report can't say whether it does.
+- **What if /proc hides the command,** as `hidepid` does a set-id one? Whether it's dying can't be seen
+  then, so a `leave` counts unless its exit shows already. Otherwise none of its sections could end.
 
 ## Rules that must always hold
 1. No step starts unless there's time left to finish it and then undo it, at the pace so far.
@@ -31,10 +21,20 @@
 ## Other rules that a user would notice
 - The window opens when the wrapper starts. It counts time that the machine spends asleep, and
   ignores changes to the date.
+- A correction never shortens an estimate.
 - The pace starts afresh in each run, so one bad night can't rule a step out for good. A step that
   was undone counts toward it only if it outlasted its corrected estimate and rollback time together.
 - An estimate has to be above zero. A rollback time of `0s` means that there's nothing to undo, so
   abandoning that step at a stop is clean. Abandoning any other without `undone` is a failure.
+- The middle of a step is a safe point, unless a protected section is open. So a stop request
+  interrupts such a step, and its rollback time is what's kept for undoing it.
+- A step inside a protected section that doesn't fit is refused like any other, with no signal, and
+  the command has to back out of the section itself. To rule that out, put the section inside one step.
+- A stop that comes just after the last step gives exit code 3, and the next run skips everything.
+- A run that itself leaves a step undone hasn't finished. Its report has `undone: b` once, even if b
+  was then refused, unless b was admitted again.
+- A run that never announces a step that an earlier run undid can still finish. Its report then ends
+  with `not announced: b, which an earlier run undid` for each such step, in the journal's order.
 - While a stop waits for a section to end, steps that fit and inner sections are still admitted.
 - A section has no estimate of its own, so one that's entered before the deadline may overrun.
 - A line that breaks the protocol is answered with `stop`, and closes no section. Every later step
@@ -54,7 +54,7 @@
   group in it. A process that leaves the session, such as a daemon, is neither signaled nor waited for.
 - A `leave` counts only if the command is seen alive after the line has been read, or the section was
   begun by a process that had already outlived it. The command is alive while any of its threads
-  works on, and dead from when a signal kills it. If /proc hides it, only its exit shows that.
+  works on, and dead from when a signal kills it.
 - If the wrapper is killed, the command gets no signal, and finds that its answers have ended. The
   journal stays locked until it exits. Descriptors 5 and 6 are held open for this.
 - A section is in the journal, on disk, before it's entered. If the journal can't be written, the run
@@ -69,7 +69,8 @@
 - Notices during the run are dropped if standard error is full, and may overtake the command's
   output. The final report waits for room. Its time is the command's, without any wait for a reader.
 - Only a write that's dropped asks for a stop, and not a reader's leaving. It counts even if the
-  command has ended by then, so a run that would have finished exits with 3.
+  command has ended by then, so a run that would have finished exits with 3. The wrapper hears of it
+  a moment after the write, so a request that follows at once may still be granted.
 - A relay lasts for as long as anything, such as a daemon, keeps its stream open. If one can't be
-  started, nor is the command. It ignores the signals that Stet can catch. If it's killed, the wrapper
-  drops the rest of that stream, which counts as lost output.
+  started, nor is the command. It ignores the signals that Stet can catch. If it's killed, the
+  wrapper drops the rest of that stream, which counts as lost output.

@@ -25,7 +25,7 @@ Run it again in the next window, and the journal has it skip what's done:
 | 1 | The command failed, broke the protocol or left a step half done, or the journal couldn't be written. |
 | 2 | The command wasn't started. |
 | 3 | Stopped at a safe point, and can be resumed. |
-| 4 | **Needs inspection:** the command ended, or was overridden, inside a protected section. With a journal, nothing runs again until you pass `--inspected`. |
+| 4 | **Needs inspection:** the command ended, or was overridden, inside a protected section. With a journal, nothing runs again until you pass `--inspected`, whatever you add to it about steps. |
 
 If the run overran the window, the report says by how much.
 
@@ -79,11 +79,12 @@ standard error.** It may leave out colors, or hold its lines back until it flush
 `stdbuf -oL` or `python3 -u` prevents.
 
 The output arrives in order, and before the report. A stalled reader can hold up the command, but
-not a deadline, a stop or an override. If the wrapper is killed, the output still flows.
+not a deadline, a stop or an override. So once the run has to end, the report waits only 2s for a
+stalled reader that it doesn't share. If the wrapper is killed, the output still flows.
 
 ## What's proved
 The proofs are about the wrapper's decisions, given the clock's readings, the requests as it parsed
-them and the journal as it read it. They follow the five rules in [NOTES.md](NOTES.md).
+them and the journal as it read it. They follow the six rules in [NOTES.md](NOTES.md).
 
 **1. Steps fit the window.**
 - A step is admitted only if its corrected duration and rollback time fit what's left of the window.
@@ -120,14 +121,17 @@ Only tested: that each signal reaches the wrapper, and that its own reaches the 
   failed write, the last good entry may lack inner ones, but it names a section if any is open.
 - If the journal has an unfinished section, then without `--inspected` the wrapper exits with 4,
   doesn't start the command and adds no entry.
+- An entry about a step never clears or replaces an unfinished section.
 
 Only tested: noticing the command's end, and doing so before a `leave` from a process that outlived
 it; the report's words; and that the journal reads back as it was written, after a kill, a disk
-failure or a power cut. Nothing is proved of the exit code if the wrapper panics.
+failure, a power cut or an operator's note.
+Nothing is proved of the exit code if the wrapper panics.
 
 **5. Unfinished work isn't passed over.**
 - A step is complete only if the journal has it as done, or its own `done` was accepted while it was
   running. That lasts until its `undone`. Only a complete step is skipped.
+- A step that's on record as undone stays so until it's admitted again.
 - Just the accepted `done` and `undone` lines are written to the journal, each before its answer,
   until a write fails.
 - A run exits with 0 only if the command did, no step was refused, and every step that it announced
@@ -139,4 +143,12 @@ Only tested: the report's words, reading the journal, and that those orders matc
 on generated migrations that span several runs. The wrapper knows nothing of a step that's in neither.
 It's also only tested that a command which does all its work in time gets exit code 0.
 
-The scripts in test/ try real processes, pipes and signals on the built program.
+**6. Lost output never interrupts a section.**
+- Once the wrapper has been told of a loss, a stop has been requested, and the run can't exit with 0.
+  Rule 2 keeps that stop out of any section.
+
+Only tested: the relay, and so that writes succeed, that output arrives in order and before the
+report, that a loss is noticed, and that a stalled reader holds up no stop.
+
+The scripts in test/ try real processes, pipes, terminals and signals on the built program. Some
+need Python 3.
