@@ -131,7 +131,7 @@ Nothing is proved of the exit code if the wrapper panics.
 **5. Unfinished work isn't passed over.**
 - A step is complete only if the journal has it as done, or its own `done` was accepted while it was
   running. That lasts until its `undone`. Only a complete step is skipped.
-- A step that's on record as undone stays so until it's admitted again.
+- Refusing a step doesn't make the run forget that it undid it.
 - Just the accepted `done` and `undone` lines are written to the journal, each before its answer,
   until a write fails.
 - A run exits with 0 only if the command did, no step was refused, and every step that it announced
