@@ -1,12 +1,13 @@
 # Notes
 
 ## Open questions about the spec
-- **Should the report wait for a stalled reader of standard output, if it goes somewhere else?** All
-  output has to come before the report, but a stalled reader mustn't hold up a stop. Here it waits
-  until a stop has been asked for or the window has closed, and then for 2s more. After that a
-  notice says that the rest will follow, and the report can't say whether it does.
-- **What if /proc hides the command,** as `hidepid` does a set-id one? Whether it's dying can't be seen
-  then, so a `leave` counts unless its exit shows already. Otherwise none of its sections could end.
+- **May a `step` line name a step that an earlier run did, once its list has been dealt with?** A list
+  counts as announcing its steps "for the report, the exit code and where to resume", and the ticket
+  doesn't say whether it does for the rule against announcing a complete step again. Here it does,
+  since two steps might share the name. So such a step gets `skip` once, inside its section. A second
+  time, or after the list was skipped or refused or its section was left, it breaks the protocol.
+- **Is a step that an earlier run did ever out of order?** Here it is if a step before it in the list
+  isn't complete, like any other. One that was passed over still gets `skip` later in the section.
 
 ## Rules that must always hold
 1. No step starts unless there's time left to finish it and then undo it, at the pace so far.
@@ -17,6 +18,9 @@
    With a journal, nothing runs until I pass `--inspected`.
 5. I'm never told that unfinished work is done, or to resume beyond it.
 6. Losing my terminal, or the reader of the output, never interrupts a protected section.
+7. A planned section is entered only if there's time to finish all of it and then undo all of it. It
+   goes further only while that's so, or while going on is the shorter way out.
+8. A planned section never closes half done.
 
 ## Other rules that a user would notice
 - The window opens when the wrapper starts. It counts time that the machine spends asleep, and
@@ -29,14 +33,20 @@
 - The middle of a step is a safe point, unless a protected section is open. So a stop request
   interrupts such a step, and its rollback time is what's kept for undoing it.
 - A step inside a protected section that doesn't fit is refused like any other, with no signal, and
-  the command has to back out of the section itself. To rule that out, put the section inside one step.
+  the command has to back out of the section itself. Only a planned section keeps time for that.
 - A stop that comes just after the last step gives exit code 3, and the next run skips everything.
 - A run that itself leaves a step undone hasn't finished. Its report has `undone: b` once, even if b
   was then refused, unless b was admitted again.
 - A run that never announces a step that an earlier run undid can still finish. Its report then ends
   with `not announced: b, which an earlier run undid` for each such step, in the journal's order.
 - While a stop waits for a section to end, steps that fit and inner sections are still admitted.
-- A section has no estimate of its own, so one that's entered before the deadline may overrun.
+- A plain section has no estimate of its own, so one that's entered before the deadline may overrun.
+- A list is answered as a step would be. It gets `skip` even while the run is stopping, and `go`
+  inside a plain section while a stop waits. One that breaks the protocol announces nothing.
+- The shorter way out never lets a planned section be entered, even if earlier runs did most of it.
+- Leaving a planned section with none of its steps complete is accepted, but the run hasn't finished.
+- Inside a planned section, `undone` is accepted for any complete step, listed or not, in any order.
+- A planned section that's half done can't be left after an override or the command's death either.
 - A line that breaks the protocol is answered with `stop`, and closes no section. Every later step
   gets `stop` too, even one that would have been skipped. A last line with no newline is ignored.
 - The wrapper never sends SIGKILL by itself. It waits for a command that ignores SIGTERM.
@@ -55,6 +65,8 @@
 - A `leave` counts only if the command is seen alive after the line has been read, or the section was
   begun by a process that had already outlived it. The command is alive while any of its threads
   works on, and dead from when a signal kills it.
+- If /proc hides the command, as `hidepid` does a set-id one, a `leave` counts unless its exit shows
+  already. Otherwise none of its sections could end.
 - If the wrapper is killed, the command gets no signal, and finds that its answers have ended. The
   journal stays locked until it exits. Descriptors 5 and 6 are held open for this.
 - A section is in the journal, on disk, before it's entered. If the journal can't be written, the run
@@ -68,6 +80,9 @@
   report names two places to resume, "whichever comes first".
 - Notices during the run are dropped if standard error is full, and may overtake the command's
   output. The final report waits for room. Its time is the command's, without any wait for a reader.
+- If the report goes somewhere else, it waits for a stalled reader of standard output until a stop has
+  been asked for or the window has closed, and then for 2s more. After that a notice says that the
+  rest will follow, and the report can't say whether it does.
 - Only a write that's dropped asks for a stop, and not a reader's leaving. It counts even if the
   command has ended by then, so a run that would have finished exits with 3. The wrapper hears of it
   a moment after the write, so a request that follows at once may still be granted.
