@@ -26,6 +26,12 @@ pub fn Pace.correct(self, estimate: NonNegative) -> NonNegative? {
   NonNegative.of(try Duration.checked_from_micros(micros))
 }
 
+// Corrects a total of many steps' times, which may be too long for a Duration to begin with.
+pub fn Pace.correct_total(self, micros: i128) -> NonNegative? {
+  total = try Duration.checked_from_micros(try Int.of(micros))
+  @correct(try NonNegative.of(total))
+}
+
 // Whether this many microseconds are enough, both as estimated and at the pace so far.
 pub spec fn allows_for(pace: Pace, estimate: Duration, micros: Int) -> Bool {
   micros >= estimate.micros()

@@ -9,17 +9,19 @@ pub type NonNegative = Duration where it >= 0s
 pub data Step { name: Text, estimate: Positive, rollback: NonNegative }
 
 pub type Request =
-  | step(Step)    // May I start this step?
-  | done(Text)    // This step is complete.
-  | undone(Text)  // This step has been rolled back.
-  | enter(Text)   // May I enter this protected section?
-  | leave(Text)   // This protected section is over.
+  | step(Step)              // May I start this step?
+  | done(Text)              // This step is complete.
+  | undone(Text)            // This step has been rolled back.
+  | enter(Text)             // May I enter this protected section?
+  | plan(Text, List<Step>)  // The same, to do all of these steps or none.
+  | leave(Text)             // This protected section is over.
 
 pub type Answer = go | skip | stop | ok
 
 pub table Unreadable | explanation: Str {
   not_text           | "it isn't printable UTF-8"
   unknown            | "expected step NAME ESTIMATE ROLLBACK, or done, undone, enter or leave and a NAME"
+  bad_list           | "each step that a section lists needs a NAME, an ESTIMATE and a ROLLBACK"
   bad_estimate       | "the estimate has to be a time above zero, such as 90s or 1h30m"
   bad_rollback       | "the rollback time has to be a time, such as 0s or 5m"
 }
@@ -38,9 +40,20 @@ pub fn parse(line: [u8]) -> Request {
     ["done", name] => :done(name)
     ["undone", name] => :undone(name)
     ["enter", name] => :enter(name)
+    ["enter", name, _, _, ..] => :plan(name, parse_list(words[2..]))
     ["leave", name] => :leave(name)
     else => fail Unreadable.unknown
   }
+}
+
+fn parse_list(words: [Str]) -> List<Step> {
+  var steps = List<Step>()
+  for chunk in words.chunks(3) {
+    [name, estimate, rollback] = chunk else fail Unreadable.bad_list
+    steps.push(parse_step(name, estimate, rollback))
+  }
+
+  steps
 }
 
 fn parse_step(name: Str, estimate_text: Str, rollback_text: Str) -> Step {

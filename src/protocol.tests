@@ -18,6 +18,20 @@ test "a line with the wrong words is refused" {
   expect parse(line) fails :unknown
 }
 
+test "a section may list its steps" {
+  expect parse("enter cutover copy 30m 10m swap 15m 0s") == :plan("cutover", [
+    Step { name: "copy", estimate: 30m, rollback: 10m },
+    Step { name: "swap", estimate: 15m, rollback: 0s },
+  ])
+}
+
+test "each listed step is read as a step is" {
+  expect parse("enter s a 1s") fails :bad_list
+  expect parse("enter s a 1s 1s {each("b", "b 1s")}") fails :bad_list
+  expect parse("enter s a 1s 1s b {each("0s", "soon")} 1s") fails :bad_estimate
+  expect parse("enter s a 1s 1s b 1s {each("-1s", "c")}") fails :bad_rollback
+}
+
 test "a name can't hold control characters or stray bytes" {
   expect parse(concat(["enter a", [each(u8(0), 27, 255)]])) fails :not_text
 }

@@ -63,7 +63,7 @@ fn step_lines(run: Run) -> List<Text> {
         lines.push("  done: {name} in {show(took)} (estimated {show(estimate)})")
       :undone => lines.push("  undone: {name}")
       :running => lines.push("  cut short: {name}, which was neither done nor undone")
-      :skipped | :refused => {}
+      :listed | :skipped | :refused => {}
     }
   }
 
@@ -96,7 +96,8 @@ fn describe_shortfall(shortfall: Shortfall) -> Text {
     "more time than any window has"
   }
 
-  "{shortfall.name} needs {needs}, with {left} left"
+  subject = if shortfall.is_section { "section {shortfall.name}" } else { shortfall.name }
+  "{subject} needs {needs}, with {left} left"
 }
 
 fn describe_mistake(mistake: Mistake) -> Text {
@@ -107,6 +108,9 @@ fn describe_mistake(mistake: Mistake) -> Text {
     :not_running(name) => "step {name} was ended, but wasn't running"
     :not_innermost(name) => "section {name} was left, but wasn't the innermost open one"
     :not_listening => "the command isn't reading its answers"
+    :listed_twice(name) => "step {name} was listed twice"
+    :plan_in_step(section, running) => "section {section} was planned while {running} was running"
+    :plan_in_plan(section, outer) => "section {section} was planned inside planned section {outer}"
   }
 }
 

@@ -3,9 +3,16 @@
 import unix { SignalKind }
 import ./blocked { BlockedSignal }
 import ./pace { Pace, allows_for, is_no_quicker }
+import ./plan { Plan }
 import ./protocol { Answer, NonNegative, Positive, Request, Step, Unreadable }
 
-pub type Progress = running | done(estimate: Duration, took: Duration) | skipped | undone | refused
+pub type Progress =
+  | listed  // by a planned section, and not asked for yet
+  | running
+  | done(estimate: Duration, took: Duration)
+  | skipped
+  | undone
+  | refused
 
 // How earlier runs left a step.
 pub type Standing = done | undone
@@ -13,8 +20,15 @@ pub type Standing = done | undone
 // The step in progress. `reserve` is its corrected rollback time.
 pub data Current { step: Step, started: NonNegative, reserve: NonNegative }
 
-// Why a step didn't fit. The times are corrected ones, and none is longer than any window.
-pub data Shortfall { name: Text, duration: Duration?, rollback: Duration?, left: Duration }
+// Why a step or a planned section didn't fit. The times are corrected ones, and none is longer than
+// any window.
+pub data Shortfall {
+  name: Text,
+  is_section: Bool = false,
+  duration: Duration?,
+  rollback: Duration?,
+  left: Duration,
+}
 
 // A request that breaks the protocol.
 pub type Mistake =
@@ -24,6 +38,9 @@ pub type Mistake =
   | not_running(Text)
   | not_innermost(Text)
   | not_listening
+  | listed_twice(Text)
+  | plan_in_step(section: Text, running: Text)
+  | plan_in_plan(section: Text, outer: Text)
 
 pub type StopRequest =
   | signal(SignalKind)
@@ -48,6 +65,8 @@ pub type Run {
   pub readonly current: Current? = none,
   // The protected sections that are open, outermost first.
   pub readonly sections: List<Text> = [],
+  // The one among them that's planned, if any.
+  pub readonly plan: Plan? = none,
   // The sections that were open when the command died or was overridden. Leaving them afterward
   // doesn't clear this, since their work was still interrupted.
   pub readonly interrupted: List<Text> = [],
@@ -366,6 +385,7 @@ pub fn Run.answer(edit self, request: Request, now: NonNegative) -> Answer {
     :done(name) => @finish_step(name, now)
     :undone(name) => @undo_step(name, now)
     :enter(name) => @enter(name, now)
+    :plan(name, steps) => @enter_planned(name, steps, now)
     :leave(name) => @leave(name)
   }
 }
@@ -428,13 +448,16 @@ fn Run.skip(edit self, step: Step) -> Answer {
   :skip
 }
 
-// A step that this run has undone goes on showing that, whichever run had done it.
 fn Run.refuse(edit self, step: Step) -> Answer {
   proved require @current is none and not @completed.has(step.name)
 
-  is_undone = @steps.get(step.name) == :undone or @earlier.get(step.name) == :done
-  @steps[step.name] = if is_undone { :undone } else { :refused }
+  @steps[step.name] = @unless_undone(step.name, :refused)
   :stop
+}
+
+// A step that this run has undone goes on showing that, whichever run had done it.
+fn Run.unless_undone(self, name: Str, progress: Progress) -> Progress {
+  if @steps.get(name) == :undone or @earlier.get(name) == :done { :undone } else { progress }
 }
 
 fn Run.finish_step(edit self, name: Str, now: NonNegative) -> Answer {
@@ -481,9 +504,52 @@ fn Run.enter(edit self, name: Str, now: NonNegative) -> Answer {
   :go
 }
 
+fn Run.enter_planned(edit self, name: Str, steps: [Step], now: NonNegative) -> Answer {
+  // As for a step, recording these after a mistake could move the resume point too far.
+  if @mistake is not none { return :stop }
+  if @current is some(current) { return @reject(:plan_in_step(name, current.step.name)) }
+  if @plan is some(outer) { return @reject(:plan_in_plan(name, outer.section)) }
+  if steps.first_where(step => @steps.has(step.name) and @completed.has(step.name)) is some(step) {
+    return @reject(:repeated_step(step.name))
+  }
+
+  plan = Plan.new(name, @sections.size, steps, @completed) catch twice {
+    return @reject(:listed_twice(twice.name))
+  }
+
+  for step in steps { @list(step.name) }
+  if steps.all(step => @completed.has(step.name)) { return :skip }
+  if @is_halted() { return :stop }
+  if @shortfall_of(plan, now) is some(shortfall) {
+    @shortfall = shortfall
+    return :stop
+  }
+
+  @sections.push(name)
+  @plan = plan
+  :go
+}
+
+fn Run.list(edit self, name: Str) {
+  @steps[name] = if @completed.has(name) { :skipped } else { @unless_undone(name, :listed) }
+}
+
+// Returns none if there's time to finish the section and then undo all of it.
+fn Run.shortfall_of(self, plan: Plan, now: NonNegative) -> Shortfall? {
+  duration = @pace.correct_total(plan.to_finish)
+  rollback = @pace.correct_total(plan.to_undo_all)
+  left = @window - now
+  if duration is some(doing) and rollback is some(undoing) and doing <= left - undoing {
+    return none
+  }
+
+  Shortfall { name: plan.section, is_section: true, duration, rollback, left }
+}
+
 // A wrong name closes nothing, since the command may be deeper in than it thinks.
 fn Run.leave(edit self, name: Str) -> Answer {
   if @sections.last() != name { return @reject(:not_innermost(name)) }
   _ = @sections.pop()
+  if @plan?.depth == @sections.size { @plan = none }
   :ok
 }

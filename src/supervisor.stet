@@ -201,7 +201,7 @@ fn serve(edit run: Run, edit log: Journal?, line: [u8], stopwatch: Stopwatch) {
 
   // A section is recorded before it's decided on. So a slow disk can't come between reading the
   // clock and giving permission, and a failed one can still keep the command out.
-  if request is :enter(name) {
+  if request is :enter(name) | :plan(name, _) {
     record(edit run, edit log, Entry { sections: run.unfinished_sections() + [name] })
   }
 

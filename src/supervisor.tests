@@ -221,8 +221,19 @@ test "a section that was refused needs no inspection" {
   expect Job.received == ["0 stop", "0 stop"] and journal.open("journal").1.sections.is_empty()
 }
 
+test "the journal has a planned section only if it was entered" {
+  (lines, sections): (List<Str>, List<Text>) = each(
+    (["enter swap a 1s 1s"], ["swap"]),
+    (["enter swap a 1m 1m"], []),
+    (["enter swap a 1s 1s a 1s 1s"], []),
+  )
+
+  _ = play_with_journal(lines)
+  expect journal.open("journal").1.sections == sections
+}
+
 test "a section isn't entered unless the journal has it" {
-  run = play_with_journal(["enter swap"], syncs_before_failure: 0)
+  run = play_with_journal([each("enter swap", "enter swap a 1s 1s")], syncs_before_failure: 0)
   expect Job.received == ["0 term", "0 stop"] and outcome.of(run) == :failed
   expect report.text(run, 0s).contains("journal error: ")
 }

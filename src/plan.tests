@@ -1,0 +1,142 @@
+// Planned sections, as the command and the operator see them.
+import ./helpers { run_after, say }
+import ./outcome
+import ./protocol { Answer }
+import ./report
+import ./run { Run, Shortfall }
+
+const cutover = "enter cutover copy 30m 10m swap 15m 6m"
+const small = "enter cutover copy 1m 1m swap 1m 1m"
+
+// The answers to lines that are all sent at this time, as in "go ok".
+fn answers(edit run: Run, now: Duration, lines: [Str]) -> Text {
+  lines.map(line => say(edit run, now, line).name).join(" ")
+}
+
+// The exit code and the report, if the command now exits with 0.
+fn ending(take run: Run) -> (u8, Text) {
+  run.record_exit(:exited(0))
+  (outcome.of(run).exit_code, report.text(run, 0s))
+}
+
+test "a section is entered if it fits exactly, with all its rollbacks" {
+  var run = Run.new(62m)
+  (now, answer) = each((1m, Answer.go), (1m + 1us, Answer.stop))
+  expect say(edit run, now, cutover) == answer and run.is_protected() == (answer is :go)
+}
+
+test "not fitting is as final as a refused step" {
+  var run = Run.new(1h)
+  expect answers(edit run, 0s, [cutover, "step vacuum 1s 0s", "enter s a 1s 0s", "enter plain"])
+    == "stop stop stop stop"
+  expect ending(run)
+    == (
+      3,
+      """
+        safepoint: stopped at a safe point
+          refused: section cutover needs 45m0s and 16m0s to roll back, with only 1h0m0s left
+          command: exited with 0
+          time: 0s of 1h0m0s
+          resume: at step copy
+        """,
+    )
+}
+
+test "the totals are corrected, and not each step's times" {
+  var run = run_after(["step a 3us 0s"])
+  expect say(edit run, 4us, "done a") == :ok
+  expect say(edit run, 1h - 7us, "enter s b 1us 1us c 1us 1us d 1us 1us") == :stop
+  expect run.shortfall
+    == Shortfall { name: "s", is_section: true, duration: 4us, rollback: 4us, left: 7us }
+}
+
+test "an earlier run's step needs no time to do, but time to undo" {
+  var run = Run.new(150s, Map.of_pairs([("copy", :done)]))
+  expect say(edit run, 0s, small) == :stop
+  expect ending(run)
+    == (
+      3,
+      """
+        safepoint: stopped at a safe point
+          refused: section cutover needs 1m0s and 2m0s to roll back, with only 2m30s left
+          command: exited with 0
+          time: 0s of 2m30s
+          skipped: 1 step done earlier
+          resume: at step swap
+        """,
+    )
+}
+
+test "the longest times don't add up to a section that fits" {
+  longest = Duration.checked_from_micros(1 << 60) else panic("it's in range")
+  steps =
+    List.filled_by(each(2, 8, 16), i => Step { name: "s{i}", estimate: longest, rollback: 0s })
+  var run = Run.new(longest)
+  expect run.answer(:plan("all", steps), 0s) == :stop
+  expect ending(run).1.contains("refused: section all needs more time than any window has")
+}
+
+test "a section that earlier runs did is skipped, and doesn't open" {
+  var run = Run.new(1m, Map.of_pairs([("copy", :done), ("swap", :done)]))
+  expect answers(edit run, 0s, [cutover, "step vacuum 1s 0s", "done vacuum"]) == "skip go ok"
+  (code, text) = ending(run)
+  expect code == 0 and text.contains("skipped: 2 steps done earlier")
+}
+
+test "a stop keeps a planned section out, unless it's waiting for a section around it" {
+  is_inside = each(false, true)
+  var run = run_after(if is_inside { ["enter outer"] } else { [] }, earlier: [("a", :done)])
+  run.request_stop(:signal(:int))
+  expect say(edit run, 0s, "enter earlier a 1m 1m") == :skip
+  expect (say(edit run, 0s, small) == :go) == is_inside and run.shortfall is none
+}
+
+test "listing a step announces it" {
+  run = run_after(["undone swap", small, "leave cutover"], earlier: [
+    ("copy", :undone),
+    ("swap", :done),
+  ])
+  expect run.passed_over().is_empty()
+    and ending(run)
+      == (
+        1,
+        """
+          safepoint: failed
+            command: exited with 0
+            time: 0s of 1h0m0s
+            undone: swap
+            resume: at step copy
+          """,
+      )
+}
+
+// The report's protocol error, which has to be in the last of these lines. An earlier run did
+// `old`.
+fn error_in(lines: [Str]) -> Text {
+  var run = run_after(lines[..lines.size - 1], earlier: [("old", :done)])
+  before = copy run
+  expect say(edit run, 0s, lines[lines.size - 1]) == :stop
+  expect run.sections == before.sections and run.steps == before.steps
+  expect say(edit run, 0s, "enter later z 1s 0s") == :stop and not run.steps.has("z")
+  (_, some(rest)) = ending(run).1.cut_text("protocol error: ") else return "none"
+  rest.cut('\n').0
+}
+
+test error_in {
+  ["enter s a 1m 0s b 1m 0s a 1m 0s"]                   => "step a was listed twice"
+  ["enter s old 1m 0s old 1m 0s"]                       => "step old was listed twice"
+  ["step a 1m 0s", "done a", "enter s b 1m 0s a 1m 0s"] => "step a was announced again after it was complete"
+  ["step old 1m 0s", "enter s old 1m 0s"]               => "step old was announced again after it was complete"
+  ["enter s old 1m 0s", "step old 1m 0s"]               => "step old was announced again after it was complete"
+  ["step a 1m 0s", "enter s b 1m 0s"]                   => "section s was planned while a was running"
+  ["enter s a 1m 0s", "enter plain", "enter t b 1m 0s"] => "section t was planned inside planned section s"
+}
+
+test "a section can be planned once the last has been left, but not a plain one of its name" {
+  var run = run_after(["enter s a 1m 0s", "enter s", "leave s"])
+  if each(false, true) {
+    expect answers(edit run, 0s, ["leave s", "enter s a 2m 0s"]) == "ok go"
+  } else {
+    expect say(edit run, 0s, "enter t b 1m 0s") == :stop
+  }
+}
