@@ -140,3 +140,62 @@ test "a section can be planned once the last has been left, but not a plain one 
     expect say(edit run, 0s, "enter t b 1m 0s") == :stop
   }
 }
+
+test "listed steps run in order, and plain sections may lie inside and around" {
+  var run = Run.new(32m, Map.of_pairs([("copy", :done)]))
+  expect answers(edit run, 0s, ["enter outer", cutover]) == "go go"
+  if each(false, true) { expect say(edit run, 0s, "step copy 30m 10m") == :skip }
+  expect answers(edit run, 0s, [
+    "step swap 900s 6m", "enter views", "leave views", "done swap", "leave cutover", "leave outer",
+  ]) == "go go ok ok ok ok"
+  (code, text) = ending(run)
+  expect code == 0 and text.contains("skipped: 1 step done earlier\n  done: swap")
+}
+
+test "a listed step that was undone may be tried again" {
+  var run = run_after([small], earlier: [("copy", :done)])
+  expect answers(edit run, 0s, [
+    "step swap 1m 1m", "undone swap", "undone copy",
+    "step copy 1m 1m", "done copy", "step swap 1m 1m", "done swap", "leave cutover",
+  ]) == "go ok ok go ok go ok ok"
+  expect ending(run).0 == 0
+}
+
+test "a step inside has to be as listed" {
+  expect error_in([small, "step {each("old", "new")} 1m 1m"])
+    .ends_with("isn't listed in section cutover")
+  expect error_in([small, "step copy {each("61s 1m", "1m 0s")}"])
+    == "step copy has other times than section cutover lists"
+  expect error_in(["enter s old 1m 0s a 1m 0s", "step old 2m 0s"])
+    == "step old has other times than section s lists"
+}
+
+test "a step inside waits for all those before it" {
+  lines: List<Str> = each(
+    ["step b 1m 0s"],
+    ["step old 1m 0s"],
+    ["step a 1m 0s", "undone a", "step b 1m 0s"],
+    ["step a 1m 0s", "done a", "step b 1m 0s", "undone a", "done b", "step c 1m 0s"],
+  )
+
+  expect error_in(["enter s a 1m 0s b 1m 0s old 1m 0s c 1m 0s"] + lines)
+    .ends_with("is out of order in section s, since a isn't complete")
+}
+
+test "a listed step is skipped only once, and only as an earlier run's" {
+  lines: List<Str> = each(
+    ["step old 1m 0s"],
+    ["undone old", "step old 1m 0s", "done old"],
+    ["step a 1m 0s", "done a", "leave s"],
+  )
+
+  expect error_in(["enter s old 1m 0s a 1m 0s"] + lines + ["step old 1m 0s"])
+    == "step old was announced again after it was complete"
+}
+
+test "a step that's out of order doesn't move the resume point" {
+  var run = run_after([small])
+  expect answers(edit run, 0s, ["step swap 1m 1m", "leave cutover"]) == "stop ok"
+  (code, text) = ending(run)
+  expect code == 1 and text.ends_with("resume: at step copy")
+}

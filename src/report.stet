@@ -111,6 +111,11 @@ fn describe_mistake(mistake: Mistake) -> Text {
     :listed_twice(name) => "step {name} was listed twice"
     :plan_in_step(section, running) => "section {section} was planned while {running} was running"
     :plan_in_plan(section, outer) => "section {section} was planned inside planned section {outer}"
+    :off_plan(name, section, :not_listed) => "step {name} isn't listed in section {section}"
+    :off_plan(name, section, :other_times) =>
+      "step {name} has other times than section {section} lists"
+    :off_plan(name, section, :ahead_of(awaited)) =>
+      "step {name} is out of order in section {section}, since {awaited} isn't complete"
   }
 }
 

@@ -3,7 +3,7 @@
 import unix { SignalKind }
 import ./blocked { BlockedSignal }
 import ./pace { Pace, allows_for, is_no_quicker }
-import ./plan { Plan }
+import ./plan { Departure, Plan }
 import ./protocol { Answer, NonNegative, Positive, Request, Step, Unreadable }
 
 pub type Progress =
@@ -41,6 +41,7 @@ pub type Mistake =
   | listed_twice(Text)
   | plan_in_step(section: Text, running: Text)
   | plan_in_plan(section: Text, outer: Text)
+  | off_plan(name: Text, section: Text, Departure)
 
 pub type StopRequest =
   | signal(SignalKind)
@@ -67,6 +68,8 @@ pub type Run {
   pub readonly sections: List<Text> = [],
   // The one among them that's planned, if any.
   pub readonly plan: Plan? = none,
+  // Its steps that earlier runs did, and that haven't been answered with `skip` yet.
+  skippable: Set<Text> = Set(),
   // The sections that were open when the command died or was overridden. Leaving them afterward
   // doesn't clear this, since their work was still interrupted.
   pub readonly interrupted: List<Text> = [],
@@ -423,6 +426,10 @@ fn Run.start_step(edit self, step: Step, now: NonNegative) -> Answer {
     return @reject(:overlapping_step(step.name, current.step.name))
   }
 
+  if @plan is some(plan) and plan.departure(step) is some(departure) {
+    return @reject(:off_plan(step.name, plan.section, departure))
+  }
+
   if @completed.has(step.name) { return @skip(step) }
   if @is_halted() { return @refuse(step) }
 
@@ -443,6 +450,7 @@ fn Run.start_step(edit self, step: Step, now: NonNegative) -> Answer {
 fn Run.skip(edit self, step: Step) -> Answer {
   proved require @completed.has(step.name)
 
+  if @skippable.swap_remove(step.name) { return :skip }
   if @steps.has(step.name) { return @reject(:repeated_step(step.name)) }
   @steps[step.name] = :skipped
   :skip
@@ -466,6 +474,7 @@ fn Run.finish_step(edit self, name: Str, now: NonNegative) -> Answer {
   @pace.record(current.step.estimate, took)
   @steps[name] = :done(current.step.estimate, took)
   @completed.add(name)
+  if edit @plan is some(plan) { plan.record_done(name) }
   :ok
 }
 
@@ -481,6 +490,8 @@ fn Run.undo_step(edit self, name: Str, now: NonNegative) -> Answer {
     }
   } else if @completed.has(name) {
     _ = @completed.swap_remove(name)
+    _ = @skippable.swap_remove(name)
+    if edit @plan is some(plan) { plan.record_undone(name) }
   } else {
     return @reject(:not_running(name))
   }
@@ -527,6 +538,7 @@ fn Run.enter_planned(edit self, name: Str, steps: [Step], now: NonNegative) -> A
 
   @sections.push(name)
   @plan = plan
+  @skippable = Set.of(steps.map(step => step.name)).intersection(@completed)
   :go
 }
 
@@ -550,6 +562,10 @@ fn Run.shortfall_of(self, plan: Plan, now: NonNegative) -> Shortfall? {
 fn Run.leave(edit self, name: Str) -> Answer {
   if @sections.last() != name { return @reject(:not_innermost(name)) }
   _ = @sections.pop()
-  if @plan?.depth == @sections.size { @plan = none }
+  if @plan?.depth == @sections.size {
+    @plan = none
+    @skippable.clear()
+  }
+
   :ok
 }
