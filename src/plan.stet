@@ -12,6 +12,7 @@ pub type Plan {
   unfinished: SortedMap<Size, ()> = SortedMap.new(),  // the positions of those that aren't complete
   pub readonly to_finish: i128 = 0,  // the estimates of the steps that aren't complete
   pub readonly to_undo_all: i128 = 0,  // the rollback times of all the steps
+  to_back_out: i128 = 0,  // those of the complete ones
 }
 
 pub type ListedTwice { pub name: Text }
@@ -40,13 +41,19 @@ fn Plan.add(edit self, step: Step) {
 
 pub fn Plan.record_done(edit self, name: Str) {
   at = @positions.get(name) else return
-  if @unfinished.remove(at) is not none { @to_finish -= @steps[at].estimate.micros() }
+  if @unfinished.remove(at) is none { return }
+  @to_finish -= @steps[at].estimate.micros()
+  @to_back_out += @steps[at].rollback.micros()
 }
 
 pub fn Plan.record_undone(edit self, name: Str) {
   at = @positions.get(name) else return
-  if @unfinished.put(at, ()) is none { @to_finish += @steps[at].estimate.micros() }
+  if @unfinished.put(at, ()) is not none { return }
+  @to_finish += @steps[at].estimate.micros()
+  @to_back_out -= @steps[at].rollback.micros()
 }
+
+pub fn Plan.is_shorter_to_go_on(self) -> Bool { @to_finish <= @to_back_out }
 
 // Returns none if the step is as listed, and those before it are complete.
 pub fn Plan.departure(self, step: Step) -> Departure? {

@@ -3,7 +3,7 @@ import ./helpers { run_after, say }
 import ./outcome
 import ./protocol { Answer }
 import ./report
-import ./run { Run, Shortfall }
+import ./run { Run, Shortfall, Standing }
 
 const cutover = "enter cutover copy 30m 10m swap 15m 6m"
 const small = "enter cutover copy 1m 1m swap 1m 1m"
@@ -198,4 +198,50 @@ test "a step that's out of order doesn't move the resume point" {
   expect answers(edit run, 0s, ["step swap 1m 1m", "leave cutover"]) == "stop ok"
   (code, text) = ending(run)
   expect code == 1 and text.ends_with("resume: at step copy")
+}
+
+test "a step that would fit alone is refused once its section doesn't" {
+  var run = run_after(["enter cutover lock 1m 1m copy 1m 0s index 10m 10m", "step lock 1m 1m"])
+  expect answers(edit run, 3m, ["done lock", "step copy 1m 0s", "undone lock", "leave cutover"])
+    == "ok stop ok ok"
+  expect ending(run)
+    == (
+      3,
+      """
+        safepoint: stopped at a safe point
+          refused: section cutover needs 33m0s and 33m0s to roll back, with only 57m0s left
+          command: exited with 0
+          time: 0s of 1h0m0s
+          undone: lock
+          resume: at step lock
+        """,
+    )
+}
+
+test "time that passes between steps counts against the section" {
+  var run = run_after([small, "step copy 1m 1m", "done copy", "undone copy"])
+  (now, answer) = each((56m, Answer.go), (56m + 1us, Answer.stop))
+  expect say(edit run, now, "step copy 1m 1m") == answer
+}
+
+test "a section goes on while that's no longer than backing out" {
+  (estimate, answer) = each(("10m", Answer.go), ("10m1us", :stop))
+  earlier: List<(Text, Standing)> = each([], [("copy", :done)])
+  var run = run_after(["enter cutover copy 1m 10m swap {estimate} 1m"], earlier)
+  if earlier.is_empty() {
+    expect answers(edit run, 0s, ["step copy 1m 10m", "done copy"]) == "go ok"
+  }
+
+  expect say(edit run, 45m, "step swap {estimate} 1m") == answer
+}
+
+test "on the shorter way out, a step still has to fit alone" {
+  var run = run_after(["enter cutover copy 1m 30m swap 1m 1m", "step copy 1m 30m"])
+  expect answers(edit run, 21m, ["done copy", "step swap 1m 1m"]) == "ok stop"
+  expect ending(run).1.contains("refused: swap needs 21m0s and 21m0s to roll back, with only 39m0s")
+}
+
+test "the shorter way out doesn't let a section be entered" {
+  var run = Run.new(30m, Map.of_pairs([("copy", :done)]))
+  expect say(edit run, 0s, "enter cutover copy 1m 30m swap 1m 1m") == :stop
 }

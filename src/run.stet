@@ -433,6 +433,14 @@ fn Run.start_step(edit self, step: Step, now: NonNegative) -> Answer {
   if @completed.has(step.name) { return @skip(step) }
   if @is_halted() { return @refuse(step) }
 
+  // Refusing now lets the command back out early, unless finishing would be quicker than that.
+  if @plan is some(plan)
+      and not plan.is_shorter_to_go_on()
+      and @shortfall_of(plan, now) is some(shortfall) {
+    @shortfall = shortfall
+    return @refuse(step)
+  }
+
   duration = @pace.correct(step.estimate)
   rollback = @pace.correct(step.rollback)
   left = @window - now
