@@ -53,6 +53,10 @@ pub fn Plan.record_undone(edit self, name: Str) {
   @to_back_out -= @steps[at].rollback.micros()
 }
 
+pub fn Plan.is_all_or_none(self) -> Bool {
+  @unfinished.is_empty() or @unfinished.size == @steps.size
+}
+
 pub fn Plan.is_shorter_to_go_on(self) -> Bool { @to_finish <= @to_back_out }
 
 // Returns none if the step is as listed, and those before it are complete.

@@ -245,3 +245,22 @@ test "the shorter way out doesn't let a section be entered" {
   var run = Run.new(30m, Map.of_pairs([("copy", :done)]))
   expect say(edit run, 0s, "enter cutover copy 1m 30m swap 1m 1m") == :stop
 }
+
+test "a section can't be left half done" {
+  lines: List<Str> = each(
+    [small, "step copy 1m 1m"],
+    [small, "step copy 1m 1m", "done copy"],
+    [small, "step copy 1m 1m", "done copy", "step swap 1m 1m", "done swap", "undone copy"],
+    [small, "step copy 1m 1m", "done copy", "enter cutover", "leave cutover"],
+    ["enter cutover old 1m 1m swap 1m 1m"],
+  )
+
+  expect error_in(lines + ["leave cutover"]) == "section cutover was left half done"
+}
+
+test "after that, the command may back out and leave, or else needs inspection" {
+  var run = run_after([small, "step copy 1m 1m", "done copy"])
+  expect answers(edit run, 0s, ["leave cutover", "step swap 1m 1m"]) == "stop stop"
+  expect ending(run).0 == 4
+  expect answers(edit run, 0s, ["undone copy", "leave cutover"]) == "ok ok" and ending(run).0 == 1
+}

@@ -116,6 +116,7 @@ fn describe_mistake(mistake: Mistake) -> Text {
       "step {name} has other times than section {section} lists"
     :off_plan(name, section, :ahead_of(awaited)) =>
       "step {name} is out of order in section {section}, since {awaited} isn't complete"
+    :half_done(section) => "section {section} was left half done"
   }
 }
 

@@ -42,6 +42,7 @@ pub type Mistake =
   | plan_in_step(section: Text, running: Text)
   | plan_in_plan(section: Text, outer: Text)
   | off_plan(name: Text, section: Text, Departure)
+  | half_done(Text)
 
 pub type StopRequest =
   | signal(SignalKind)
@@ -569,11 +570,12 @@ fn Run.shortfall_of(self, plan: Plan, now: NonNegative) -> Shortfall? {
 // A wrong name closes nothing, since the command may be deeper in than it thinks.
 fn Run.leave(edit self, name: Str) -> Answer {
   if @sections.last() != name { return @reject(:not_innermost(name)) }
-  _ = @sections.pop()
-  if @plan?.depth == @sections.size {
+  if @plan is some(plan) and plan.depth == @sections.size - 1 {
+    if @current is not none or not plan.is_all_or_none() { return @reject(:half_done(name)) }
     @plan = none
     @skippable.clear()
   }
 
+  _ = @sections.pop()
   :ok
 }

@@ -68,6 +68,26 @@ test "the deadline waits for the outermost section, and its signal comes before 
   ]
 }
 
+test "a stop waits for a planned section to be finished, or backed out of" {
+  Signals.after(5s, :int)
+  (rest, received): (List<Str>, List<Text>) = each(
+    (["step b 9s 9s", "done b"], ["10 go", "10 ok"]),
+    (["leave s", "undone a"], ["10 stop", "10 ok"]),
+  )
+
+  start: List<Action> = [:send("enter s a 9s 9s b 9s 9s"), :send("step a 9s 9s"), :work(10s)]
+  _ = play(start + (["done a"] + rest + ["leave s"]).map(line => Action.send(line)))
+  expect Job.received == ["0 go", "0 go", "10 ok"] + received + ["10 term", "10 ok"]
+}
+
+test "an override gets into a planned section, which needs inspection even if it's backed out of" {
+  Signals.after(5s, :usr2)
+  Job.on_term = [:send("undone a"), :send("leave s")]
+  run = play([:send("enter s a 9s 9s"), :send("step a 9s 9s"), :work(9s)])
+  expect Job.received == ["0 go", "0 go", "5 term", "5 ok", "5 ok"]
+  expect outcome.of(run) == :needs_inspection
+}
+
 test "no ordinary signal gets into a section, however often it's repeated" {
   kind = each(SignalKind.int, :term, :hup, :quit, :usr1, :alrm)
   for time in [1s, 2s, 50s] { Signals.after(time, kind) }
