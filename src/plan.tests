@@ -264,3 +264,189 @@ test "after that, the command may back out and leave, or else needs inspection" 
   expect ending(run).0 == 4
   expect answers(edit run, 0s, ["undone copy", "leave cutover"]) == "ok ok" and ending(run).0 == 1
 }
+
+// A slow model of the ticket's rules, which goes through the whole list for each request.
+type Name = a | b | c | d
+type Seconds = Int where 0 <= it <= 12
+data Item { name: Name, estimate: Seconds, rollback: Seconds } where estimate > 0
+type Items = List<Item> where 1 <= it.size <= 4
+
+type Model {
+  window: Duration,
+  complete: Set<Name>,
+  now: Duration = 0s,
+  estimated: Duration = 0s,
+  taken: Duration = 0s,
+  announced: Set<Name> = Set(),
+  asked: Set<Name> = Set(),  // by a `step` line, since the list
+  listed: List<Item> = [],
+  sections: List<Bool> = [],  // whether each is planned
+  running: (Item, Duration)? = none,
+  refused: Text? = none,
+  is_broken: Bool = false,
+}
+
+fn Model.corrected(self, seconds: Int) -> Duration {
+  if @taken <= @estimated { return seconds * 1s }
+  (seconds * 1_000_000 * @taken.micros()).ceil_div(@estimated.micros()) * 1us
+}
+
+fn Model.admits(edit self, what: Str, doing: Int, undoing: Int) -> Bool {
+  if @refused is none and @now + @corrected(doing) + @corrected(undoing) > @window {
+    @refused = what
+  }
+
+  @refused is none
+}
+
+fn Model.to_do(self, items: [Item]) -> Int {
+  items.sum(item => if @complete.has(item.name) { 0 } else { item.estimate })
+}
+
+fn Model.admits_section(edit self, items: [Item]) -> Bool {
+  @admits("section s", @to_do(items), items.sum(item => item.rollback))
+}
+
+fn Model.reject(edit self) -> Answer {
+  @is_broken = true
+  :stop
+}
+
+fn Model.plan(edit self, items: [Item]) -> Answer {
+  names = items.map(item => item.name)
+  if @is_broken or @running is not none or @sections.has(true) { return @reject() }
+  if Set.of(names).size < names.size { return @reject() }
+  if names.any(name => @announced.has(name) and @complete.has(name)) { return @reject() }
+  @announced.extend(names)
+  if names.all(name => @complete.has(name)) { return :skip }
+  if not @admits_section(items) { return :stop }
+  (@listed, @asked) = (items, Set())
+  @sections.push(true)
+  :go
+}
+
+fn Model.step(edit self, item: Item) -> Answer {
+  if @is_broken or @running is not none { return @reject() }
+  is_inside = @sections.has(true)
+  if is_inside {
+    at = @listed.find(item) else return @reject()
+    if @to_do(@listed[..at]) > 0 { return @reject() }
+  }
+
+  is_first = if is_inside { @asked.add(item.name) } else { @announced.add(item.name) }
+  if @complete.has(item.name) {
+    return if is_first { :skip } else { @reject() }
+  }
+
+  to_back_out = @listed.sum(other => if @complete.has(other.name) { other.rollback } else { 0 })
+  if is_inside and @to_do(@listed) > to_back_out and not @admits_section(@listed) { return :stop }
+  if not @admits(item.name.name, item.estimate, item.rollback) { return :stop }
+  @running = (item, @now)
+  :go
+}
+
+fn Model.end(edit self, name: Name, is_done: Bool) -> Answer {
+  if @running is some((item, started)) and item.name == name {
+    allowed = item.estimate + if is_done { 0 } else { item.rollback }
+    if is_done or @now - started > @corrected(allowed) {
+      (@estimated, @taken) = (@estimated + allowed * 1s, @taken + (@now - started))
+    }
+
+    if is_done { @complete.add(name) }
+    @running = none
+    return :ok
+  }
+
+  if not is_done and @complete.swap_remove(name) { :ok } else { @reject() }
+}
+
+fn Model.enter(edit self) -> Answer {
+  if @sections.is_empty() and (@is_broken or @refused is not none) { return :stop }
+  @sections.push(false)
+  :go
+}
+
+fn Model.leave(edit self) -> Answer {
+  is_planned = @sections.last() else return @reject()
+  done = @listed.count(item => @complete.has(item.name))
+  if is_planned and (@running is not none or 0 < done < @listed.size) { return @reject() }
+  _ = @sections.pop()
+  :ok
+}
+
+// Most moves keep to the list, or few runs would get far.
+type Move =
+  | next(took: Seconds, is_done: Bool)
+  | carry_on(took: Seconds)
+  | as_listed(Name)
+  | back_out(Name)
+  | idle(Seconds)
+  | plan(Items)
+  | step(Item)
+  | done(Name)
+  | enter
+  | leave
+
+fn Item.words(self) -> Text { "{@name} {@estimate}s {@rollback}s" }
+
+fn play(edit model: Model, edit run: Run, move: Move) {
+  (line, answer): (Text, Answer) = match move {
+    :next(took, is_done) => {
+      item = model.listed.first_where(item => not model.complete.has(item.name)) else return
+      play(edit model, edit run, :step(item))
+      if model.running is none { return }
+      model.now += took * 1s
+      return play(
+        edit model,
+        edit run,
+        if is_done { :done(item.name) } else { :back_out(item.name) },
+      )
+    }
+    :carry_on(took) => return play(edit model, edit run, :next(took, true))
+    :as_listed(name) => {
+      item = model.listed.first_where(item => item.name == name) else return
+      return play(edit model, edit run, :step(item))
+    }
+    :idle(seconds) => {
+      model.now += seconds * 1s
+      return
+    }
+    :back_out(name) => ("undone {name}", model.end(name, is_done: false))
+    :plan(items) => ("enter s {items.map(item => item.words()).join(" ")}", model.plan(items))
+    :step(item) => ("step {item.words()}", model.step(item))
+    :done(name) => ("done {name}", model.end(name, is_done: true))
+    :enter => {
+      // The model has no deadline, which only a plain `enter` would notice.
+      if model.now >= run.deadline() { return }
+      ("enter s", model.enter())
+    }
+    :leave => ("leave s", model.leave())
+  }
+
+  expect say(edit run, model.now, line) == answer
+  expect (run.mistake is not none) == model.is_broken and run.sections.size == model.sections.size
+}
+
+type Spare = Int where -2 <= it <= 30
+
+test "any requests get the model's answers" (
+  first: Items,
+  earlier: List<Name>,
+  spare: Spare,
+  paces: List<Seconds>,
+  moves: List<Move>,
+) {
+  items = Map.of(first, item => (item.name, item)).values()
+  window = max(items.sum(item => item.estimate + item.rollback) + spare, 1) * 1s
+  var model = Model { window, complete: Set.of(earlier.first_items(2)) }
+  var run = Run.new(window, Map.of(model.complete.keys(), name => ("{name}", Standing.done)))
+  for move in [Move.plan(items)] + paces.first_items(3).map(took => Move.carry_on(took)) + moves {
+    play(edit model, edit run, move)
+  }
+
+  (code, text) = ending(run)
+  expect (code == 4) == not model.sections.is_empty()
+  if code == 0 { expect model.complete.has_all(model.announced) }
+  expect text.contains("refused: ") == (model.refused is not none)
+  if model.refused is some(what) { expect text.contains("refused: {what} needs") }
+}
