@@ -265,6 +265,20 @@ test "after that, the command may back out and leave, or else needs inspection" 
   expect answers(edit run, 0s, ["undone copy", "leave cutover"]) == "ok ok" and ending(run).0 == 1
 }
 
+test "a long list doesn't slow the requests that follow it" {
+  size = 100_000
+  var run = run_after(["enter all {List.filled_by(size, i => "s{i} 1ms 1ms").join(" ")}"])
+  for i in 0..size {
+    expect answers(edit run, 0s, ["step s{i} 1ms 1ms", "done s{i}"]) == "go ok"
+  }
+
+  for _ in 0..size {
+    expect answers(edit run, 0s, ["undone s0", "step s0 1ms 1ms", "done s0"]) == "ok go ok"
+  }
+
+  expect say(edit run, 0s, "leave all") == :ok
+}
+
 // A slow model of the ticket's rules, which goes through the whole list for each request.
 type Name = a | b | c | d
 type Seconds = Int where 0 <= it <= 12
