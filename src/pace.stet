@@ -28,8 +28,16 @@ pub fn Pace.correct(self, estimate: NonNegative) -> NonNegative? {
 
 // Corrects a total of many steps' times, which may be too long for a Duration to begin with.
 pub fn Pace.correct_total(self, micros: i128) -> NonNegative? {
+  require micros >= 0
+  claim if result is some(corrected) {
+    allows_for_total(self, micros, corrected.micros())
+      and not allows_for_total(self, micros, corrected.micros() - 1)
+  } else {
+    not allows_for_total(self, micros, 1 << 60)
+  }
+
   total = try Duration.checked_from_micros(try Int.of(micros))
-  @correct(try NonNegative.of(total))
+  @correct(total)
 }
 
 // Whether this many microseconds are enough, both as estimated and at the pace so far.
@@ -37,6 +45,12 @@ pub spec fn allows_for(pace: Pace, estimate: Duration, micros: Int) -> Bool {
   micros >= estimate.micros()
     and (pace.estimated == 0s
       or micros * pace.estimated.micros() >= estimate.micros() * pace.taken.micros())
+}
+
+// The same, for a total in microseconds.
+pub spec fn allows_for_total(pace: Pace, total: Int, micros: Int) -> Bool {
+  micros >= total
+    and (pace.estimated == 0s or micros * pace.estimated.micros() >= total * pace.taken.micros())
 }
 
 // Whether `pace` stretches estimates at least as far as `previous` did.

@@ -14,6 +14,58 @@ pub type Plan {
   pub readonly to_undo_all: i128 = 0,  // the rollback times of all the steps
   to_back_out: i128 = 0,  // those of the complete ones
 }
+  claim every at, step in @steps { @positions.get(step.name) == at }
+  claim every name, at in @positions { at < @steps.size and @steps[at].name == name }
+  claim @unfinished.is_valid()
+  claim every entry in @unfinished.entries() { entry.key < @steps.size }
+
+  // The running totals are never out of date.
+  claim @to_finish == @steps.sum(step => if is_done(@positions, @unfinished, step) {
+    0
+  } else {
+    step.estimate.micros()
+  })
+  claim @to_back_out == @steps.sum(step => if is_done(@positions, @unfinished, step) {
+    step.rollback.micros()
+  } else {
+    0
+  })
+  claim @unfinished.size
+    == @steps.sum(step => if is_done(@positions, @unfinished, step) { 0 } else { 1 })
+  claim @to_undo_all == time_to_undo(@steps)
+
+spec fn is_done(positions: Map<Text, Size>, unfinished: SortedMap<Size, ()>, step: Step) -> Bool {
+  positions.get(step.name) is some(at) and not unfinished.has(at)
+}
+
+// Whether it has just these steps as complete.
+pub spec fn Plan.agrees_with(self, completed: Set<Text>) -> Bool {
+  every at, step in @steps { @unfinished.has(at) == not completed.has(step.name) }
+}
+
+// Then its totals are those that the rules ask for.
+pub proof fn totals_agree(plan: Plan, completed: Set<Text>) {
+  require plan.agrees_with(completed)
+  claim plan.to_finish == time_to_finish(plan.steps, completed)
+  claim plan.is_shorter_to_go_on()
+    == (time_to_finish(plan.steps, completed) <= time_to_back_out(plan.steps, completed))
+}
+
+pub spec fn time_to_finish(steps: [Step], completed: Set<Text>) -> Int {
+  steps.sum(step => if completed.has(step.name) { 0 } else { step.estimate.micros() })
+}
+
+pub spec fn time_to_back_out(steps: [Step], completed: Set<Text>) -> Int {
+  steps.sum(step => if completed.has(step.name) { step.rollback.micros() } else { 0 })
+}
+
+pub spec fn time_to_undo(steps: [Step]) -> Int { steps.sum(step => step.rollback.micros()) }
+
+pub spec fn have_own_names(steps: [Step]) -> Bool {
+  every at, step in steps {
+    every other in steps[..at] { other.name != step.name }
+  }
+}
 
 pub type ListedTwice { pub name: Text }
 
@@ -21,8 +73,20 @@ pub type ListedTwice { pub name: Text }
 pub type Departure = not_listed | other_times | ahead_of(Text)
 
 pub fn Plan.new(section: Str, depth: Size, steps: [Step], completed: Set<Text>) -> Plan {
+  claim if succeeds {
+    result.section == section
+      and result.depth == depth
+      and result.steps == steps
+      and result.agrees_with(completed)
+  }
+
+  claim succeeds == have_own_names(steps)
+
   var plan = Plan { section, depth }
-  for step in steps {
+  for at, step in steps {
+    invariant plan.section == section and plan.depth == depth
+    invariant plan.steps == steps[..at] and plan.agrees_with(completed)
+
     if plan.positions.has(step.name) { fail ListedTwice { name: step.name } }
     plan.add(step)
     if completed.has(step.name) { plan.record_done(step.name) }
@@ -32,6 +96,8 @@ pub fn Plan.new(section: Str, depth: Size, steps: [Step], completed: Set<Text>) 
 }
 
 fn Plan.add(edit self, step: Step) {
+  proved require not @positions.has(step.name)
+
   _ = @unfinished.put(@steps.size, ())
   @positions[step.name] = @steps.size
   @steps.push(step)
@@ -54,6 +120,10 @@ pub fn Plan.record_undone(edit self, name: Str) {
 }
 
 pub fn Plan.is_all_or_none(self) -> Bool {
+  claim result
+    == ((every at, _ in @steps { @unfinished.has(at) })
+      or (every at, _ in @steps { not @unfinished.has(at) }))
+
   @unfinished.is_empty() or @unfinished.size == @steps.size
 }
 

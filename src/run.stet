@@ -2,8 +2,10 @@
 // the system, and every `now` is the time since the window opened.
 import unix { SignalKind }
 import ./blocked { BlockedSignal }
-import ./pace { Pace, allows_for, is_no_quicker }
-import ./plan { Departure, Plan }
+import ./pace { Pace, allows_for, allows_for_total, is_no_quicker }
+import ./plan {
+  Departure, Plan, have_own_names, time_to_back_out, time_to_finish, time_to_undo, totals_agree,
+}
 import ./protocol { Answer, NonNegative, Positive, Request, Step, Unreadable }
 
 pub type Progress =
@@ -106,6 +108,23 @@ pub type Run {
       and not allows_for(@pace, current.step.rollback, current.reserve.micros() - 1)
   }
 
+  // A plan is an open section's, and knows which of its steps are complete.
+  claim if @plan is some(plan) { plan.depth < @sections.size and plan.agrees_with(@completed) }
+  claim every method except [answer, enter_planned] {
+    if old @plan is none { @plan is none }
+  }
+
+  // A planned section keeps its list while it's open, and never closes half done.
+  claim every method {
+    if old @plan is some(was) {
+      if @sections.size > was.depth {
+        @plan is some(plan) and plan.steps == was.steps and plan.depth == was.depth
+      } else {
+        @plan is none and is_all_or_nothing(self, was.steps)
+      }
+    }
+  }
+
   claim every method { @window == old @window }
   claim every method except [record_exit] { @exit == old @exit }
 
@@ -137,7 +156,7 @@ pub type Run {
   }
 
   // Only the command's own requests open and close sections.
-  claim every method except [answer, enter, leave] { @sections == old @sections }
+  claim every method except [answer, enter, enter_planned, leave] { @sections == old @sections }
 
   // Only they start, finish and undo steps, too.
   claim every method except [answer, finish_step, undo_step] {
@@ -149,7 +168,7 @@ pub type Run {
 
   // No step is forgotten, or loses its place.
   claim every method { identical(@earlier, old @earlier) }
-  claim every method except [answer, start_step, skip, refuse] {
+  claim every method except [answer, start_step, skip, refuse, enter_planned, announce] {
     @steps.keys() == (old @steps).keys()
   }
 
@@ -295,9 +314,54 @@ pub fn Run.answer(edit self, request: Request, now: NonNegative) -> Answer {
     now.micros() + step.estimate.micros() + step.rollback.micros() <= @window.micros()
   }
 
-  // A new step that fits is admitted, unless the run is stopping or is busy with another.
-  claim if request is :step(step) and fits(old self, step, now) and is_ready_for(old self, step) {
+  // A new step that fits is admitted, unless the run is stopping or is busy with another, or a
+  // planned section's rules keep it out.
+  claim if request is :step(step)
+      and fits(old self, step, now)
+      and is_ready_for(old self, step, now) {
     result is :go
+  }
+
+  // A planned section is entered only if there's time to finish all of it and then undo all of it.
+  claim if request is :plan(_, steps) and result is :go {
+    section_fits(old self, steps, now)
+      and @plan is some(plan)
+      and plan.steps == steps
+      and plan.depth == old @sections.size
+  }
+
+  // So even by the command's own figures, backing out from its very end wouldn't overrun.
+  claim if request is :plan(_, steps) and result is :go {
+    now.micros() + time_to_finish(steps, @completed) + time_to_undo(steps) <= @window.micros()
+  }
+
+  // No other section is held to a list.
+  claim if old @plan is none and @plan is not none { request is :plan(_, _) and result is :go }
+
+  // A proper list is skipped just if it's all complete. Otherwise it's admitted if it fits.
+  claim if request is :plan(_, steps) {
+    (result is :skip) == (is_ready_for_list(old self, steps) and are_complete(self, steps))
+  }
+
+  claim if request is :plan(_, steps) {
+    (result is :go)
+      == (is_ready_for_list(old self, steps)
+        and not are_complete(self, steps)
+        and not (old self).is_halted()
+        and section_fits(old self, steps, now))
+  }
+
+  // Inside, a step is admitted only as listed and in its turn, and only while the section fits or
+  // going on is the shorter way out.
+  claim if request is :step(step) and result is :go and old @plan is some(plan) {
+    is_in_turn(old self, plan.steps, step) and may_go_on(old self, plan.steps, now)
+  }
+
+  // The section can be left just when it's not half done.
+  claim if request is :leave(name)
+      and old @plan is some(plan)
+      and old @sections.size == plan.depth + 1 {
+    (result is :ok) == ((old @sections).last() == name and is_all_or_nothing(old self, plan.steps))
   }
 
   // A step is skipped only if it's complete, and is never admitted again while it is.
@@ -358,23 +422,26 @@ pub fn Run.answer(edit self, request: Request, now: NonNegative) -> Answer {
   // Each step goes on record in the order announced, until a mistake puts that order in doubt.
   claim if request is :step(step) and not (old @steps).has(step.name) and @mistake is none {
     @steps.keys() == (old @steps).keys() + [step.name]
+  } else if request is :plan(_, steps) and @mistake is none {
+    @steps.keys() == (old @steps).keys() + new_names(old @steps, steps)
   } else {
     @steps.keys() == (old @steps).keys()
   }
 
   // No step follows one that was refused.
-  claim if request is :step(_) and result is :stop { @is_halted() }
-  claim if request is :step(_) and (old self).is_halted() { result is not :go }
+  claim if request is :step(_) | :plan(_, _) and result is :stop { @is_halted() }
+  claim if request is :step(_) | :plan(_, _) and (old self).is_halted() { result is not :go }
 
   // A section is open from the answer that lets the command in, until the command leaves it.
   claim match request {
-    :enter(name) if result is :go => @sections == old @sections + [name]
+    :enter(name) | :plan(name, _) if result is :go => @sections == old @sections + [name]
     :leave(name) if result is :ok => old @sections == @sections + [name]
     else => @sections == old @sections
   }
 
   // A signal that's on its way can't land inside a section.
   claim if request is :enter(_) and old @is_signaled { result is :stop }
+  claim if request is :plan(_, _) and old @is_signaled { result is not :go }
 
   // No outermost section starts once the deadline has come.
   claim if request is :enter(_) and old @sections.size == 0 and now >= (old self).deadline() {
@@ -410,8 +477,55 @@ spec fn is_running(run: Run, name: Str) -> Bool {
   run.current is some(current) and current.step.name == name
 }
 
-spec fn is_ready_for(run: Run, step: Step) -> Bool {
-  not run.is_halted() and run.current is none and not run.completed.has(step.name)
+spec fn is_ready_for(run: Run, step: Step, now: Duration) -> Bool {
+  not run.is_halted()
+    and run.current is none
+    and not run.completed.has(step.name)
+    and if run.plan is some(plan) {
+      is_in_turn(run, plan.steps, step) and may_go_on(run, plan.steps, now)
+    }
+}
+
+// Whether what's left of the window can be split into enough for these steps, apart from the
+// complete ones, and enough to undo them all.
+spec fn section_fits(run: Run, steps: [Step], now: Duration) -> Bool {
+  left = run.window.micros() - now.micros()
+  any doing: Int {
+    allows_for_total(run.pace, time_to_finish(steps, run.completed), doing)
+      and allows_for_total(run.pace, time_to_undo(steps), left - doing)
+  }
+}
+
+spec fn may_go_on(run: Run, steps: [Step], now: Duration) -> Bool {
+  section_fits(run, steps, now)
+    or time_to_finish(steps, run.completed) <= time_to_back_out(steps, run.completed)
+}
+
+spec fn is_in_turn(run: Run, steps: [Step], step: Step) -> Bool {
+  any at, listed in steps { listed == step and are_complete(run, steps[..at]) }
+}
+
+spec fn are_complete(run: Run, steps: [Step]) -> Bool {
+  every step in steps { run.completed.has(step.name) }
+}
+
+spec fn is_all_or_nothing(run: Run, steps: [Step]) -> Bool {
+  run.current is none
+    and (are_complete(run, steps) or every step in steps { not run.completed.has(step.name) })
+}
+
+spec fn is_ready_for_list(run: Run, steps: [Step]) -> Bool {
+  run.mistake is none
+    and run.current is none
+    and run.plan is none
+    and (every step in steps {
+      not (run.steps.has(step.name) and run.completed.has(step.name))
+    })
+    and have_own_names(steps)
+}
+
+spec fn new_names(announced: Map<Text, Progress>, steps: [Step]) -> [Text] {
+  steps.filter(step => not announced.has(step.name)).map(step => step.name)
 }
 
 // Notes a mistake, after which the command can't be trusted with new work.
@@ -433,6 +547,10 @@ fn Run.start_step(edit self, step: Step, now: NonNegative) -> Answer {
 
   if @completed.has(step.name) { return @skip(step) }
   if @is_halted() { return @refuse(step) }
+
+  if @plan is some(plan) {
+    proof totals_agree(plan, @completed)
+  }
 
   // Refusing now lets the command back out early, unless finishing would be quicker than that.
   if @plan is some(plan)
@@ -459,8 +577,10 @@ fn Run.start_step(edit self, step: Step, now: NonNegative) -> Answer {
 fn Run.skip(edit self, step: Step) -> Answer {
   proved require @completed.has(step.name)
 
-  if @skippable.swap_remove(step.name) { return :skip }
-  if @steps.has(step.name) { return @reject(:repeated_step(step.name)) }
+  if @steps.has(step.name) and not @skippable.swap_remove(step.name) {
+    return @reject(:repeated_step(step.name))
+  }
+
   @steps[step.name] = :skipped
   :skip
 }
@@ -537,7 +657,7 @@ fn Run.enter_planned(edit self, name: Str, steps: [Step], now: NonNegative) -> A
     return @reject(:listed_twice(twice.name))
   }
 
-  for step in steps { @list(step.name) }
+  @announce(steps)
   if steps.all(step => @completed.has(step.name)) { return :skip }
   if @is_halted() { return :stop }
   if @shortfall_of(plan, now) is some(shortfall) {
@@ -551,12 +671,36 @@ fn Run.enter_planned(edit self, name: Str, steps: [Step], now: NonNegative) -> A
   :go
 }
 
-fn Run.list(edit self, name: Str) {
-  @steps[name] = if @completed.has(name) { :skipped } else { @unless_undone(name, :listed) }
+fn Run.announce(edit self, steps: [Step]) {
+  proved require @current is none and have_own_names(steps)
+  claim identical(self, Run { ..old self, steps: @steps })
+  claim @steps.keys() == (old @steps).keys() + new_names(old @steps, steps)
+  claim every name, progress in old @steps {
+    if progress is :undone { @steps.get(name) == :undone }
+  }
+
+  for at, step in steps {
+    invariant identical(self, Run { ..old self, steps: @steps })
+    invariant @steps.keys() == (old @steps).keys() + new_names(old @steps, steps[..at])
+    invariant every later in steps[at..] { @steps.has(later.name) == (old @steps).has(later.name) }
+    invariant every name, progress in old @steps {
+      if progress is :undone { @steps.get(name) == :undone }
+    }
+
+    @steps[step.name] = if @completed.has(step.name) {
+      :skipped
+    } else {
+      @unless_undone(step.name, :listed)
+    }
+  }
 }
 
 // Returns none if there's time to finish the section and then undo all of it.
 fn Run.shortfall_of(self, plan: Plan, now: NonNegative) -> Shortfall? {
+  proved require plan.agrees_with(@completed)
+  claim (result is none) == section_fits(self, plan.steps, now)
+
+  proof totals_agree(plan, @completed)
   duration = @pace.correct_total(plan.to_finish)
   rollback = @pace.correct_total(plan.to_undo_all)
   left = @window - now
