@@ -39,11 +39,13 @@ input stays its own. [example/migrate.sh](example/migrate.sh) has shell function
 | `done NAME` | `ok` | The step is complete. |
 | `undone NAME` | `ok` | The step has been rolled back. |
 | `enter NAME` | `go` or `stop` | May I start work that mustn't be interrupted? |
+| `enter NAME STEP ESTIMATE ROLLBACK…` | `go`, `skip` or `stop` | The same, for a [planned section](#planning-a-section) with these steps. |
 | `leave NAME` | `ok` | The innermost protected section is over. |
 
 - A name is one word, and each step has its own. Times look like `250ms`, `90s` or `1h30m`.
 - Steps run one at a time. Sections nest, and may lie inside a step or span several.
 - At `stop` or SIGTERM, undo the step in progress, say `undone`, leave any sections and exit with 0.
+  In a planned section, undo its complete steps too.
 - If a section finishes a step, say `done` before `leave`, since a waiting stop comes at the `leave`.
   A step that was interrupted before its `done` is run again next time.
 - Wait for the answer to `leave`. One that can't be told to have come before the command's end doesn't
@@ -53,6 +55,45 @@ input stays its own. [example/migrate.sh](example/migrate.sh) has shell function
 
 Both of a step's times are multiplied by (time taken ÷ time estimated) over this run's steps so far,
 if that's above 1. The step is admitted if their sum fits in what's left of the window.
+
+## Planning a section
+If half of a section is no use, list its steps as you enter it, in order:
+
+    enter cutover copy 30m 10m swap 15m 6m
+
+It **fits** if there's time for the listed steps that aren't complete, and then to roll back all of
+them, even those that an earlier run did. Both totals are corrected like a step's times.
+
+- **Entering.** The answer is `skip` if earlier runs did every step, and then no section opens.
+  Otherwise it's `go` if the section fits and the run still admits steps. Not fitting is as final as a
+  refused step. Listing a step announces it, for the report, the exit code and where to resume.
+- **Inside,** each step starts by its own `step` line, with the listed times, once those before it are
+  complete. One that an earlier run did gets `skip`, or may be passed over. One that was undone may be
+  tried again. Plain sections may lie inside or around it, and stops work as in any section.
+- **A step is refused once the section no longer fits,** so that the command backs out early. But while
+  the unfinished steps' estimates total no more than the complete steps' rollback times, both as
+  listed, going on is the shorter way out. Then the step only has to fit alone.
+- **`leave`** is accepted only if no step is running, and all the listed steps are complete or none is.
+  Otherwise that's a protocol error, and the section stays open. The command may still back out and
+  leave. If it exits instead, it needs inspection.
+
+These break the protocol too:
+- a malformed list, or one with a name twice, or with a complete step that this run has announced
+- a list while a step is running, or inside another planned section
+- a step inside that isn't listed, is out of order, or has other times
+
+[example/cutover.sh](example/cutover.sh) has shell functions to copy. Its second step runs late, so in
+a short window it backs out:
+
+    tmp/main --window 18s example/cutover.sh
+
+    safepoint: stopped at a safe point
+      refused: section cutover needs 8.006s and 8.006s to roll back, with only 13.995s left
+      command: exited with 0
+      time: 4.008s of 18s
+      undone: create
+      undone: copy
+      resume: at step create
 
 ## Stopping
 A safe point is any time when no protected section is open.
@@ -84,12 +125,12 @@ stalled reader that it doesn't share. If the wrapper is killed, the output still
 
 ## What's proved
 The proofs are about the wrapper's decisions, given the clock's readings, the requests as it parsed
-them and the journal as it read it. They follow the six rules in [NOTES.md](NOTES.md).
+them and the journal as it read it. They follow the eight rules in [NOTES.md](NOTES.md).
 
 **1. Steps fit the window.**
 - A step is admitted only if its corrected duration and rollback time fit what's left of the window.
-  A new step that fits is admitted, unless the run is stopping or another step is running. None is
-  admitted after one was refused.
+  A new step that fits is admitted, unless the run is stopping, another step is running or rule 7
+  keeps it out. None is admitted after a step or a planned section was refused.
 - Each finished step adds its estimate and its real time to the pace. So does an undone step that
   outlasted its corrected estimate and rollback time together, and nothing else does. Only a finished
   step can quicken the pace.
@@ -134,8 +175,8 @@ Nothing is proved of the exit code if the wrapper panics.
 - Refusing a step doesn't make the run forget that it undid it.
 - Just the accepted `done` and `undone` lines are written to the journal, each before its answer,
   until a write fails.
-- A run exits with 0 only if the command did, no step was refused, and every step that it announced
-  or that the journal had as done is complete.
+- A run exits with 0 only if the command did, no step was refused, and every step that it announced,
+  listed or found done in the journal is complete.
 - The resume point is never beyond an unfinished step, in the order that this run announced them or
   in the journal's. If it names two places, each is safe by one of those orders.
 
@@ -149,6 +190,20 @@ It's also only tested that a command which does all its work in time gets exit c
 
 Only tested: the relay, and so that writes succeed, that output arrives in order and before the
 report, that a loss is noticed, and that a stalled reader holds up no stop.
+
+**7. A planned section fits the window.**
+- It's entered only if its corrected totals fit what's left. A list that keeps to the protocol is
+  skipped just if all its steps are complete. Otherwise it's admitted if it fits, unless the run is
+  stopping.
+- Inside, a step is admitted only with its listed times, once those before it are complete, and while
+  the section fits or going on is the shorter way out. Rule 1 holds there too.
+
+Only tested: reading the list, the report's words, which steps inside get `skip` and which count as
+protocol errors, and that a long list slows no later request.
+
+**8. A planned section never closes half done.**
+- It keeps its list while it's open. Its `leave` is accepted just if no step is running, and all the
+  listed steps are complete or none is. Nothing else closes it, so rule 4 covers an exit inside it.
 
 The scripts in test/ try real processes, pipes, terminals and signals on the built program. Some
 need Python 3.
