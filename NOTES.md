@@ -1,13 +1,14 @@
 # Notes
 
 ## Open questions about the spec
-- **May a `step` line name a step that an earlier run did, once its list has been dealt with?** A list
-  counts as announcing its steps "for the report, the exit code and where to resume", and the ticket
-  doesn't say whether it does for the rule against announcing a complete step again. Here it does,
-  since two steps might share the name. So such a step gets `skip` once, inside its section. A second
-  time, or after the list was skipped or refused or its section was left, it breaks the protocol.
-- **Is a step that an earlier run did ever out of order?** Here it is if a step before it in the list
-  isn't complete, like any other. One that was passed over still gets `skip` later in the section.
+- **Should `--kill-after` kill inside a protected section?** The ticket makes no exception, but SPEC.md
+  and rule 2 let only the override signal there, so here it doesn't, even after one override or the
+  command's own death. A command that's stuck inside a section is still waited for, with no report.
+- **Should a command whose time ran out inside a section get more once it leaves?** Here it doesn't,
+  since the count begins at the request. It gets SIGTERM and then SIGKILL at its last `leave`, with no
+  time to roll back, even if it would have obeyed. So TIME should allow for the longest section.
+- **Is the exit code 1 if a killed run also needs inspection?** Here it's 4, by rule 4, and the report
+  has the `kill:` line too. That takes a section that was left after an override or the command's death.
 
 ## Rules that must always hold
 1. No step starts unless there's time left to finish it and then undo it, at the pace so far.
@@ -21,6 +22,8 @@
 7. A planned section is entered only if there's time to finish all of it and then undo all of it. It
    goes further only while that's so, or while going on is the shorter way out.
 8. A planned section never closes half done.
+9. The wrapper never kills the command by itself without `--kill-after`, or before its time is up.
+10. A run that `--kill-after` cut short is never reported as finished, or as stopped at a safe point.
 
 ## Other rules that a user would notice
 - The window opens when the wrapper starts. It counts time that the machine spends asleep, and
@@ -43,13 +46,21 @@
 - A plain section has no estimate of its own, so one that's entered before the deadline may overrun.
 - A list is answered as a step would be. It gets `skip` even while the run is stopping, and `go`
   inside a plain section while a stop waits. One that breaks the protocol announces nothing.
+- A list announces its steps for the rule against announcing a complete step again, too. So a listed
+  step that an earlier run did gets `skip` once, inside its section. A second time, or after the list
+  was skipped or refused or its section was left, it breaks the protocol.
+- Such a step is out of order if one before it in the list isn't complete, like any other. One that
+  was passed over still gets `skip` later in the section.
 - The shorter way out never lets a planned section be entered, even if earlier runs did most of it.
 - Leaving a planned section with none of its steps complete is accepted, but the run hasn't finished.
 - Inside a planned section, `undone` is accepted for any complete step, listed or not, in any order.
 - A planned section that's half done can't be left after an override or the command's death either.
 - A line that breaks the protocol is answered with `stop`, and closes no section. Every later step
   gets `stop` too, even one that would have been skipped. A last line with no newline is ignored.
-- The wrapper never sends SIGKILL by itself. It waits for a command that ignores SIGTERM.
+- The count for `--kill-after` begins when the wrapper notices the request, and runs on the window's
+  clock. A line that breaks the protocol doesn't begin it, and nor does a refused section.
+- After that kill, SIGKILL is sent again about once a second, with no more notices, until all of the
+  command has ended. A process that can't be killed is still waited for, and the run has still failed.
 - Every other signal that can be caught and would end the wrapper is a stop request too, including
   Ctrl-\, SIGUSR1 and SIGABRT. Ctrl-Z, SIGTTIN and SIGTTOU are ignored. SIGKILL, a real fault, and
   signals 32 and 33, which the C library keeps for itself, end it with no report.
