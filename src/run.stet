@@ -59,6 +59,7 @@ pub type Exit = exited(Int) | killed(Int)
 
 pub type Run {
   pub readonly window: Positive,
+  pub readonly kill_after: Positive? = none,
   pub readonly pace: Pace = Pace {},
   // The steps in the journal when this run began, in the order that they first reached it.
   pub readonly earlier: Map<Text, Standing> = Map(),
@@ -78,6 +79,8 @@ pub type Run {
   pub readonly interrupted: List<Text> = [],
   pub readonly exit: Exit? = none,
   pub readonly stop_request: StopRequest? = none,  // only the first
+  // When the command's time to stop is up, if there's a `kill_after` and its count has begun.
+  pub readonly kill_at: NonNegative? = none,
   pub readonly is_signaled: Bool = false,
   pub readonly is_overridden: Bool = false,
   pub readonly shortfall: Shortfall? = none,
@@ -172,7 +175,11 @@ pub type Run {
     @steps.keys() == (old @steps).keys()
   }
 
-pub fn Run.new(window: Positive, take earlier: Map<Text, Standing> = Map()) -> Run {
+pub fn Run.new(
+  window: Positive,
+  take earlier: Map<Text, Standing> = Map(),
+  kill_after: Positive? = none,
+) -> Run {
   claim result.window == window and identical(result.earlier, old earlier)
   claim result.pace.estimated == 0s and result.pace.taken == 0s
   claim result.steps.is_empty() and result.sections.is_empty() and not result.is_halted()
@@ -185,7 +192,7 @@ pub fn Run.new(window: Positive, take earlier: Map<Text, Standing> = Map()) -> R
     if standing is :done { completed.add(name) }
   }
 
-  Run { window, earlier, completed }
+  Run { window, kill_after, earlier, completed }
 }
 
 pub fn Run.is_protected(self) -> Bool { not @sections.is_empty() }
@@ -200,24 +207,30 @@ pub fn Run.is_halted(self) -> Bool {
     or (@stop_request is not none and not @is_protected())
 }
 
-pub fn Run.request_stop(edit self, request: StopRequest) {
+// The first request begins the count for `kill_after`, whatever its cause.
+pub fn Run.request_stop(edit self, request: StopRequest, now: NonNegative) {
   claim @stop_request is not none
 
-  if @stop_request is none { @stop_request = request }
+  if @stop_request is not none { return }
+  @stop_request = request
+  if @kill_after is some(extra) { @kill_at = now + @reserve() + extra }
 }
 
 // A run that can't be recorded stops, since the next one wouldn't know what it had done.
-pub fn Run.record_journal_error(edit self, reason: Str) {
+pub fn Run.record_journal_error(edit self, reason: Str, now: NonNegative) {
   @journal_error = reason
-  @request_stop(:journal_failed)
+  @request_stop(:journal_failed, now)
 }
 
-pub fn Run.record_lost_output(edit self) {
+pub fn Run.record_lost_output(edit self, now: NonNegative) {
   claim @has_lost_output
 
-  @request_stop(:output_lost)
+  @request_stop(:output_lost, now)
   @has_lost_output = true
 }
+
+// The time that's kept for undoing the step in progress, if any.
+fn Run.reserve(self) -> NonNegative { @current?.reserve else 0s }
 
 // The last moment at which a stop leaves time to undo the step in progress.
 pub fn Run.deadline(self) -> Duration {
@@ -229,14 +242,14 @@ pub fn Run.deadline(self) -> Duration {
     result == @window
   }
 
-  @window - (@current?.reserve else 0s)
+  @window - @reserve()
 }
 
 pub fn Run.check_deadline(edit self, now: NonNegative) {
   claim if now >= (old self).deadline() { @stop_request is not none }
   claim if now < (old self).deadline() { @stop_request == old @stop_request }
 
-  if now >= @deadline() { @request_stop(:deadline) }
+  if now >= @deadline() { @request_stop(:deadline, now) }
 }
 
 // Whether to send the stop signal now. It's only sent once, since another could interrupt the
@@ -257,12 +270,12 @@ pub fn Run.take_stop_signal(edit self) -> Bool {
 
 // Records an emergency override, and returns the signal that it sends. The first lets the command
 // clean up, and any other doesn't.
-pub fn Run.override(edit self) -> SignalKind {
+pub fn Run.override(edit self, now: NonNegative) -> SignalKind {
   claim @is_signaled
   claim if @sections.size > 0 { @interrupted.size > 0 }
 
   signal: SignalKind = if @is_overridden { :kill } else { :term }
-  @request_stop(:emergency)
+  @request_stop(:emergency, now)
   @is_signaled = true
   @is_overridden = true
   @note_interruption()

@@ -91,15 +91,15 @@ test "steps that are out of order halt the run" {
 test "a stop request outside any section is signaled at once, and only once" {
   var run = run_after(["step a 1m 1m"])
   expect not run.take_stop_signal()
-  run.request_stop(:signal(:int))
+  run.request_stop(:signal(:int), 0s)
   expect run.take_stop_signal()
-  run.request_stop(:signal(:term))
+  run.request_stop(:signal(:term), 0s)
   expect not run.take_stop_signal() and run.stop_request == :signal(:int)
 }
 
 test "a stop request waits for the outermost section to end" {
   var run = run_after(["enter outer", "enter inner"])
-  run.request_stop(:signal(:int))
+  run.request_stop(:signal(:int), 0s)
   for line in [
     "leave inner", "enter outer", "step a 1m 1m", "done a", "leave outer", "leave outer",
   ] {
@@ -112,7 +112,7 @@ test "a stop request waits for the outermost section to end" {
 
 test "no step or section starts at a safe point once a stop is requested" {
   var run = Run.new(1h)
-  run.request_stop(:signal(:hup))
+  run.request_stop(:signal(:hup), 0s)
   if each(false, true) { expect run.take_stop_signal() }
   expect say(edit run, 0s, each("step a 1s 0s", "enter a")) == :stop and not run.is_protected()
 }
@@ -148,13 +148,13 @@ test "leaving the wrong section leaves the command protected" {
 
 test "an override terminates the command, and another kills it" {
   var run = run_after(["step a 1m 1m"])
-  expect run.override() == :term and not run.take_stop_signal()
-  expect run.override() == :kill and run.unfinished_sections().is_empty()
+  expect run.override(0s) == :term and not run.take_stop_signal()
+  expect run.override(0s) == :kill and run.unfinished_sections().is_empty()
 }
 
 test "an overridden section stays unfinished, even if the command then leaves it" {
   var run = run_after(["enter outer", "enter inner"])
-  expect run.override() == :term
+  expect run.override(0s) == :term
   expect say(edit run, 0s, "enter more") == :stop
   expect say(edit run, 0s, "leave inner") == :ok and say(edit run, 0s, "leave outer") == :ok
   expect run.unfinished_sections() == ["outer", "inner"]
@@ -171,4 +171,48 @@ test "an earlier run's step is skipped, but only once" {
   var run = run_after([], earlier: [("a", :done)])
   expect say(edit run, 0s, "step a 5h 5h") == :skip and not run.is_halted()
   expect say(edit run, 0s, "step a 5h 5h") == :stop and run.mistake == :repeated_step("a")
+}
+
+// Its step b has 4m to roll back, at half the estimated pace, so the deadline is at 52m.
+fn slow_run(kill_after: Positive?) -> Run {
+  var run = Run.new(1h, kill_after: kill_after)
+  expect say(edit run, 0s, "step a 5m 0s") == :go and say(edit run, 10m, "done a") == :ok
+  expect say(edit run, 10m, "step b 5m 4m") == :go
+  run
+}
+
+test "any request to stop begins the count, which allows for the corrected rollback time" {
+  (kill_after, kill_at): (Positive?, NonNegative?) = each((1m, 61m), (none, none))
+  var run = slow_run(kill_after)
+  match each(0..6) {
+    0 => run.request_stop(:signal(:int), 52m)
+    1 => run.check_deadline(52m)
+    2 => expect say(edit run, 52m, "enter late") == :stop
+    3 => expect run.override(52m) == :term
+    4 => run.record_journal_error("the disk is full", 52m)
+    else => run.record_lost_output(52m)
+  }
+
+  expect run.kill_at == kill_at
+}
+
+test "neither the step's end nor another request changes the count" {
+  var run = slow_run(1m)
+  run.request_stop(:signal(:int), 11m)
+  expect say(edit run, 12m, each("done b", "undone b")) == :ok
+  run.request_stop(:signal(:term), 13m)
+  expect run.override(14m) == :term and run.kill_at == 20m
+}
+
+test "a step that starts after the request adds nothing to the count" {
+  var run = Run.new(1h, kill_after: 1m)
+  expect say(edit run, 0s, "enter swap") == :go
+  run.request_stop(:signal(:int), 5m)
+  expect say(edit run, 5m, "step a 9m 9m") == :go and run.kill_at == 6m
+}
+
+test "a refusal or a mistake doesn't begin the count" {
+  var run = Run.new(1h, kill_after: 1m)
+  expect say(edit run, 0s, each("step a 2h 0s", "enter s a 2h 0s", "done a")) == :stop
+  expect run.kill_at is none
 }

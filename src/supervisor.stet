@@ -66,12 +66,14 @@ pub fn supervise(edit run: Run, edit log: Journal?, stopwatch: Stopwatch, signal
   loop {
     invariant is_on_record(run, log)
 
-    while signals.next(wait: 0s) is some(kind) { obey(edit run, kind) }
-    if BlockedSignals.next() is :ok(some(signal)) { ask_to_stop(edit run, :blocked_signal(signal)) }
+    while signals.next(wait: 0s) is some(kind) { obey(edit run, kind, stopwatch) }
+    if BlockedSignals.next() is :ok(some(signal)) {
+      ask_to_stop(edit run, :blocked_signal(signal), stopwatch)
+    }
 
     // This comes before the deadline, so that work which is already over isn't interrupted.
     :ok(event) = Job.next_event() else panic("nothing cancels the supervisor")
-    watch_output(edit run)
+    watch_output(edit run, stopwatch)
     match event {
       some(:line(line)) => serve(edit run, edit log, line, stopwatch)
       some(:exited(exit)) => {
@@ -87,7 +89,7 @@ pub fn supervise(edit run: Run, edit log: Journal?, stopwatch: Stopwatch, signal
     now = stopwatch.elapsed()
     watch_deadline(edit run, now)
     stop_if_safe(edit run)
-    if event is none { wait_for_news(edit run, now, signals) }
+    if event is none { wait_for_news(edit run, now, stopwatch, signals) }
   }
 }
 
@@ -113,7 +115,7 @@ pub fn await_output(edit run: Run, stopwatch: Stopwatch, signals: SignalQueue) {
 
   // The report would have to wait for this reader anyway.
   _ = Job.flush(:error)
-  if Job.has_lost_output() { run.record_lost_output() }
+  if Job.has_lost_output() { run.record_lost_output(stopwatch.elapsed()) }
 }
 
 // Whether the command is at a safe point, with a stop that it hasn't been sent.
@@ -133,7 +135,7 @@ spec fn covers(recorded: [Text], run: Run) -> Bool {
   recorded.size > 0 or (run.sections.size == 0 and run.interrupted.size == 0)
 }
 
-fn wait_for_news(edit run: Run, now: NonNegative, signals: SignalQueue) {
+fn wait_for_news(edit run: Run, now: NonNegative, stopwatch: Stopwatch, signals: SignalQueue) {
   proved require not is_stop_due(run)
   proved require run.stop_request is not none or now < run.deadline()
 
@@ -149,7 +151,7 @@ fn wait_for_news(edit run: Run, now: NonNegative, signals: SignalQueue) {
   }
 
   (_, signal) = tasks.race(() => Job.wait(), () => signals.next(wait: wait))
-  if signal is some(kind) { obey(edit run, kind) }
+  if signal is some(kind) { obey(edit run, kind, stopwatch) }
 }
 
 fn serve(edit run: Run, edit log: Journal?, line: [u8], stopwatch: Stopwatch) {
@@ -202,11 +204,11 @@ fn serve(edit run: Run, edit log: Journal?, line: [u8], stopwatch: Stopwatch) {
   // A section is recorded before it's decided on. So a slow disk can't come between reading the
   // clock and giving permission, and a failed one can still keep the command out.
   if request is :enter(name) | :plan(name, _) {
-    record(edit run, edit log, Entry { sections: run.unfinished_sections() + [name] })
+    record(edit run, edit log, Entry { sections: run.unfinished_sections() + [name] }, stopwatch)
   }
 
   answer = run.answer(request, stopwatch.elapsed())
-  record(edit run, edit log, entry_for(run, request, answer))
+  record(edit run, edit log, entry_for(run, request, answer), stopwatch)
 
   // The signal goes first, so that a command that has just left its section goes no further.
   stop_if_safe(edit run)
@@ -223,7 +225,7 @@ fn entry_for(run: Run, request: Request, answer: Answer) -> Entry {
 }
 
 // Nothing is written after a failure, so a later entry can't hide the gap by closing a section.
-fn record(edit run: Run, edit log: Journal?, entry: Entry) {
+fn record(edit run: Run, edit log: Journal?, entry: Entry, stopwatch: Stopwatch) {
   // The wrapper may die at any point in the write, so the new entry has to be as safe as the old.
   proved require covers(entry.sections, run)
   claim before Journal.add(_, added) { added == entry }
@@ -231,7 +233,7 @@ fn record(edit run: Run, edit log: Journal?, entry: Entry) {
 
   if run.journal_error is not none { return }
   if edit log is some(file) {
-    file.add(entry) catch e { run.record_journal_error("{e}") }
+    file.add(entry) catch e { run.record_journal_error("{e}", stopwatch.elapsed()) }
   }
 }
 
@@ -244,21 +246,21 @@ fn reply(edit run: Run, log: Journal?, answer: Answer) {
 }
 
 // Acts on a signal that the wrapper has received.
-fn obey(edit run: Run, kind: SignalKind) {
-  claim before override(_) { kind is :usr2 }
+fn obey(edit run: Run, kind: SignalKind, stopwatch: Stopwatch) {
+  claim before override(_, _) { kind is :usr2 }
   claim if kind is :usr2 { Job.signal called }
   claim kind is :chld | :cont | :urg | :winch | :tstp or run.stop_request is not none
 
   match kind {
     :chld | :cont | :urg | :winch => {}
     :tstp => Notices.tell("not suspending, since the command may be waiting for an answer")
-    _ if kind == emergency_signal => override(edit run)
-    else => ask_to_stop(edit run, :signal(kind))
+    _ if kind == emergency_signal => override(edit run, stopwatch)
+    else => ask_to_stop(edit run, :signal(kind), stopwatch)
   }
 }
 
-fn ask_to_stop(edit run: Run, request: StopRequest) {
-  run.request_stop(request)
+fn ask_to_stop(edit run: Run, request: StopRequest, stopwatch: Stopwatch) {
+  run.request_stop(request, stopwatch.elapsed())
   explain_delay(run, request)
 }
 
@@ -268,9 +270,9 @@ fn watch_deadline(edit run: Run, now: NonNegative) {
   if run.stop_request is some(request) { explain_delay(run, request) }
 }
 
-fn watch_output(edit run: Run) {
+fn watch_output(edit run: Run, stopwatch: Stopwatch) {
   if run.has_lost_output or not Job.has_lost_output() { return }
-  run.record_lost_output()
+  run.record_lost_output(stopwatch.elapsed())
   explain_delay(run, :output_lost)
 }
 
@@ -291,10 +293,10 @@ fn stop_if_safe(edit run: Run) {
   if run.take_stop_signal() { send(:term, "at a safe point") }
 }
 
-fn override(edit run: Run) {
+fn override(edit run: Run, stopwatch: Stopwatch) {
   claim Job.signal called
 
-  send(run.override(), "as an emergency override")
+  send(run.override(stopwatch.elapsed()), "as an emergency override")
 }
 
 fn send(kind: SignalKind, why: Str) {

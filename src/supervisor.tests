@@ -442,11 +442,11 @@ fn Scene.act(edit self, act: Act) {
     :enter => _ = @enter()
     :leave => if @sections.pop() is some(name) { _ = @ask("leave {name}") }
     :interrupt => {
-      obey(edit @run, :int)
+      obey(edit @run, :int, Stopwatch.start())
       stop_if_safe(edit @run)
     }
     :override => {
-      obey(edit @run, :usr2)
+      obey(edit @run, :usr2, Stopwatch.start())
       if @overridden.is_empty() { @overridden = @sections }
     }
   }
