@@ -12,6 +12,7 @@ pub type Action = send(Text) | work(Duration) | exit(Exit)
 pub shared type FakeJob {
   pub script: List<Action> = [],
   pub on_term: List<Action>? = none,  // replaces the script at SIGTERM, which otherwise kills it
+  pub ignored: List<SignalKind> = [],
   pub is_deaf: Bool = false,
   pub output_lost_at: Duration? = none,
   pub stalled_until: Map<Stream, Duration> = Map(),  // when a stream's reader takes what's left
@@ -72,6 +73,7 @@ pub FakeJob is Job {
   fn signal(edit self, kind: SignalKind) -> Job.signal {
     @note(kind.name)
     @unanswered_at_signal = @is_awaiting_answer
+    if @ignored.has(kind) { return :sent }
     @busy_until = MonotonicTime.distant_past()
     @script = if kind is :term and @on_term is some(script) {
       script
@@ -80,6 +82,11 @@ pub FakeJob is Job {
     }
 
     :sent
+  }
+
+  fn is_running(self) -> Job.is_running {
+    has_more = @script.first() is some(action) and action is not :exit(_)
+    :ok(not @has_exited and (has_more or @is_awaiting_answer or Clock.monotonic() < @busy_until))
   }
 
   fn has_lost_output(self) -> Bool {

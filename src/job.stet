@@ -25,6 +25,9 @@ pub port Job {
   // Doesn't wait for the signal to be handled, though finding the processes counts as a wait.
   signal(kind: SignalKind) within forever -> sent | failed(FsError)
 
+  // Whether any process is left in its session, whatever events have yet to be reported.
+  is_running() within forever -> Bool
+
   // Whether any of its output is known to have been dropped.
   has_lost_output() -> Bool
 

@@ -41,6 +41,7 @@ pub fn of(run: Run) -> Outcome {
   }
 
   if not run.unfinished_sections().is_empty() { return :needs_inspection }
+  if run.is_killed() { return :failed }
   if run.mistake is not none or run.journal_error is not none or not exited_cleanly(run) {
     return :failed
   }

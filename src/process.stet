@@ -26,6 +26,7 @@ pub type Child {
   lines: LineReader,
   events: Deque<Event> = Deque(),  // are known, and have yet to be reported
   has_exited: Bool = false,
+  is_gone: Bool = false,  // Its whole session has been seen to end.
   has_closed_requests: Bool = false,
 }
 
@@ -125,6 +126,8 @@ pub Child is Job {
     if is_sent and failure is none { :sent } else { :failed(failure else :missing) }
   }
 
+  fn is_running(edit self) -> Job.is_running { :ok(not @is_session_over()) }
+
   fn has_lost_output(edit self) -> Bool { @output.is_any_lost() }
 
   fn flush(edit self, stream: Stream) -> Job.flush {
@@ -133,9 +136,6 @@ pub Child is Job {
 }
 
 fn Child.poll(edit self) -> Event? {
-  // Looking at the command never stops it.
-  claim before ProcessControl.signal_group(_, kind) { kind is :urg }
-
   if @events.is_empty() and @read_line(to_end: false) is some(line) {
     @events.push_back(:line(line))
   }
@@ -204,9 +204,14 @@ fn Child.groups(self) -> List<Pid> {
 }
 
 // SIGURG is ignored by default, so it can ask whether there's anyone to receive it.
-fn Child.is_session_over(self) -> Bool {
+fn Child.is_session_over(edit self) -> Bool {
+  // Looking at the command never stops it.
+  claim before ProcessControl.signal_group(_, kind) { kind is :urg }
+
+  if @is_gone { return true }
   reap_orphans()
-  ProcessControl.signal_group(@pid, :urg) is :failed(:missing) and @groups() == [@pid]
+  @is_gone = ProcessControl.signal_group(@pid, :urg) is :failed(:missing) and @groups() == [@pid]
+  @is_gone
 }
 
 fn reap_orphans() {

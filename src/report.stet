@@ -20,6 +20,7 @@ pub fn text(run: Run, elapsed: Duration) -> Text {
   if run.shortfall is some(shortfall) { lines.push("  refused: {describe_shortfall(shortfall)}") }
   if run.stop_request is some(request) { lines.push("  stop: {describe_request(request)}") }
   if run.is_overridden { lines.push("  override: the emergency override was used") }
+  if run.is_killed() { lines.push("  kill: the command didn't stop in time") }
   if run.has_lost_output {
     lines.push("  output: some of the command's output was lost")
   }

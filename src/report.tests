@@ -139,6 +139,24 @@ test "lost output is reported, even if something else asked for the stop first" 
     """
 }
 
+test "a killed run says so, along with the usual lines" {
+  var run = Run.new(1h, kill_after: 5m)
+  expect say(edit run, 0s, "step a 10m 1m") == :go
+  run.check_deadline(59m)
+  run.record_kill(65m)
+  run.record_exit(:killed(9))
+  expect text(run, 65m) == """
+    safepoint: failed
+      stop: the deadline was reached
+      kill: the command didn't stop in time
+      command: killed by SIGKILL
+      time: 1h5m0s of 1h0m0s
+      overrun: 5m0s
+      cut short: a, which was neither done nor undone
+      resume: at step a
+    """
+}
+
 // Generated runs, whose reports are judged by what the command was told.
 type Name = a | b | c
 type Move = begin(Name) | too_long(Name) | finish(Name) | undo(Name) | whole(Name) | stop

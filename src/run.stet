@@ -8,6 +8,9 @@ import ./plan {
 }
 import ./protocol { Answer, NonNegative, Positive, Request, Step, Unreadable }
 
+// A process group that's made just as the others are killed gets missed, so the kill is repeated.
+const kill_interval = 1s
+
 pub type Progress =
   | listed  // by a planned section, and not asked for yet
   | running
@@ -81,6 +84,7 @@ pub type Run {
   pub readonly stop_request: StopRequest? = none,  // only the first
   // When the command's time to stop is up, if there's a `kill_after` and its count has begun.
   pub readonly kill_at: NonNegative? = none,
+  last_kill: NonNegative? = none,  // doesn't count the override's
   pub readonly is_signaled: Bool = false,
   pub readonly is_overridden: Bool = false,
   pub readonly shortfall: Shortfall? = none,
@@ -267,6 +271,18 @@ pub fn Run.take_stop_signal(edit self) -> Bool {
   @is_signaled = true
   true
 }
+
+// Whether to kill what's left of the command now. Like any stop, that waits for a safe point.
+pub fn Run.is_kill_due(self, now: NonNegative) -> Bool {
+  time_up = @kill_at else return false
+  if now < time_up or @is_protected() { return false }
+  if @last_kill is some(last) { now >= last + kill_interval } else { true }
+}
+
+pub fn Run.record_kill(edit self, now: NonNegative) { @last_kill = now }
+
+// Whether `kill_after` has cut the run short, even if the signal couldn't be sent.
+pub fn Run.is_killed(self) -> Bool { @last_kill is not none }
 
 // Records an emergency override, and returns the signal that it sends. The first lets the command
 // clean up, and any other doesn't.

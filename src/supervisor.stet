@@ -40,7 +40,7 @@ pub fn supervise(edit run: Run, edit log: Journal?, stopwatch: Stopwatch, signal
   claim never uses Journal.add except [record]
   claim never uses record except [serve]
 
-  claim never uses Job.signal except [stop_if_safe, override]
+  claim never uses Job.signal except [stop_if_safe, override, kill]
   claim never uses override except [obey]
   claim never uses Job.reply except [serve]
 
@@ -88,7 +88,7 @@ pub fn supervise(edit run: Run, edit log: Journal?, stopwatch: Stopwatch, signal
     prove is_on_record(run, log)
     now = stopwatch.elapsed()
     watch_deadline(edit run, now)
-    stop_if_safe(edit run)
+    signal_if_due(edit run, now)
     if event is none { wait_for_news(edit run, now, stopwatch, signals) }
   }
 }
@@ -146,6 +146,8 @@ fn wait_for_news(edit run: Run, now: NonNegative, stopwatch: Stopwatch, signals:
 
   wait = if run.stop_request is none {
     min(run.deadline() - now, longest_wait)
+  } else if run.kill_at is some(time_up) and now < time_up {
+    min(time_up - now, longest_wait)
   } else {
     longest_wait
   }
@@ -164,11 +166,11 @@ fn serve(edit run: Run, edit log: Journal?, line: [u8], stopwatch: Stopwatch) {
   }
 
   // They're given the line's request, and a reading of the clock that was taken for it.
-  claim before Run.answer(_, asked, now) {
+  claim before Run.answer(_, asked, time) {
     last protocol.parse returned parsed
       and parsed == asked
       and last Stopwatch.elapsed returned reading
-      and reading == now
+      and reading == time
   }
 
   // A step is recorded as done or undone only if that was accepted, and then before the answer.
@@ -207,11 +209,12 @@ fn serve(edit run: Run, edit log: Journal?, line: [u8], stopwatch: Stopwatch) {
     record(edit run, edit log, Entry { sections: run.unfinished_sections() + [name] }, stopwatch)
   }
 
-  answer = run.answer(request, stopwatch.elapsed())
+  now = stopwatch.elapsed()
+  answer = run.answer(request, now)
   record(edit run, edit log, entry_for(run, request, answer), stopwatch)
 
   // The signal goes first, so that a command that has just left its section goes no further.
-  stop_if_safe(edit run)
+  signal_if_due(edit run, now)
   reply(edit run, log, answer)
 }
 
@@ -284,6 +287,14 @@ fn explain_delay(run: Run, request: StopRequest) {
   Notices.tell("stop ({report.describe_request(request)}) is waiting for {awaited} to end; {how}")
 }
 
+// If the time ran out inside a section, both signals are due at once. Looking before either is sent
+// keeps the outcome from depending on which of them ends the command.
+fn signal_if_due(edit run: Run, now: NonNegative) {
+  is_too_late = run.is_kill_due(now) and Job.is_running() is :ok(true)
+  stop_if_safe(edit run)
+  if is_too_late { kill(edit run, now) }
+}
+
 fn stop_if_safe(edit run: Run) {
   claim before Job.signal(kind) { kind is :term and (old run).sections.size == 0 }
   claim if (old run).stop_request is not none and (old run).sections.size == 0 {
@@ -291,6 +302,16 @@ fn stop_if_safe(edit run: Run) {
   }
 
   if run.take_stop_signal() { send(:term, "at a safe point") }
+}
+
+fn kill(edit run: Run, now: NonNegative) {
+  if run.is_killed() {
+    _ = Job.signal(:kill)  // The operator has had a notice already.
+  } else {
+    send(:kill, "because the command didn't stop in time")
+  }
+
+  run.record_kill(now)
 }
 
 fn override(edit run: Run, stopwatch: Stopwatch) {

@@ -5,6 +5,7 @@ import unix { FakeProcess }
 import ./blocked { BlockedSignal }
 import ./fakes { Action, FakeBlockedSignals, FakeJob, FakeNotices }
 import ./outcome
+import ./protocol { Positive }
 import ./relay { Stream }
 
 with Job = FakeJob.new(),
@@ -15,9 +16,9 @@ with Job = FakeJob.new(),
   Fs, Disk, FileInfo, FileControl = FakeDisk.new()
 
 // Plays the script in a window of a minute.
-fn play(script: [Action], take log: Journal? = none) -> Run {
+fn play(script: [Action], take log: Journal? = none, kill_after: Positive? = none) -> Run {
   Job.script = script
-  var run = Run.new(1m)
+  var run = Run.new(1m, kill_after: kill_after)
   sockets.receive_signals(caught_signals, signals => {
     stopwatch = Stopwatch.start()
     supervise(edit run, edit log, stopwatch, signals)
@@ -175,6 +176,57 @@ test "output that's lost after the command's end counts as a stop after its last
   Job.output_lost_at = 30s
   run = play([:work(10s)])
   expect run.has_lost_output and outcome.of(run) == :stopped and Job.received.is_empty()
+}
+
+test "a command that won't stop is killed, after its rollback time and then the time given" {
+  Job.ignored = [:term]
+  run = play([:send("step a 10s 10s"), :work(5m)], kill_after: 5s)
+  expect Job.received == ["0 go", "50 term", "65 kill"] and outcome.of(run) == :failed
+  expect Notices.told
+    == ["sent SIGTERM at a safe point", "sent SIGKILL because the command didn't stop in time"]
+}
+
+test "without a time to kill it after, it's waited for" {
+  Job.ignored = [:term]
+  expect outcome.of(play([:work(1h)])) == :stopped and Job.received == ["60 term"]
+}
+
+test "the wrapper wakes for the kill, however often it's asked to stop" {
+  Job.ignored = [:term]
+  Signals.after(5s, each(SignalKind.int, :usr2))
+  Signals.after(6300ms, :term)
+  run = play([:work(5m)], kill_after: 2500ms)
+  expect Job.received == ["5 term", "7 kill"] and outcome.of(run) == :failed
+}
+
+test "a command that ends in time isn't killed" {
+  Job.on_term = [:work(14s), :send("undone a")]
+  run = play([:send("step a 10s 10s"), :work(5m)], kill_after: 5s)
+  expect Job.received == ["0 go", "50 term", "64 ok"] and outcome.of(run) == :stopped
+}
+
+test "the count goes on inside a section, but the kill waits for its end" {
+  Job.ignored = [:term]
+  (kill_after, rest): (Positive, List<Text>) =
+    each((5s, ["80 kill", "80 ok"]), (30s, ["80 ok", "90 kill"]))
+
+  run = play(nested, kill_after: kill_after)
+  expect Job.received == ["0 go", "0 go", "40 ok", "80 term"] + rest and outcome.of(run) == :failed
+}
+
+test "it waits even after an override, and the section still needs inspection" {
+  Job.ignored = [:term]
+  Signals.after(5s, :usr2)
+  run = play(nested, kill_after: 5s)
+  expect Job.received == ["0 go", "0 go", "5 term", "40 ok", "80 kill", "80 ok"]
+  expect run.is_killed() and outcome.of(run) == :needs_inspection
+}
+
+test "whatever survives the kill gets another, and the run has failed however it ends" {
+  Job.ignored = [:term, :kill]
+  run = play([:work(67500ms)], kill_after: 5s)
+  expect Job.received == ["60 term", "65 kill", "66 kill", "67 kill"] and Notices.told.size == 2
+  expect run.exit == :exited(0) and outcome.of(run) == :failed
 }
 
 // The second at which the report can be written, for a command that works for ten.
