@@ -22,7 +22,7 @@ Run it again in the next window, and the journal has it skip what's done:
 | Exit code | Meaning |
 |-|-|
 | 0 | Finished. |
-| 1 | The command failed, broke the protocol or left a step half done, or the journal couldn't be written. |
+| 1 | The command failed, broke the protocol or left a step half done, `--kill-after` cut it short, or the journal couldn't be written. |
 | 2 | The command wasn't started. |
 | 3 | Stopped at a safe point, and can be resumed. |
 | 4 | **Needs inspection:** the command ended, or was overridden, inside a protected section. With a journal, nothing runs again until you pass `--inspected`, whatever you add to it about steps. |
@@ -107,6 +107,31 @@ A safe point is any time when no protected section is open.
 
 Other signals that would end the wrapper ask for a stop too. For SIGABRT and a few more, that needs
 `env` from coreutils 8.31 or later ([NOTES.md](NOTES.md) lists them).
+
+## Killing a command that won't stop
+The wrapper waits for a command that ignores SIGTERM, unless you pass `--kill-after TIME`. TIME is
+written like the window, and has to be above zero.
+
+    tmp/main --window 1s --kill-after 500ms sh -c "trap '' TERM; sleep 60"
+
+    safepoint: sent SIGTERM at a safe point
+    safepoint: sent SIGKILL because the command didn't stop in time
+    safepoint: failed
+      stop: the deadline was reached
+      kill: the command didn't stop in time
+      command: killed by SIGKILL
+      time: 1.503s of 1s
+      overrun: 503ms
+      resume: from the beginning
+
+- **The count** begins at the first request to stop, whatever its cause. Asking again doesn't restart
+  it, and a refused step isn't a request. The command gets the corrected rollback time of the step
+  that's running then, if any, and TIME more.
+- **If any of it is still running** after that, even a helper, each of its process groups gets SIGKILL.
+  The run has failed, with exit code 1 unless it needs inspection. The next resumes as usual.
+- **It never kills inside a protected section,** so a command that's stuck in one still needs the
+  override. The count goes on there. If it runs out, the command is killed as it leaves, with no time
+  to roll back, so make TIME longer than your longest section.
 
 ## Output
 If your terminal closes, or the reader of a pipe goes away as `tee` does at Ctrl-C, the command's

@@ -1,4 +1,4 @@
-// safepoint --window TIME [--journal FILE [--inspected]] COMMAND [ARGUMENT...]
+// safepoint --window TIME [--kill-after TIME] [--journal FILE [--inspected]] COMMAND [ARGUMENT...]
 import cli
 import io
 import sockets { SignalQueue }
@@ -34,16 +34,17 @@ claim never uses Journal.add except [clear_inspected, supervisor.supervise]
 
 // Fits a stepwise command into a window of time, and stops it only at safe points.
 data Options {
-  window: Window,      // how long the command has, such as 45m or 1h30m
-  journal: cli.File?,  // record progress here, and skip the steps that it has as done
-  inspected: Bool,     // go on although the journal has an unfinished section
+  window: TimeLimit,       // how long the command has, such as 45m or 1h30m
+  kill_after: TimeLimit?,  // kill it, outside any section, if a stop takes this plus rollback time
+  journal: cli.File?,      // record progress here, and skip the steps that it has as done
+  inspected: Bool,         // go on although the journal has an unfinished section
   program: cli.Setting,
   arguments: cli.Rest,
 } where journal is not none or not inspected, "--inspected needs --journal"
 
 Options is cli.Cli { program as "COMMAND", arguments as "ARGUMENT" }
 
-type Window = Duration where it > 0s, "has to be longer than 0s"
+type TimeLimit = Duration where it > 0s, "has to be longer than 0s"
 
 // The exit code when the command was never started. The others are in outcome.Outcome.
 const not_started: u8 = 2
@@ -126,7 +127,7 @@ fn wrap(
       and (kept is none) == (old log is none)
   }
 
-  var run = Run.new(options.window, history.steps)
+  var run = Run.new(options.window, history.steps, options.kill_after)
   child = process.start(options.program.setting(), options.arguments.texts(), log?.locked) catch e {
     return refuse("can't start {options.program.text()}: {system.unquoted_line(e.reason)}")
   }

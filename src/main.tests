@@ -18,6 +18,17 @@ test "a window and a command are required" with scenarios {
   })
 }
 
+test "--kill-after needs a time above zero" with scenarios {
+  scenarios.run(main, autostart: false, () => {
+    for time in ["0s", "-1s", "60", "soon"] {
+      result = run_command("--window 1m --kill-after {time} echo started")
+      expect result.exit_code == 2 and result.stdout == "" and result.stderr.contains("kill-after")
+    }
+
+    expect Exec.calls.is_empty() and run_command("--help").stdout.contains("--kill-after TIME")
+  })
+}
+
 test "a command that can't be started is named" with scenarios {
   scenarios.run(main, autostart: false, () => {
     Exec.only_scripts = true

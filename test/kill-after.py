@@ -1,0 +1,132 @@
+#!/usr/bin/env python3
+# With --kill-after, a command that won't stop is killed, but never early or inside a section.
+import os, signal, sys, time
+
+sys.dont_write_bytecode = True
+from helpers import eventually, run_all
+
+KILLED = "\n  kill: the command didn't stop in time\n"
+NOTICE = "safepoint: sent SIGKILL because the command didn't stop in time\n"
+
+
+def start(case, window, kill_after, job, *options, **streams):
+    """The job ignores SIGTERM, and can `ask`, which prints the answer."""
+    prelude = """set +e; trap '' TERM; ask() { say "$@"; echo "$answer"; }\n"""
+    case.start(prelude + job, ["--window", window, "--kill-after", kill_after, *options], **streams)
+
+
+def expect_end(case, code, output, is_killed, report_has=""):
+    case.expect_exit(code)
+    report = case.read("report")
+    assert case.read("output") == output, case.read("output")
+    assert report.count(KILLED) == report.count(NOTICE) == is_killed and report_has in report
+
+
+def it_is_killed_after_the_deadline(case):
+    start(case, "1s", "500ms", "echo started; sleep 6; echo late")
+    expect_end(case, 1, "started\n", is_killed=True, report_has="killed by SIGKILL")
+
+
+def it_gets_its_rollback_time_first(case):
+    job = "trap 'sleep 1.5; ask undone a; exit 0' TERM; ask step a 100ms 4s; sleep 6; echo late"
+    start(case, "5s", "200ms", job)
+    expect_end(case, 3, "go\nok\n", is_killed=False, report_has="undone: a")
+
+
+def the_next_run_resumes_from_the_journal(case):
+    job = "ask step a 1s 0s; ask done a; ask step b 500ms 1s; sleep 7; ask done b"
+    start(case, "3s", "300ms", job, "--journal", "j")
+    expect_end(case, 1, "go\nok\ngo\n", is_killed=True, report_has="cut short: b")
+    for name in ["output", "report"]:
+        os.remove(case.path(name))
+    start(case, "1m", "300ms", "ask step a 1s 0s; ask step b 500ms 1s; ask done b", "--journal", "j")
+    expect_end(case, 0, "skip\ngo\nok\n", is_killed=False, report_has="finished")
+
+
+def killing_only_a_helper_fails_the_run(case, helper):
+    start(case, "1s", "500ms", f"{helper} & echo leaving")
+    expect_end(case, 1, "leaving\n", is_killed=True, report_has="exited with 0")
+
+
+def asking_again_does_not_restart_the_count(case):
+    start(case, "1h", "3s", "kill $PPID; sleep 2; echo again; kill $PPID; sleep 2; echo late")
+    expect_end(case, 1, "again\n", is_killed=True)
+
+
+def a_refused_step_does_not_begin_it(case):
+    start(case, "1m", "100ms", "ask step a 2m 1s; sleep 1; echo tidied")
+    expect_end(case, 3, "stop\ntidied\n", is_killed=False, report_has="refused: a")
+
+
+def lost_output_does(case):
+    reader, writer = case.place("pipe")
+    os.close(reader)
+    start(case, "1h", "100ms", "for _ in $(seq 600); do echo lost; sleep 0.1; done", stdout=writer)
+    case.expect_exit(1)
+    assert KILLED in case.read("report")
+
+
+def so_does_a_signal_that_can_only_be_blocked(case):
+    start(case, "1h", "100ms", "kill -s ABRT $PPID; pause")
+    expect_end(case, 1, "", is_killed=True, report_has="requested by SIGABRT")
+
+
+def the_longest_time_never_runs_out(case):
+    start(case, "1h", "320000000h", "say step a 1s 30m; kill $PPID; sleep 0.5; ask undone a")
+    expect_end(case, 3, "ok\n", is_killed=False)
+
+
+def a_section_is_finished_first(case, trap):
+    job = f"{trap}; say enter a; say enter b; kill $PPID; sleep 1; say leave b; echo whole; say leave a; echo late"
+    start(case, "1h", "100ms", job)
+    expect_end(case, 1, "whole\n", is_killed=True)
+
+
+def even_one_that_needs_inspection(case, job):
+    rest = "rest() { sleep 1; echo whole; say leave a; echo late; }"
+    start(case, "1h", "100ms", f"{rest}; say enter a; {job}")
+    expect_end(case, 4, "whole\n", is_killed=True)
+
+
+def endless_requests_do_not_put_it_off(case, flood):
+    start(case, "1s", "100ms", f"timeout -s KILL 60 sh -c \"trap '' TERM; {flood}\" >&3")
+    expect_end(case, 1, "", is_killed=True)
+
+
+def no_new_group_escapes(case):
+    job = "set -m; for i in $(seq 300); do sleep 60 & [ $i != 20 ] || kill $PPID; done; wait"
+    start(case, "1h", "10ms", f"exec bash -c '{job}'")
+    expect_end(case, 1, "", is_killed=True)
+
+
+def a_late_wrapper_does_not_blame_a_command_that_ended_in_time(case, ending):
+    start(case, "1h", "3s", f"say step a 1s 0s; kill $PPID; (pause; echo undone a >&3) {ending}")
+    eventually(lambda: "sent SIGTERM" in case.read("report"))
+    case.wrapper.send_signal(signal.SIGSTOP)
+    case.proceed()
+    time.sleep(3.5)
+    case.wrapper.send_signal(signal.SIGCONT)
+    expect_end(case, 3, "", is_killed=False, report_has="undone: a")
+
+
+run_all([
+    (it_is_killed_after_the_deadline,),
+    (it_gets_its_rollback_time_first,),
+    (the_next_run_resumes_from_the_journal,),
+    (killing_only_a_helper_fails_the_run, "(sleep 6; echo late)"),
+    (killing_only_a_helper_fails_the_run, "bash -c 'set -m; sleep 60 & sleep 60 &'"),
+    (asking_again_does_not_restart_the_count,),
+    (a_refused_step_does_not_begin_it,),
+    (lost_output_does,),
+    (so_does_a_signal_that_can_only_be_blocked,),
+    (the_longest_time_never_runs_out,),
+    (a_section_is_finished_first, "trap '' TERM"),
+    (a_section_is_finished_first, "trap - TERM"),
+    (even_one_that_needs_inspection, "kill -s USR2 $PPID; rest"),
+    (even_one_that_needs_inspection, "kill $PPID; rest &"),
+    (endless_requests_do_not_put_it_off, "yes done a"),
+    (endless_requests_do_not_put_it_off, "while printf a; do :; done"),
+    (no_new_group_escapes,),
+    (a_late_wrapper_does_not_blame_a_command_that_ended_in_time, ""),
+    (a_late_wrapper_does_not_blame_a_command_that_ended_in_time, "&"),
+])
