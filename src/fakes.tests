@@ -27,6 +27,8 @@ pub shared type FakeJob {
 
 pub fn FakeJob.new() -> FakeJob { FakeJob { started: Clock.monotonic() } }
 
+pub fn FakeJob.restart(edit self) { self = FakeJob.new() }
+
 fn FakeJob.note(edit self, what: Str) {
   @received.push("{(Clock.monotonic() - @started).seconds()} {what}")
 }

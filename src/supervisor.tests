@@ -15,10 +15,14 @@ with Job = FakeJob.new(),
   Process = FakeProcess.new(),
   Fs, Disk, FileInfo, FileControl = FakeDisk.new()
 
-// Plays the script in a window of a minute.
-fn play(script: [Action], take log: Journal? = none, kill_after: Positive? = none) -> Run {
+fn play(
+  script: [Action],
+  take log: Journal? = none,
+  kill_after: Positive? = none,
+  window: Positive = 1m,
+) -> Run {
   Job.script = script
-  var run = Run.new(1m, kill_after: kill_after)
+  var run = Run.new(window, kill_after: kill_after)
   sockets.receive_signals(caught_signals, signals => {
     stopwatch = Stopwatch.start()
     supervise(edit run, edit log, stopwatch, signals)
@@ -408,6 +412,66 @@ test "whatever the command and the operator do, the rules hold" (
   expect (outcome.of(run) == :needs_inspection) == (to_inspect > 0)
   expect report.text(run, 0s).contains("NEEDS INSPECTION") == (to_inspect > 0)
   if has_journal { expect journal.open("journal").1.sections.size == to_inspect }
+}
+
+// Works out from the command's side the second in which it should be killed, if it lasts that long.
+// `received` is what it got without the option, and the interrupt comes half a second early.
+fn second_to_kill(moves: [Move], received: [Text], interrupt_at: Int, kill_after: Int) -> Int? {
+  var answers = received.filter(entry => not entry.ends_with("term"))
+  var now = 0, depth = 0, rollback = 0, time_up: Int? = none
+  var latest = Name.a, admitted = Name.a
+  for move in moves {
+    if move is :step(name, _, _) { latest = name }
+    if move is :work(seconds) {
+      if now < interrupt_at <= now + seconds { time_up = interrupt_at + rollback + kill_after }
+      now += seconds
+      if depth == 0 and time_up is some(time) and time <= now { return time - 1 }
+    } else if not answers.remove(0).ends_with("stop") {
+      match move {
+        :step(name, _, seconds) => (admitted, rollback) = (name, seconds)
+        :enter => depth += 1
+        :leave => depth -= 1
+        else => if latest == admitted { rollback = 0 }
+      }
+
+      if depth == 0 and time_up is some(time) and time <= now { return now }
+    }
+  }
+
+  none
+}
+
+// No step outlasts these estimates, or comes near the window's end.
+fn play_stubborn(moves: [Move], interrupt_at: Seconds, kill_after: Positive?) -> Run {
+  var script = script_for(moves)
+  for at, move in moves {
+    if move is :step(name, _, rollback) { script[at] = :send("step {name} 1h {rollback}s") }
+  }
+
+  Job.restart()
+  Job.ignored = [:term]
+  Signals.after(interrupt_at * 1s - 500ms, :int)
+  play(script, kill_after: kill_after, window: 2h)
+}
+
+test "the kill comes just when it should, and changes nothing before that" (
+  start: Moves,
+  interrupt_at: Seconds,
+  kill_after: Seconds,
+) {
+  sim.set_max_delay(0ms)                     // The two runs have to keep the same time.
+  moves = start + [Move.work(interrupt_at)]  // Each has to last until its own interrupt.
+  verdict = outcome.of(play_stubborn(moves, interrupt_at, none))
+  plain = copy Job.received
+  expect not plain.any(entry => entry.ends_with("kill"))
+
+  run = play_stubborn(moves, interrupt_at, kill_after * 1s)
+  if second_to_kill(moves, plain, interrupt_at, kill_after) is some(second) {
+    expect Job.received.find("{second} kill") is some(at) and Job.received[..at] == plain[..at]
+    expect outcome.of(run) == :failed and report.text(run, 0s).contains("\n  kill: ")
+  } else {
+    expect Job.received == plain and outcome.of(run) == verdict
+  }
 }
 
 type Times = List<Seconds> where it.size <= 6
