@@ -150,7 +150,7 @@ stalled reader that it doesn't share. If the wrapper is killed, the output still
 
 ## What's proved
 The proofs are about the wrapper's decisions, given the clock's readings, the requests as it parsed
-them and the journal as it read it. They follow the eight rules in [NOTES.md](NOTES.md).
+them and the journal as it read it. They follow the ten rules in [NOTES.md](NOTES.md).
 
 **1. Steps fit the window.**
 - A step is admitted only if its corrected duration and rollback time fit what's left of the window.
@@ -229,6 +229,22 @@ protocol errors, and that a long list slows no later request.
 **8. A planned section never closes half done.**
 - It keeps its list while it's open. Its `leave` is accepted just if no step is running, and all the
   listed steps are complete or none is. Nothing else closes it, so rule 4 covers an exit inside it.
+
+**9. No kill comes unasked, or early.**
+- Apart from the override, the wrapper sends SIGKILL only with `--kill-after`, outside any section,
+  once the count has run out and it has seen some of the command still running.
+- The count is set at the first request to stop, to the running step's corrected rollback time and
+  TIME more. Nothing changes it afterward, and no refusal before the deadline begins it.
+- While the count runs, the wrapper never sets out to wait past its end.
+
+Only tested: that the kill does come, telling whether any of the command is running, which processes
+get the signal, and the notice.
+
+**10. A killed run hasn't finished or stopped.**
+- Once `--kill-after` has tried to kill the command, the run has failed or needs inspection, and exits
+  with 1 or 4. Rule 4 says which.
+
+Only tested: the report's words, and that a command which ends in time is reported as without the option.
 
 The scripts in test/ try real processes, pipes, terminals and signals on the built program. Some
 need Python 3.

@@ -115,6 +115,7 @@ fn wrap(
   claim every supervisor.supervise(ended, _, _, _) returned _ {
     (result == 4) == (ended.sections.size > 0 or ended.interrupted.size > 0)
       and (result != 0 or outcome.of(ended) is :finished)
+      and (not ended.is_killed() or result is 1 | 4)
   }
 
   claim after supervisor.supervise(_, _, _, _) returned _ { supervisor.await_output called }
@@ -123,6 +124,8 @@ fn wrap(
   claim after process.start(_, _, _) returned _ { supervisor.supervise called }
   claim before supervisor.supervise(begun, kept, _, _) {
     begun.window == options.window
+      and begun.kill_after == options.kill_after
+      and begun.kill_at is none
       and identical(begun.earlier, history.steps)
       and (kept is none) == (old log is none)
   }

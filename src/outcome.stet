@@ -22,6 +22,9 @@ pub fn of(run: Run) -> Outcome {
   claim (result is :needs_inspection) == (run.sections.size > 0 or run.interrupted.size > 0)
   claim (result.exit_code == 4) == (result is :needs_inspection)
 
+  // A run that was killed has neither finished nor stopped at a safe point.
+  claim if run.is_killed() { result is :failed | :needs_inspection }
+
   // Success means that the command exited with 0 by itself, and left no step unfinished.
   claim if result.exit_code == 0 {
     run.exit == :exited(0)

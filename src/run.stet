@@ -149,6 +149,22 @@ pub type Run {
     if old @stop_request is not none { @stop_request == old @stop_request }
   }
 
+  // The count for a kill begins with the first request, if there's a `kill_after`, and never moves.
+  claim (@kill_at is not none) == (@kill_after is not none and @stop_request is not none)
+  claim every method { @kill_after == old @kill_after }
+  claim every method except [
+    request_stop,
+    record_journal_error,
+    record_lost_output,
+    check_deadline,
+    override,
+    answer,
+    enter,
+  ] { @kill_at == old @kill_at }
+
+  // A kill stays on record, and nothing else counts as one.
+  claim every method except [record_kill] { @last_kill == old @last_kill }
+
   // Nothing clears the need for an inspection.
   claim every method {
     if old @interrupted.size > 0 { @interrupted == old @interrupted }
@@ -185,6 +201,7 @@ pub fn Run.new(
   kill_after: Positive? = none,
 ) -> Run {
   claim result.window == window and identical(result.earlier, old earlier)
+  claim result.kill_after == kill_after and result.kill_at is none and not result.is_killed()
   claim result.pace.estimated == 0s and result.pace.taken == 0s
   claim result.steps.is_empty() and result.sections.is_empty() and not result.is_halted()
   claim every name: Text {
@@ -214,20 +231,36 @@ pub fn Run.is_halted(self) -> Bool {
 // The first request begins the count for `kill_after`, whatever its cause.
 pub fn Run.request_stop(edit self, request: StopRequest, now: NonNegative) {
   claim @stop_request is not none
+  claim keeps_count(self, old self, now)
 
   if @stop_request is not none { return }
-  @stop_request = request
   if @kill_after is some(extra) { @kill_at = now + @reserve() + extra }
+  @stop_request = request
+}
+
+// Whether the count is as it was, unless the first request to stop has come `now`. Then it's the
+// running step's corrected rollback time, and `kill_after` more.
+spec fn keeps_count(run: Run, previous: Run, now: Duration) -> Bool {
+  is_first = previous.stop_request is none and run.stop_request is not none
+  if is_first and run.kill_after is some(extra) {
+    rollback: Duration = if previous.current is some(current) { current.reserve } else { 0s }
+    run.kill_at is some(time_up) and time_up == now + rollback + extra
+  } else {
+    run.kill_at == previous.kill_at
+  }
 }
 
 // A run that can't be recorded stops, since the next one wouldn't know what it had done.
 pub fn Run.record_journal_error(edit self, reason: Str, now: NonNegative) {
+  claim keeps_count(self, old self, now)
+
   @journal_error = reason
   @request_stop(:journal_failed, now)
 }
 
 pub fn Run.record_lost_output(edit self, now: NonNegative) {
   claim @has_lost_output
+  claim keeps_count(self, old self, now)
 
   @request_stop(:output_lost, now)
   @has_lost_output = true
@@ -252,6 +285,7 @@ pub fn Run.deadline(self) -> Duration {
 pub fn Run.check_deadline(edit self, now: NonNegative) {
   claim if now >= (old self).deadline() { @stop_request is not none }
   claim if now < (old self).deadline() { @stop_request == old @stop_request }
+  claim keeps_count(self, old self, now)
 
   if now >= @deadline() { @request_stop(:deadline, now) }
 }
@@ -288,6 +322,7 @@ pub fn Run.is_killed(self) -> Bool { @last_kill is not none }
 // clean up, and any other doesn't.
 pub fn Run.override(edit self, now: NonNegative) -> SignalKind {
   claim @is_signaled
+  claim keeps_count(self, old self, now)
   claim if @sections.size > 0 { @interrupted.size > 0 }
 
   signal: SignalKind = if @is_overridden { :kill } else { :term }
@@ -476,6 +511,10 @@ pub fn Run.answer(edit self, request: Request, now: NonNegative) -> Answer {
   claim if request is :enter(_) and old @sections.size == 0 and now >= (old self).deadline() {
     result is :stop
   }
+
+  // A refusal isn't a request to stop. Only the deadline, if it has come, can begin the count here.
+  claim keeps_count(self, old self, now)
+  claim if now < (old self).deadline() { @stop_request == old @stop_request }
 
   // A stop that was deferred lets no new work start at a safe point.
   claim if old @stop_request is not none and old @sections.size == 0 { result is not :go }

@@ -52,6 +52,15 @@ pub fn supervise(edit run: Run, edit log: Journal?, stopwatch: Stopwatch, signal
   claim never uses Run.take_stop_signal except [stop_if_safe]
   claim never uses Run.override except [override]
 
+  // It's only killed by the window's clock, which is also what the count began by.
+  claim before kill(_, now) { Stopwatch.elapsed(stopwatch) returned now }
+  claim before Run.request_stop(_, _, now) {
+    last Stopwatch.elapsed returned reading and reading == now
+  }
+
+  claim never uses Run.record_kill except [kill]
+  claim never uses kill except [signal_if_due]
+
   // No signal is read and then dropped.
   claim after SignalQueue.next(_, _) returned some(received) { obey(kind: received) called }
   claim after BlockedSignals.next returned :ok(some(_)) { Run.request_stop called }
@@ -99,6 +108,7 @@ pub fn await_output(edit run: Run, stopwatch: Stopwatch, signals: SignalQueue) {
   claim Job.flush(:error) called
   claim if last Job.has_lost_output returned true { run.has_lost_output }
   claim identical(run, old run) or run.has_lost_output
+  claim run.is_killed() == (old run).is_killed()
 
   var is_hurried = run.stop_request is not none
   while not is_hurried and stopwatch.elapsed() < run.window {
@@ -123,6 +133,14 @@ spec fn is_stop_due(run: Run) -> Bool {
   run.stop_request is not none and run.sections.size == 0 and not run.is_signaled
 }
 
+// Whether the command is at a safe point, and has used up the time that the option gave it.
+spec fn is_overdue(run: Run, now: Duration) -> Bool {
+  run.kill_after is not none
+    and run.sections.size == 0
+    and run.kill_at is some(time_up)
+    and now >= time_up
+}
+
 // Whether the journal, if there is one, would have the next run wait for any inspection that's due.
 // After a failure it may lack inner sections, but the stop keeps the command out of any outer one.
 pub spec fn is_on_record(run: Run, log: Journal?) -> Bool {
@@ -142,6 +160,11 @@ fn wait_for_news(edit run: Run, now: NonNegative, stopwatch: Stopwatch, signals:
   // It wakes for the deadline.
   claim before SignalQueue.next(_, limit) {
     limit <= 1s and ((old run).stop_request is not none or now + limit <= (old run).deadline())
+  }
+
+  // And for the end of the count.
+  claim before SignalQueue.next(_, limit) {
+    if (old run).kill_at is some(time_up) and now < time_up { now + limit <= time_up }
   }
 
   wait = if run.stop_request is none {
@@ -290,6 +313,11 @@ fn explain_delay(run: Run, request: StopRequest) {
 // If the time ran out inside a section, both signals are due at once. Looking before either is sent
 // keeps the outcome from depending on which of them ends the command.
 fn signal_if_due(edit run: Run, now: NonNegative) {
+  // An overdue command is killed just if some of it is still running.
+  claim before kill(_, _) { Job.is_running returned :ok(true) }
+  claim if is_overdue(old run, now) and not (old run).is_killed() { Job.is_running called }
+  claim after Job.is_running returned :ok(true) { Job.signal(:kill) called }
+
   is_too_late = run.is_kill_due(now) and Job.is_running() is :ok(true)
   stop_if_safe(edit run)
   if is_too_late { kill(edit run, now) }
@@ -305,6 +333,9 @@ fn stop_if_safe(edit run: Run) {
 }
 
 fn kill(edit run: Run, now: NonNegative) {
+  proved require is_overdue(run, now)
+  claim run.is_killed()
+
   if run.is_killed() {
     _ = Job.signal(:kill)  // The operator has had a notice already.
   } else {
