@@ -149,102 +149,111 @@ not a deadline, a stop or an override. So once the run has to end, the report wa
 stalled reader that it doesn't share. If the wrapper is killed, the output still flows.
 
 ## What's proved
-The proofs are about the wrapper's decisions, given the clock's readings, the requests as it parsed
-them and the journal as it read it. They follow the ten rules in [NOTES.md](NOTES.md).
+The proofs are about the wrapper's decisions, and follow the ten rules in [NOTES.md](NOTES.md). For
+all of the rules, these are only tested:
+- **What it's told:** reading the clock, signals, requests and the journal, and seeing processes end.
+- **What it then does:** waking on time, getting the right signal to the right processes, and the
+  words of the report and notices.
+
+The wrapper sees only the command's own session. Work that leaves it, as under `setsid`, isn't stopped,
+killed or waited for, and may go on after a report of "finished" or "stopped".
+
+Below, the **pace** is time taken ÷ time estimated, over this run's steps. A run is **stopping** after
+a refusal, a protocol error or an interrupted section, or once a stop request reaches a safe point.
+It's only tested that nothing else stops a run, such as a resized terminal.
 
 **1. Steps fit the window.**
 - A step is admitted only if its corrected duration and rollback time fit what's left of the window.
   A new step that fits is admitted, unless the run is stopping, another step is running or rule 7
   keeps it out. None is admitted after a step or a planned section was refused.
-- Each finished step adds its estimate and its real time to the pace. So does an undone step that
-  outlasted its corrected estimate and rollback time together, and nothing else does. Only a finished
-  step can quicken the pace.
+- Each finished step counts toward the pace. An undone step counts only if it outlasted its corrected
+  estimate and rollback time together, and can only slow the pace. Nothing else counts.
 - A correction never shortens an estimate, and stretches it no more than the pace calls for.
-- The deadline leaves just the running step's corrected rollback time. The wrapper never sets out to
-  wait for the command past it, unless a stop has been requested.
-
-Only tested: reading requests and the clock, and waking on time.
+- The deadline leaves just the running step's corrected rollback time. Until a stop is requested, no
+  wait for the command is set to end after the deadline.
 
 **2. Only the override interrupts a section.**
-- A section stays open until the command leaves it. While one is open, only the handling of SIGUSR2
-  sends a stop signal. Once the command has been signaled, it's let into no new section.
-- The wrapper tries to send a signal for each SIGUSR2 that it reads.
+- A section stays open until the command leaves it. While one is open, only SIGUSR2 makes the wrapper
+  send a stop signal. Once the command has been signaled, it's let into no new section.
+- While the command runs, the wrapper tries to signal it for each SIGUSR2 that it reads.
 
-Only tested: which processes get the signal, and that the terminal's signals don't reach the command.
+Only tested: that the terminal's signals don't reach the command.
 
 **3. A stop isn't forgotten.**
 - Once the wrapper has read a stop request, it's never withdrawn, and no step or section starts at a
-  safe point. One that arrives while a line is being answered is read after that answer.
+  safe point. A request that arrives while a line is being answered is read after that answer.
 - At a safe point, the wrapper tries to send a waiting stop before it answers anything, including the
   last `leave`, and before it waits for the command again.
-
-Only tested: that each signal reaches the wrapper, and that its own reaches the command.
 
 **4. An interrupted section needs inspection.**
 - A run exits with 4 if, and only if, it ends with a section open, or saw the command's exit or an
   override while one was open.
-- Before each answer, the sections to inspect have been written to the journal and synced. After a
-  failed write, the last good entry may lack inner ones, but it names a section if any is open.
-- If the journal has an unfinished section, then without `--inspected` the wrapper exits with 4,
-  doesn't start the command and adds no entry.
-- An entry about a step never clears or replaces an unfinished section.
+- Before each answer, the sections to inspect are in the journal, on disk. After a failed write, the
+  journal may lack inner ones, but it names a section if any is open.
+- If the wrapper finds an unfinished section in the journal, then without `--inspected` it exits with
+  4, doesn't start the command and adds no entry.
+- An entry about a step, on a line of its own, never clears or replaces an unfinished section.
 
-Only tested: noticing the command's end, and doing so before a `leave` from a process that outlived
-it; the report's words; and that the journal reads back as it was written, after a kill, a disk
-failure, a power cut or an operator's note.
-Nothing is proved of the exit code if the wrapper panics.
+Only tested: that a helper's `leave` can't hide the command's death, and that the journal reads back
+as it was written, after a kill, a disk failure or a power cut. Nothing is proved of the exit code if
+the wrapper panics.
+
+**If you edit the journal, end every line with a newline.** Otherwise, a last line that can't be read
+is erased without a word, along with any note or unfinished section on it.
 
 **5. Unfinished work isn't passed over.**
 - A step is complete only if the journal has it as done, or its own `done` was accepted while it was
   running. That lasts until its `undone`. Only a complete step is skipped.
-- Refusing a step doesn't make the run forget that it undid it.
-- Just the accepted `done` and `undone` lines are written to the journal, each before its answer,
-  until a write fails.
+- A step that this run undid still counts as undone if it's then refused.
+- Each accepted `done` and `undone` is written to the journal before its answer, until a write fails.
+  No other `done` or `undone` is written.
 - A run exits with 0 only if the command did, no step was refused, and every step that it announced,
   listed or found done in the journal is complete.
 - The resume point is never beyond an unfinished step, in the order that this run announced them or
   in the journal's. If it names two places, each is safe by one of those orders.
 
-Only tested: the report's words, reading the journal, and that those orders match the command's own,
-on generated migrations that span several runs. The wrapper knows nothing of a step that's in neither.
-It's also only tested that a command which does all its work in time gets exit code 0.
+Only tested: that those orders match the command's own, that a command which does all its work in
+time gets exit code 0, and that a stop which leaves a step half done gives 1 and not 3. The wrapper
+knows nothing of a step that's neither announced nor in the journal.
 
 **6. Lost output never interrupts a section.**
 - Once the wrapper has been told of a loss, a stop has been requested, and the run can't exit with 0.
   Rule 2 keeps that stop out of any section.
 
-Only tested: the relay, and so that writes succeed, that output arrives in order and before the
-report, that a loss is noticed, and that a stalled reader holds up no stop.
+Only tested: that the command's writes succeed, that output arrives in order and before the report,
+that a loss is noticed, and that a stalled reader holds up no stop.
 
 **7. A planned section fits the window.**
-- It's entered only if its corrected totals fit what's left. A list that keeps to the protocol is
-  skipped just if all its steps are complete. Otherwise it's admitted if it fits, unless the run is
-  stopping.
+- It's entered only if its corrected totals fit what's left.
+- A list that keeps to the protocol is skipped if, and only if, all its steps are complete. Otherwise
+  it's admitted if it fits, unless the run is stopping.
 - Inside, a step is admitted only with its listed times, once those before it are complete, and while
   the section fits or going on is the shorter way out. Rule 1 holds there too.
 
-Only tested: reading the list, the report's words, which steps inside get `skip` and which count as
-protocol errors, and that a long list slows no later request.
+Only tested: which steps inside get `skip` and which count as protocol errors, and that a long list
+slows no later request.
 
 **8. A planned section never closes half done.**
-- It keeps its list while it's open. Its `leave` is accepted just if no step is running, and all the
-  listed steps are complete or none is. Nothing else closes it, so rule 4 covers an exit inside it.
+- Its list can't change while it's open.
+- Once any inner sections are closed, its `leave` is accepted if, and only if, no step is running and
+  all the listed steps are complete or none is. Nothing else closes it, so rule 4 covers an exit
+  inside it.
 
 **9. No kill comes unasked, or early.**
 - Apart from the override, the wrapper sends SIGKILL only with `--kill-after`, outside any section,
-  once the count has run out and it has seen some of the command still running.
+  once the count has run out and some of the command seems to be running.
 - The count is set at the first request to stop, to the running step's corrected rollback time and
   TIME more. Nothing changes it afterward, and no refusal before the deadline begins it.
-- While the count runs, the wrapper never sets out to wait past its end.
+- While the count runs, no wait for the command is set to end after the count does.
 
-Only tested: that the kill does come, telling whether any of the command is running, which processes
-get the signal, and the notice.
+Only tested: that the kill does come, and that it ends the run. Telling whether any of the command is
+running has a known bug, in which a daemon keeps the wrapper waiting ([REVIEWS.md](REVIEWS.md)).
 
 **10. A killed run hasn't finished or stopped.**
 - Once `--kill-after` has tried to kill the command, the run has failed or needs inspection, and exits
   with 1 or 4. Rule 4 says which.
 
-Only tested: the report's words, and that a command which ends in time is reported as without the option.
+Only tested: that a command which ends in time is reported as it would be without the option.
 
 The scripts in test/ try real processes, pipes, terminals and signals on the built program. Some
 need Python 3.
