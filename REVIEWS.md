@@ -78,3 +78,73 @@ The first three are as NOTES.md describes, but each could hurt an unattended run
   `finished` at once. `su -c` is said to start a session too, which would make this a common case.
 - **Should replacing the journal during a run let a second run in?** After `sed -i` on it, two runs
   both got `go` for the same step. The first only noticed at its next write, and then failed.
+
+## 2027-01-08, of 23f3f45
+A second look at the same code, so the bugs above still stand. Tried on the built program:
+- stops at random moments in 2,000 runs of the examples, sped up, under dash and bash, and stops while
+  process groups are being made
+- killing the wrapper under each example and resuming, and killing the command from outside
+- what the command inherits: limits, umask, odd variables, PATH, and arguments that look like options
+- callers that ignore or block signals, output pipes that don't block, a traced or suspended command,
+  and low limits on files
+- odd step names and mistyped notes in the journal, odd paths for it, a slow disk, six runs creating it
+  at once, and 1,000,000 entries (0.8 s)
+
+Not tried: another user, a service manager or a sleeping machine. `say.sh` is as above.
+
+### Bugs, worst first
+
+**1. If the wrapper is killed, example/cutover.sh undoes a step that the next run skips, and that run
+is reported as finished.**
+
+    tmp/main --window 1m --journal c example/cutover.sh & sleep 1; kill -9 $!; sleep 4
+    tmp/main --window 1m --journal c example/cutover.sh
+    tmp/main --window 1m --journal c --inspected example/cutover.sh
+
+- Right: `create` is run again, or the operator is told that the journal wrongly has it as done, or may
+  have. Rule 5 says that unfinished work is never called done, and README.md offers this script to copy.
+- It did: the first run backed out of everything ("dropping it"), so an inspection would find a clean
+  database. The second said only to inspect `cutover` and pass `--inspected`. The third skipped
+  `create`, copied rows to the dropped table, swapped it in, said `finished` and exited with 0.
+- The wrapper can't have heard of that rollback. But neither the script, the report nor README.md says
+  to check the journal's steps when inspecting, and only NOTES.md says how to correct one.
+
+**2. A process group that's made just as the stop is sent never gets SIGTERM, and works on past the
+window.**
+
+    tmp/main --window 50ms sh -c \
+      'for i in $(seq 500); do timeout 9 sh -c "sleep 1; echo worked on" & done; wait'
+
+- Right: no output. README.md says that "each of the command's process groups gets one SIGTERM", and
+  all of these would obey it.
+- It did: print `worked on` 6 to 35 times, in each of ten runs.
+- One group is enough. With 1,000 idle processes on the machine, as a database server may have,
+  `tmp/main --window 2s sh late.sh` missed it in five runs of five. It said `sent SIGTERM`, let the work
+  run to its end, and exited with 3 after an overrun of 2 s. With `sleep 0.9`, it stopped at 1.06 s.
+
+      trap 'sh say.sh "undone a"; exit 0' TERM    # late.sh
+      sh say.sh 'step a 500ms 1s'
+      sleep 1
+      timeout 9 sh -c 'sleep 3; echo worked on'
+
+- The gap is some 10 to 20 ms wide with that many processes, and about 1 ms with 100.
+
+**3. A command that someone else killed is reported as stopped at a safe point, if a helper outlives
+it.**
+
+    tmp/main --window 500ms sh -c 'sleep 5 & kill -TERM $$'
+
+- Right: `failed` and exit code 1, as it gives without `sleep 5 &`, or with `exit 1` for the kill. The
+  command died before any stop was asked for.
+- It did: say `stopped at a safe point`, `stop: the deadline was reached` and `command: killed by
+  SIGTERM`, and exit with 3. That reads just like an orderly stop.
+- So did `kill -KILL $$`, which stands for running out of memory, once one SIGUSR2 had ended the helper.
+
+### For the owner to decide
+- **Should the journal remember a step that was cut short?** After `--kill-after` killed step a, the
+  journal had no entries. A next run with too short a window said `stopped at a safe point` and exited
+  with 3, with a still half done. If the wrapper itself is killed, no report ever tells of the step:
+  example/migrate.sh added its column a second time, and `finished`. README.md does say that it's rerun.
+- **Should the wrapper's own wait for the disk count against `--kill-after`?** With each sync delayed
+  by 1.5 s (by `strace`) and TIME at 500ms, a command said `undone` at once and waited for its answer.
+  It exited with 0, but the run failed with `kill: the command didn't stop in time`.
