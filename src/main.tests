@@ -74,3 +74,20 @@ test "nothing starts if the journal can't be read" with scenarios {
     },
   )
 }
+
+test "a note that runs on from another line is damage, even with no newline" with scenarios {
+  (lines, number): (List<Str>, Int) = each(
+    (
+      [`{"done":"a","sections":[]}`, `{"done":"b","sections":[]}`, `{"undone":"b"}{"undone":"a"}`],
+      4,
+    ),
+    ([`{"sections":["swap"]}{"undone":"a"}`], 2),
+  )
+
+  contents = "safepoint journal 1\n" + lines.join("\n")
+  scenarios.run(main, autostart: false, files: [("log", contents)], () => {
+    expect run_command("--window 1m --journal log echo ran")
+      == CommandResult { exit_code: 2, stderr: "safepoint: log is damaged at line {number}\n" }
+    expect Exec.calls.is_empty() and read_file("log") == contents
+  })
+}
