@@ -96,6 +96,70 @@ test "whatever the operator notes, it counts for its step and the inspection sta
   expect history() == History { steps }
 }
 
+// An entry that the wrapper could write, whose names have whatever the protocol allows of these.
+data Written { step: (Standing, Text)?, sections: List<Text> } where sections.size <= 3
+
+fn Written.entry(self) -> Entry {
+  sections = @sections.map(name_from)
+  match @step {
+    some((:done, text)) => Entry { done: name_from(text), sections }
+    some((:undone, text)) => Entry { undone: name_from(text), sections }
+    none => Entry { sections }
+  }
+}
+
+fn name_from(text: Text) -> Text {
+  var name = ""
+  for char in text.chars {
+    if char != ' ' and not char.is_unsafe_to_print() { name.push_char(char) }
+  }
+
+  if name.is_empty() { `"é\€"` } else { name }
+}
+
+// What the journal is taken to say, or none if it's refused as damaged, and what's then in it.
+fn reading_of(contents: [u8]) -> (History?, List<u8>) {
+  io.save("journal", contents)
+  found: History? = history() catch Damage(:bad_line(_)) { none }
+  (found, io.read("journal"))
+}
+
+table Filler | characters: Str {
+  nothing    | ""
+  newline    | "\n"
+  space      | " "
+  comma      | ","
+  zeros      | "\0\0"
+}
+
+type Additions = List<(Filler, Standing, Name, List<Name>?)> where 1 <= it.size <= 3
+
+test "wherever a note lands, it counts and the inspection stays, or else it's damage" (
+  written: Written,
+  additions: Additions,
+) {
+  start = header + line_for(Entry { sections: ["tables"] })
+  last = line_for(Entry { ..written.entry(), sections: ["tables"] }).into_bytes()
+  var added = "", noted = Map<Text, Standing>()
+  for (filler, standing, name, copied_sections) in additions {
+    added += filler.characters + Note { step: (standing, name), copied_sections }.line()
+    noted[name.name] = standing
+  }
+
+  ending = each("", " ", ",")
+  for size in 0..=last.size {
+    contents = concat([start, last[..size], added, ending])
+    (found, kept) = reading_of(contents)
+    expect found == reading_of(concat([contents, "\n"])).0
+    if found is some(counted) {
+      expect noted.all((name, standing) => counted.steps.get(name) == standing)
+      expect counted.sections == ["tables"] and kept == concat([contents, "\n"])
+    } else {
+      expect kept == contents
+    }
+  }
+}
+
 test "no part of an entry is taken for a whole one" (entry: Entry) {
   line = line_for(entry).into_bytes()
   for size in 0..line.size - 1 {
