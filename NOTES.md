@@ -24,6 +24,7 @@
 8. A planned section never closes half done.
 9. The wrapper never kills the command by itself without `--kill-after`, or before its time is up.
 10. A run that `--kill-after` cut short is never reported as finished, or as stopped at a safe point.
+11. Nothing that I add to the journal about a step is lost unnoticed, or clears an inspection.
 
 ## Other rules that a user would notice
 - The window opens when the wrapper starts. It counts time that the machine spends asleep, and
@@ -86,6 +87,10 @@
   add a line such as `{"done":"swap"}` or `{"undone":"swap"}`, with or without a last newline. That
   never clears an inspection, even in a journal where an older version let it. `{"sections":[]}` is
   what `--inspected` writes, so that line can't be told from it.
+- An unreadable last line with no newline is dropped only if it's the start of one entry as the wrapper
+  writes them, ignoring any zero bytes at its end. A note that lacks its end may look the same, so the
+  line is shown on standard error. Any other is damage, even a note such as `{"undone":"swap"}` with
+  zero bytes after it: exit code 2, nothing started, and the file unchanged.
 - The order of steps comes from this run's announcements, and from when each first reached the
   journal. If the command adds, moves or passes over a step while the journal has one as undone, the
   report names two places to resume, "whichever comes first".

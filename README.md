@@ -198,9 +198,6 @@ Only tested: that a helper's `leave` can't hide the command's death, and that th
 as it was written, after a kill, a disk failure or a power cut. Nothing is proved of the exit code if
 the wrapper panics.
 
-**If you edit the journal, end every line with a newline.** Otherwise, a last line that can't be read
-is erased without a word, along with any note or unfinished section on it.
-
 **5. Unfinished work isn't passed over.**
 - A step is complete only if the journal has it as done, or its own `done` was accepted while it was
   running. That lasts until its `undone`. Only a complete step is skipped.

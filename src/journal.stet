@@ -3,6 +3,7 @@
 import io
 import json { Json }
 import system { Disk }
+import ./protocol
 import ./run { Standing }
 
 const header = "safepoint journal 1\n"
@@ -50,12 +51,19 @@ pub fn open(path: Path) -> (Journal, History) {
   contents = log.file.read_all()
   entries = contents.strip_prefix(header) else fail Damage.not_a_journal
 
-  // A crash may have left part of a line. The command never got an answer to that request. But a
-  // whole entry that names a step or a section may only have lost its newline to the operator's
-  // editor.
+  // A crash may have left part of an entry, and the command never got an answer to that request.
+  // Any other last line may be the operator's, so it's read as if it had its newline.
   whole = if entries.find_last('\n') is some(at) { at + 1 } else { 0 }
-  keeps_rest = names_anything(entries[whole..])
+  torn = torn_entry(entries[whole..])
+  keeps_rest = torn is none and not names_nothing(entries[whole..])
   history = replay(if keeps_rest { entries } else { entries[..whole] })
+
+  // A note that lacks its end looks just like a torn entry.
+  if torn is some(part) and not part.is_empty() {
+    notice = "safepoint: dropping the journal's unfinished last line: {part.utf8_lossy()}"
+    Log.line(system.unquoted_line(notice))
+  }
+
   if keeps_rest { log.add("\n") } else { log.cut_to(header.size + whole) }
 
   // An earlier run may not have synced its last write, or its removal of one that failed. A power
@@ -84,9 +92,64 @@ fn set_lock(file: io.File, mode: system.Lock) {
   if Disk.lock(file.handle, 0, 1, mode) is :failed(cause) { fail file.error(cause) }
 }
 
-fn names_anything(line: [u8]) -> Bool {
-  entry = json.decode_saved<Entry>(line) catch _ { return false }
-  entry != (Entry {})
+// Returns the start of one of the wrapper's entries, if this line is that and can't be read. A
+// power cut may leave zero bytes in place of the rest.
+fn torn_entry(line: [u8]) -> [u8]? {
+  if read_entry(line) is not none { return none }
+  part = line.trim_end_chars("\0")
+  if starts_own_entry(part) { part } else { none }
+}
+
+// Follows what `line_for` writes, for as far as `part` goes.
+fn starts_own_entry(part: [u8]) -> Bool {
+  // Another character stands in for one that was cut in two.
+  unbroken = part.trim_partial_char()
+  line = concat([unbroken, if unbroken.size < part.size { "é" } else { "" }])
+  var rest = Unread { bytes: line }
+  is_at_sections = if rest.skip(`{"done":`) or rest.skip(`{"undone":`) {
+    rest.skip_name() and rest.skip(`,"sections":[`)
+  } else {
+    rest.skip(`{"sections":[`)
+  }
+
+  if not is_at_sections { return false }
+  var separator: Str = ""
+  while not rest.skip("]}") {
+    if not (rest.skip(separator) and rest.skip_name()) { return false }
+    separator = ","
+  }
+
+  rest.bytes.is_empty()
+}
+
+// The rest of a line that may have been cut anywhere, so its end matches whatever is expected.
+type Unread { bytes: [u8] }
+
+fn Unread.skip(edit self, expected: [u8]) -> Bool {
+  found = @bytes.first_items(expected.size)
+  if not expected.starts_with(found) { return false }
+  @bytes = @bytes[found.size..]
+  true
+}
+
+fn Unread.skip_name(edit self) -> Bool {
+  if not @skip(`"`) { return false }
+  if @bytes.is_empty() { return true }
+  var name = List<u8>()
+  while not @skip(`"`) {
+    name.push(@bytes[0])
+    if @skip(`\"`) or @skip(`\\`) { continue }
+    if @bytes[0] == '\\' { return false }
+    @bytes = @bytes[1..]
+  }
+
+  name.utf8() is some(text) and protocol.is_word(text)
+}
+
+fn names_nothing(line: [u8]) -> Bool { read_entry(line) == Entry {} }
+
+fn read_entry(line: [u8]) -> Entry? {
+  json.decode_saved<Entry>(line) catch _ { none }
 }
 
 fn replay(lines: [u8]) -> History {
@@ -94,7 +157,7 @@ fn replay(lines: [u8]) -> History {
   for line in lines.split('\n') {
     line_number += 1
     if line.is_empty() { continue }
-    entry = json.decode_saved<Entry>(line) catch _ { fail Damage.bad_line(line_number) }
+    entry = read_entry(line) else fail Damage.bad_line(line_number)
     if entry.done is some(name) { history.steps[name] = :done }
     if entry.undone is some(name) { history.steps[name] = :undone }
 

@@ -97,7 +97,9 @@ test "whatever the operator notes, it counts for its step and the inspection sta
 }
 
 // An entry that the wrapper could write, whose names have whatever the protocol allows of these.
-data Written { step: (Standing, Text)?, sections: List<Text> } where sections.size <= 3
+data Written { step: (Standing, Short)?, sections: List<Short> } where sections.size <= 3
+
+type Short = Text where it.size <= 16
 
 fn Written.entry(self) -> Entry {
   sections = @sections.map(name_from)
@@ -163,8 +165,48 @@ test "wherever a note lands, it counts and the inspection stays, or else it's da
 test "no part of an entry is taken for a whole one" (entry: Entry) {
   line = line_for(entry).into_bytes()
   for size in 0..line.size - 1 {
-    io.save("journal", concat([header, line[..size]]))
-    expect history() == History {} and io.read_text("journal") == header
+    contents = concat([header, line[..size]])
+    (found, kept) = reading_of(contents)
+    expect if found is none {
+      kept == contents
+    } else {
+      found == History {} and kept == header.bytes
+    }
+  }
+}
+
+test "any part of one of the wrapper's entries is dropped, with any zeros after it" (
+  written: Written,
+) {
+  line = line_for(written.entry()).into_bytes()
+  zeros = each("", "\0\0\0")
+  for size in 0..line.size - if zeros.is_empty() { 1 } else { 0 } {
+    (found, kept) = reading_of(concat([header, line[..size], zeros]))
+    expect found == History {} and kept == header.bytes
+  }
+}
+
+test "an unfinished line that the wrapper couldn't have written is damage" {
+  texts: List<Str> = [
+    "undone a",
+    " ",
+    `{ "undone":"a`,
+    `{"undone": "a`,
+    `{"undoen":"a`,
+    `{"undone":a`,
+    `{"undone":"a b`,
+    `{"undone":""`,
+    `{"undone":"\u00`,
+    `{"done":"a","undone":"b`,
+    `{"sections":[],"undone":"a`,
+    `{"undone":"a"}{`,
+    `{"undone":"a"}` + "\0",
+    "\0\{",
+  ]
+  bytes = [concat([`{"sec`, [0xc3]]), concat([`{"undone":"a`, [0xff]])]
+  for line in texts.map(text => copy text.bytes) + bytes {
+    contents = concat([header, line])
+    expect reading_of(contents) == (none, contents)
   }
 }
 

@@ -91,3 +91,13 @@ test "a note that runs on from another line is damage, even with no newline" wit
     expect Exec.calls.is_empty() and read_file("log") == contents
   })
 }
+
+test "a note that can't be told from a torn entry isn't dropped without a word" with scenarios {
+  scenarios.run(main, autostart: false, files: [("log", died_inside + `{"undone":"a"`)], () => {
+    result = run_command("--window 1h --journal log migrate")
+    expect result.stderr.lines()[0]
+      == `safepoint: dropping the journal's unfinished last line: {"undone":"a"`
+    expect result.exit_code == 4 and read_file("log") == died_inside
+    expect not run_command("--window 1h --journal log migrate").stderr.contains("dropping")
+  })
+}

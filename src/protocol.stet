@@ -29,11 +29,7 @@ pub table Unreadable | explanation: Str {
 pub fn parse(line: [u8]) -> Request {
   text = line.utf8() else fail Unreadable.not_text
   words = text.words().list()
-
-  // Names go into the report, where they mustn't be able to control the terminal.
-  if words.any(word => word.char_list().any(char => char.is_unsafe_to_print())) {
-    fail Unreadable.not_text
-  }
+  if not words.all(is_word) { fail Unreadable.not_text }
 
   match words {
     ["step", name, estimate, rollback] => :step(parse_step(name, estimate, rollback))
@@ -44,6 +40,11 @@ pub fn parse(line: [u8]) -> Request {
     ["leave", name] => :leave(name)
     else => fail Unreadable.unknown
   }
+}
+
+// Names go into the report, where they mustn't be able to control the terminal.
+pub fn is_word(text: Str) -> Bool {
+  not text.is_empty() and not text.char_list().any(char => char == ' ' or char.is_unsafe_to_print())
 }
 
 fn parse_list(words: [Str]) -> List<Step> {
