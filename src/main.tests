@@ -101,3 +101,18 @@ test "a note that can't be told from a torn entry isn't dropped without a word" 
     expect not run_command("--window 1h --journal log migrate").stderr.contains("dropping")
   })
 }
+
+test "an inspection names a step that the command may have undone unheard" with scenarios {
+  lines: List<Str> = [
+    "safepoint journal 1",
+    `{"sections":["cutover"]}`,
+    `{"done":"create","sections":["cutover"]}`,
+    `{"done":"copy","sec`,
+  ]
+  scenarios.run(main, autostart: false, files: [("log", lines.join("\n"))], () => {
+    result = run_command("--window 1m --journal log echo ran")
+    expect result.exit_code == 4 and Exec.calls.is_empty()
+    expect result.stderr.lines().filter(line => line.contains("check:"))
+      == ["  check: create, which the journal has as done"]
+  })
+}

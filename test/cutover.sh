@@ -19,6 +19,7 @@ expect_exit 3
 expect_report "refused: section cutover needs"
 expect_report "undone: copy"
 expect_report "resume: at step create"
+if grep -q warning report; then fail "it warned of a rollback that the wrapper heard of"; fi
 expect_last "deleting the copies,dropping it,"
 
 echo "that includes what an earlier run did"
@@ -46,3 +47,21 @@ expect_last "copying the rows,swapping the tables,"
 start --window 1h --journal journal "$example"
 expect_exit 0
 expect_report "skipped: 3 steps"
+
+echo "a step that it undoes after the wrapper's death is one to check, and can be marked"
+start --window 1h --journal killed "$example"
+await_output "copying the rows"
+kill -s KILL $wrapper
+expect_exit 137
+is_unlocked() { "$PROGRAM" --window 1h --journal killed true || [ $? != 2 ]; }
+eventually is_unlocked
+expect_last "deleting the copies,dropping it,"
+for name in copy create; do expect_report "warning: undid $name, "; done
+
+start --window 1h --journal killed "$example"
+expect_exit 4
+expect_report "check: create, which the journal has as done"
+grep -o '{.*}' report | sed s/NAME/create/ >> killed
+start --window 1h --journal killed --inspected "$example"
+expect_exit 0
+expect_report "done: create in "
