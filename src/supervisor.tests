@@ -517,6 +517,8 @@ data Night {
   fault: Fault? = none,
   ending: Ending = :command_exits,
   tear: Count = 0,  // chooses what a power cut loses
+  // is rolled back in any section that's open when the wrapper has gone
+  unheard_undo: Name? = none,
 }
 
 type Nights = List<Night> where it.size <= 4
@@ -626,12 +628,14 @@ fn Scene.check_journal(self, history: journal.History) {
   }
 }
 
-// The operator inspects any unfinished section, and adds an `undone` that was lost inside it.
+// The operator inspects any unfinished section, and checks just the steps that the report names.
 fn inspect(done: Set<Name>) {
   opened = journal.open("journal")
   var log = take opened.0
+  if opened.1.sections.is_empty() { return }
+  told = report.uninspected(opened.1.sections)
   for name in Name.all {
-    if opened.1.steps.get(name.name) == :done and not done.has(name) {
+    if told.contains("check: {name}, which the journal has as done") and not done.has(name) {
       log.add(Entry { undone: name.name })
     }
   }
@@ -658,6 +662,7 @@ fn play_night(night: Night, done: Set<Name>) -> Set<Name> {
   if night.ending is :power_cut or night.fault is some(:power_cut(_)) { Disk.restart(night.tear) }
   (Disk.failing_changes, Disk.power_loss_after) = ([], -1)
   scene.check_journal(journal.open("journal").1)
+  if not scene.sections.is_empty() { scene.done.retain(name => night.unheard_undo != name) }
   scene.done
 }
 
