@@ -91,6 +91,8 @@
   writes them, ignoring any zero bytes at its end. A note that lacks its end may look the same, so the
   line is shown on standard error. Any other is damage, even a note such as `{"undone":"swap"}` with
   zero bytes after it: exit code 2, nothing started, and the file unchanged.
+- A run that refuses to start without `--inspected` has a `check:` line for every step that the journal
+  has as done, even outside the section, in the journal's order. With none, it doesn't say how to mark one.
 - The order of steps comes from this run's announcements, and from when each first reached the
   journal. If the command adds, moves or passes over a step while the journal has one as undone, the
   report names two places to resume, "whichever comes first".

@@ -95,6 +95,27 @@ a short window it backs out:
       undone: copy
       resume: at step create
 
+## Inspecting
+While the journal has an unfinished section, a run doesn't start, and says what to look at:
+
+    safepoint: NEEDS INSPECTION
+      inspect: an earlier run ended inside protected section cutover
+      check: create, which the journal has as done
+      to mark a step as undone, add the line {"undone":"NAME"} to the journal
+      resume: with --inspected, once it has been inspected
+
+1. Finish or undo by hand whatever the section left half done.
+2. Check that each step on a `check:` line is really still done. **The wrapper can't know of a rollback
+   after its own death,** so the database may look clean while the journal has a step as done, which
+   the next run would skip. example/cutover.sh warns on standard error of each step that it undoes then.
+3. Add a note for each that isn't, as in `echo '{"undone":"create"}' >> migrate.log`. For a step that
+   you finished by hand, add `{"done":"copy"}`.
+4. Run it again with `--inspected`.
+
+Give each note a line of its own. One that can't be read gives exit code 2 and its line's number, with
+nothing started and the file unchanged. But a last line with no newline that's just the start of one
+of the wrapper's entries, as a crash may leave, is shown and then dropped.
+
 ## Stopping
 A safe point is any time when no protected section is open.
 

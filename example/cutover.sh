@@ -45,6 +45,9 @@ back_out() {
   for name in $to_undo; do
     "undo_$name"
     ask undone "$name"
+    if [ "$answer" = gone ]; then
+      echo "warning: undid $name, but the journal may still have it as done" >&2 || true
+    fi
   done
   ask leave "$section"
   exit 0

@@ -82,7 +82,7 @@ fn resume(options: Options, signals: SignalQueue) -> u8 {
   var log = take opened.0
   history = opened.1
   if not history.sections.is_empty() and not options.inspected {
-    io.print_error(report.uninspected(history.sections))
+    io.print_error(report.uninspected(history))
     return Outcome.needs_inspection.exit_code
   }
 

@@ -1,6 +1,7 @@
 // Words a run for the operator.
 import time
 import unix { SignalKind }
+import ./journal { History }
 import ./outcome
 import ./run { Exit, Mistake, Run, Shortfall, StopRequest }
 
@@ -42,13 +43,24 @@ pub fn text(run: Run, elapsed: Duration) -> Text {
   lines.join("\n")
 }
 
-// The report on a run that didn't start, because an earlier one left these sections unfinished.
-pub fn uninspected(sections: [Text]) -> Text {
-  """
-    safepoint: {outcome.Outcome.needs_inspection.headline}
-      inspect: an earlier run ended inside protected section {path(sections)}
-      resume: with --inspected, once it has been inspected
-    """
+// The report on a run that didn't start, because an earlier one left sections unfinished. Its
+// command may have gone on to undo any step, with no wrapper to hear of it.
+pub fn uninspected(history: History) -> Text {
+  var lines: List<Text> = [
+    "safepoint: {outcome.Outcome.needs_inspection.headline}",
+    "  inspect: an earlier run ended inside protected section {path(history.sections)}",
+  ]
+
+  for name, standing in history.steps {
+    if standing is :done { lines.push("  check: {name}, which the journal has as done") }
+  }
+
+  if history.steps.any((_, standing) => standing is :done) {
+    lines.push(`  to mark a step as undone, add the line {"undone":"NAME"} to the journal`)
+  }
+
+  lines.push("  resume: with --inspected, once it has been inspected")
+  lines.join("\n")
 }
 
 fn step_lines(run: Run) -> List<Text> {

@@ -211,3 +211,23 @@ test describe_resume {
   :after("a")  => "after step a"
   :journal_end => "where the journal left off"
 }
+
+test "a run that awaits an inspection lists the steps that are done, in the journal's order" {
+  steps: Map<Text, Standing> = Map.of_pairs([("z", :done), ("b", :undone), ("a", :done)])
+  expect uninspected(History { steps, sections: ["swap"] }).lines() == [
+    "safepoint: NEEDS INSPECTION",
+    "  inspect: an earlier run ended inside protected section swap",
+    "  check: z, which the journal has as done",
+    "  check: a, which the journal has as done",
+    `  to mark a step as undone, add the line {"undone":"NAME"} to the journal`,
+    "  resume: with --inspected, once it has been inspected",
+  ]
+}
+
+test "it doesn't say how to mark a step if none is done" {
+  expect uninspected(History { steps: Map.of_pairs([("b", :undone)]), sections: ["swap"] }) == """
+    safepoint: NEEDS INSPECTION
+      inspect: an earlier run ended inside protected section swap
+      resume: with --inspected, once it has been inspected
+    """
+}

@@ -633,7 +633,7 @@ fn inspect(done: Set<Name>) {
   opened = journal.open("journal")
   var log = take opened.0
   if opened.1.sections.is_empty() { return }
-  told = report.uninspected(opened.1.sections)
+  told = report.uninspected(opened.1)
   for name in Name.all {
     if told.contains("check: {name}, which the journal has as done") and not done.has(name) {
       log.add(Entry { undone: name.name })
