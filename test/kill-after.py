@@ -88,6 +88,21 @@ def even_one_that_needs_inspection(case, job):
     expect_end(case, 4, "whole\n", is_killed=True)
 
 
+def a_stop_that_waited_leaves_time_to_roll_back(case):
+    job = """trap 'stopping=yes' TERM
+    say step a 5s 1s; say enter s; kill $PPID; sleep 2; say leave s
+    echo "stopping: $stopping"; sleep 0.6; echo rolled back; say undone a"""
+    start(case, "1h", "300ms", job)
+    expect_end(case, 3, "stopping: yes\nrolled back\n", is_killed=False, report_has="undone: a")
+
+
+def the_count_waits_for_an_overridden_section_too(case):
+    job = """say enter s; say step a 5s 8s; kill -s USR2 $PPID; sleep 2; say done a; say leave s
+    sleep 0.5; echo still here; sleep 3; echo late"""
+    start(case, "1h", "1500ms", job)
+    expect_end(case, 4, "still here\n", is_killed=True)
+
+
 def endless_requests_do_not_put_it_off(case, flood):
     start(case, "1s", "100ms", f"timeout -s KILL 60 sh -c \"trap '' TERM; {flood}\" >&3")
     expect_end(case, 1, "", is_killed=True)
@@ -124,6 +139,8 @@ run_all([
     (a_section_is_finished_first, "trap - TERM"),
     (even_one_that_needs_inspection, "kill -s USR2 $PPID; rest"),
     (even_one_that_needs_inspection, "kill $PPID; rest &"),
+    (a_stop_that_waited_leaves_time_to_roll_back,),
+    (the_count_waits_for_an_overridden_section_too,),
     (endless_requests_do_not_put_it_off, "yes done a"),
     (endless_requests_do_not_put_it_off, "while printf a; do :; done"),
     (no_new_group_escapes,),
