@@ -18,6 +18,8 @@ pub shared type FakeJob {
   pub stalled_until: Map<Stream, Duration> = Map(),  // when a stream's reader takes what's left
   // What it was sent, each with its time in whole seconds, as in "60 go" or "90 term".
   pub received: List<Text> = [],
+  pub signaled_at: Map<SignalKind, MonotonicTime> = Map(),  // when each kind first reached it
+  pub signal_delay: Duration = 0s,  // how long it takes to find its processes
   pub unanswered_at_signal: Bool = false,
   is_awaiting_answer: Bool = false,
   started: MonotonicTime,
@@ -73,6 +75,8 @@ pub FakeJob is Job {
   }
 
   fn signal(edit self, kind: SignalKind) -> Job.signal {
+    if @signal_delay > 0s { Sim.delay(@signal_delay.ms()) }
+    _ = @signaled_at.get_or_insert(kind, Clock.monotonic())
     @note(kind.name)
     @unanswered_at_signal = @is_awaiting_answer
     if @ignored.has(kind) { return :sent }

@@ -474,6 +474,28 @@ test "the kill comes just when it should, and changes nothing before that" (
   }
 }
 
+test "however late it's told to stop, the command has its whole time from then" (
+  moves: Moves,
+  interrupt_at: Seconds?,
+  override_at: Seconds?,
+  output_lost_at: Seconds?,
+  signal_delay: Seconds?,
+  kill_after: Seconds,
+) {
+  Job.ignored = [:term]
+  Job.signal_delay = (signal_delay else 0) * 1s
+  Job.output_lost_at = output_lost_at.map(seconds => seconds * 1s)
+  if interrupt_at is some(seconds) { Signals.after(seconds * 1s, :int) }
+  if override_at is some(seconds) { Signals.after(seconds * 1s, :usr2) }
+
+  // One step runs throughout, and the command ends up stuck outside any section.
+  inside = moves.filter(move => move is not :done | :undone)
+  leaves = moves.filter(move => move is :enter).map(_ => Move.leave)
+  script = script_for([Move.step(:a, 1, 7)] + inside + leaves) + [Action.work(5m)]
+  _ = play(script, kill_after: kill_after * 1s)
+  expect Job.signaled_at[:kill] - Job.signaled_at[:term] >= 7s + kill_after * 1s
+}
+
 type Times = List<Seconds> where it.size <= 6
 
 test "a command that does all its work within the window finishes, unsignaled" (times: Times) {
