@@ -1,14 +1,7 @@
 # Notes
 
 ## Open questions about the spec
-- **Should `--kill-after` kill inside a protected section?** The ticket makes no exception, but SPEC.md
-  and rule 2 let only the override signal there, so here it doesn't, even after one override or the
-  command's own death. A command that's stuck inside a section is still waited for, with no report.
-- **Should a command whose time ran out inside a section get more once it leaves?** Here it doesn't,
-  since the count begins at the request. It gets SIGTERM and then SIGKILL at its last `leave`, with no
-  time to roll back, even if it would have obeyed. So TIME should allow for the longest section.
-- **Is the exit code 1 if a killed run also needs inspection?** Here it's 4, by rule 4, and the report
-  has the `kill:` line too. That takes a section that was left after an override or the command's death.
+None.
 
 ## Rules that must always hold
 1. No step starts unless there's time left to finish it and then undo it, at the pace so far.
@@ -22,7 +15,8 @@
 7. A planned section is entered only if there's time to finish all of it and then undo all of it. It
    goes further only while that's so, or while going on is the shorter way out.
 8. A planned section never closes half done.
-9. The wrapper never kills the command by itself without `--kill-after`, or before its time is up.
+9. The wrapper never kills the command by itself without `--kill-after`, or until it has had its whole
+   time since being told to stop.
 10. A run that `--kill-after` cut short is never reported as finished, or as stopped at a safe point.
 11. Nothing that I add to the journal about a step is lost unnoticed, or clears an inspection.
 
@@ -58,8 +52,12 @@
 - A planned section that's half done can't be left after an override or the command's death either.
 - A line that breaks the protocol is answered with `stop`, and closes no section. Every later step
   gets `stop` too, even one that would have been skipped. A last line with no newline is ignored.
-- The count for `--kill-after` begins when the wrapper notices the request, and runs on the window's
-  clock. A line that breaks the protocol doesn't begin it, and nor does a refused section.
+- The count for `--kill-after` runs on the window's clock, even if SIGTERM couldn't be sent. A line
+  that breaks the protocol doesn't begin it, and nor does a refused section. Once it has begun, the
+  wrapper's own waits for the disk count against it.
+- `--kill-after` never kills inside a section, even after one override or the command's own death. A
+  command that's stuck in one is waited for, with no report.
+- A killed run that needs inspection exits with 4, and its report has the `kill:` line too.
 - After that kill, SIGKILL is sent again about once a second, with no more notices, until all of the
   command has ended. A process that can't be killed is still waited for, and the run has still failed.
 - Every other signal that can be caught and would end the wrapper is a stop request too, including

@@ -145,14 +145,15 @@ written like the window, and has to be above zero.
       overrun: 503ms
       resume: from the beginning
 
-- **The count** begins at the first request to stop, whatever its cause. Asking again doesn't restart
-  it, and a refused step isn't a request. The command gets the corrected rollback time of the step
-  that's running then, if any, and TIME more.
+- **The count** begins at the first safe point at or after the first request to stop, whatever its
+  cause, once SIGTERM has been sent. That goes for an override inside a section too. The command gets
+  the corrected rollback time of the step that's running at that safe point, if any, and TIME more.
+  Asking again doesn't restart the count, and a refused step isn't a request.
 - **If any of it is still running** after that, even a helper, each of its process groups gets SIGKILL.
-  The run has failed, with exit code 1 unless it needs inspection. The next resumes as usual.
+  The run has failed, with exit code 1, and the next resumes as usual. A killed run that needs
+  inspection exits with 4 instead.
 - **It never kills inside a protected section,** so a command that's stuck in one still needs the
-  override. The count goes on there. If it runs out, the command is killed as it leaves, with no time
-  to roll back, so make TIME longer than your longest section.
+  override.
 
 ## Output
 If your terminal closes, or the reader of a pipe goes away as `tee` does at Ctrl-C, the command's

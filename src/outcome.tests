@@ -8,7 +8,7 @@ fn ending(take run: Run, exit: Exit) -> (Outcome, Resume) {
 
 fn signaled_after(lines: [Str]) -> Run {
   var run = run_after(lines)
-  run.request_stop(:signal(:int), 0s)
+  run.request_stop(:signal(:int))
   expect run.take_stop_signal()
   run
 }

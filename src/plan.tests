@@ -86,7 +86,7 @@ test "a section that earlier runs did is skipped, and doesn't open" {
 test "a stop keeps a planned section out, unless it's waiting for a section around it" {
   is_inside = each(false, true)
   var run = run_after(if is_inside { ["enter outer"] } else { [] }, earlier: [("a", :done)])
-  run.request_stop(:signal(:int), 0s)
+  run.request_stop(:signal(:int))
   expect say(edit run, 0s, "enter earlier a 1m 1m") == :skip
   expect (say(edit run, 0s, small) == :go) == is_inside and run.shortfall is none
 }

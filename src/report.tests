@@ -111,7 +111,7 @@ test "a finished run names the undone steps that it never announced" {
 
 test "an overridden section is named, even if the command then leaves it" {
   var run = run_after(["enter swap"])
-  expect run.override(0s) == :term and say(edit run, 0s, "leave swap") == :ok
+  expect run.override() == :term and say(edit run, 0s, "leave swap") == :ok
   run.record_exit(:exited(0))
   expect text(run, 1s) == """
     safepoint: NEEDS INSPECTION
@@ -126,8 +126,8 @@ test "an overridden section is named, even if the command then leaves it" {
 
 test "lost output is reported, even if something else asked for the stop first" {
   var run = run_after([])
-  run.request_stop(:signal(:hup), 0s)
-  run.record_lost_output(0s)
+  run.request_stop(:signal(:hup))
+  run.record_lost_output()
   run.record_exit(:exited(0))
   expect text(run, 1s) == """
     safepoint: stopped at a safe point
@@ -179,7 +179,7 @@ test "each rollback that still stands is reported once" (
   earlier = Map.of(journal, ((name, standing)) => ("{name}", standing))
   var run = Run.new(1h, earlier), undone = Set<Text>(), announced = Set<Text>()
   for move in moves {
-    if move is :stop { run.request_stop(:signal(:int), 0s) }
+    if move is :stop { run.request_stop(:signal(:int)) }
     for line in lines_for(move) {
       [verb, name, ..] = line.words().list() else panic("a request names its step")
       answer = say(edit run, 0s, line)

@@ -82,9 +82,11 @@ pub type Run {
   pub readonly interrupted: List<Text> = [],
   pub readonly exit: Exit? = none,
   pub readonly stop_request: StopRequest? = none,  // only the first
-  // When the command's time to stop is up, if there's a `kill_after` and its count has begun.
-  pub readonly kill_at: NonNegative? = none,
-  last_kill: NonNegative? = none,  // doesn't count the override's
+  // How long the command gets to stop, if there's a `kill_after` and a request has reached a safe
+  // point.
+  pub readonly time_to_stop: NonNegative? = none,
+  pub readonly kill_at: NonNegative? = none,  // when that's up, once the count has begun
+  last_kill: NonNegative? = none,             // doesn't count the override's
   pub readonly is_signaled: Bool = false,
   pub readonly is_overridden: Bool = false,
   pub readonly shortfall: Shortfall? = none,
@@ -149,18 +151,23 @@ pub type Run {
     if old @stop_request is not none { @stop_request == old @stop_request }
   }
 
-  // The count for a kill begins with the first request, if there's a `kill_after`, and never moves.
-  claim (@kill_at is not none) == (@kill_after is not none and @stop_request is not none)
+  // The time to stop is set at the first safe point at or after the first request, to the corrected
+  // rollback time of the step that's running there and `kill_after` more. It never changes.
+  claim (@time_to_stop is not none)
+    == (@kill_after is not none and @stop_request is not none and @sections.size == 0)
+  claim every method {
+    if old @time_to_stop is none and @time_to_stop is some(time) and @kill_after is some(extra) {
+      rollback: Duration = if @current is some(current) { current.reserve } else { 0s }
+      time == rollback + extra
+    } else {
+      @time_to_stop == old @time_to_stop
+    }
+  }
   claim every method { @kill_after == old @kill_after }
-  claim every method except [
-    request_stop,
-    record_journal_error,
-    record_lost_output,
-    check_deadline,
-    override,
-    answer,
-    enter,
-  ] { @kill_at == old @kill_at }
+
+  // It isn't counted until the command has been told to stop.
+  claim if @kill_at is not none { @is_signaled and @time_to_stop is not none }
+  claim every method except [begin_count] { @kill_at == old @kill_at }
 
   // A kill stays on record, and nothing else counts as one.
   claim every method except [record_kill] { @last_kill == old @last_kill }
@@ -228,41 +235,37 @@ pub fn Run.is_halted(self) -> Bool {
     or (@stop_request is not none and not @is_protected())
 }
 
-// The first request begins the count for `kill_after`, whatever its cause.
-pub fn Run.request_stop(edit self, request: StopRequest, now: NonNegative) {
+pub fn Run.request_stop(edit self, request: StopRequest) {
   claim @stop_request is not none
-  claim keeps_count(self, old self, now)
 
   if @stop_request is not none { return }
-  if @kill_after is some(extra) { @kill_at = now + @reserve() + extra }
+  if not @is_protected() { @time_to_stop = @time_to_stop_here() }
   @stop_request = request
 }
 
-// Whether the count is as it was, unless the first request to stop has come `now`. Then it's the
-// running step's corrected rollback time, and `kill_after` more.
-spec fn keeps_count(run: Run, previous: Run, now: Duration) -> Bool {
-  is_first = previous.stop_request is none and run.stop_request is not none
-  if is_first and run.kill_after is some(extra) {
-    rollback: Duration = if previous.current is some(current) { current.reserve } else { 0s }
-    run.kill_at is some(time_up) and time_up == now + rollback + extra
+fn Run.time_to_stop_here(self) -> NonNegative? { @reserve() + (try @kill_after) }
+
+// Begins the count for `kill_after`, if the command has been told to stop and is at a safe point.
+pub fn Run.begin_count(edit self, now: NonNegative) {
+  claim if old @kill_at is none and @is_signaled and @time_to_stop is some(time) {
+    @kill_at is some(time_up) and time_up == now + time
   } else {
-    run.kill_at == previous.kill_at
+    @kill_at == old @kill_at
   }
+
+  if @kill_at is none and @is_signaled and @time_to_stop is some(time) { @kill_at = now + time }
 }
 
 // A run that can't be recorded stops, since the next one wouldn't know what it had done.
-pub fn Run.record_journal_error(edit self, reason: Str, now: NonNegative) {
-  claim keeps_count(self, old self, now)
-
+pub fn Run.record_journal_error(edit self, reason: Str) {
   @journal_error = reason
-  @request_stop(:journal_failed, now)
+  @request_stop(:journal_failed)
 }
 
-pub fn Run.record_lost_output(edit self, now: NonNegative) {
+pub fn Run.record_lost_output(edit self) {
   claim @has_lost_output
-  claim keeps_count(self, old self, now)
 
-  @request_stop(:output_lost, now)
+  @request_stop(:output_lost)
   @has_lost_output = true
 }
 
@@ -285,9 +288,8 @@ pub fn Run.deadline(self) -> Duration {
 pub fn Run.check_deadline(edit self, now: NonNegative) {
   claim if now >= (old self).deadline() { @stop_request is not none }
   claim if now < (old self).deadline() { @stop_request == old @stop_request }
-  claim keeps_count(self, old self, now)
 
-  if now >= @deadline() { @request_stop(:deadline, now) }
+  if now >= @deadline() { @request_stop(:deadline) }
 }
 
 // Whether to send the stop signal now. It's only sent once, since another could interrupt the
@@ -306,10 +308,10 @@ pub fn Run.take_stop_signal(edit self) -> Bool {
   true
 }
 
-// Whether to kill what's left of the command now. Like any stop, that waits for a safe point.
+// Whether to kill what's left of the command now.
 pub fn Run.is_kill_due(self, now: NonNegative) -> Bool {
   time_up = @kill_at else return false
-  if now < time_up or @is_protected() { return false }
+  if now < time_up { return false }
   if @last_kill is some(last) { now >= last + kill_interval } else { true }
 }
 
@@ -320,13 +322,12 @@ pub fn Run.is_killed(self) -> Bool { @last_kill is not none }
 
 // Records an emergency override, and returns the signal that it sends. The first lets the command
 // clean up, and any other doesn't.
-pub fn Run.override(edit self, now: NonNegative) -> SignalKind {
+pub fn Run.override(edit self) -> SignalKind {
   claim @is_signaled
-  claim keeps_count(self, old self, now)
   claim if @sections.size > 0 { @interrupted.size > 0 }
 
   signal: SignalKind = if @is_overridden { :kill } else { :term }
-  @request_stop(:emergency, now)
+  @request_stop(:emergency)
   @is_signaled = true
   @is_overridden = true
   @note_interruption()
@@ -512,8 +513,7 @@ pub fn Run.answer(edit self, request: Request, now: NonNegative) -> Answer {
     result is :stop
   }
 
-  // A refusal isn't a request to stop. Only the deadline, if it has come, can begin the count here.
-  claim keeps_count(self, old self, now)
+  // A refusal isn't a request to stop. Only the deadline, if it has come, can make one here.
   claim if now < (old self).deadline() { @stop_request == old @stop_request }
 
   // A stop that was deferred lets no new work start at a safe point.
@@ -788,6 +788,7 @@ fn Run.leave(edit self, name: Str) -> Answer {
     @skippable.clear()
   }
 
+  if @sections.size == 1 and @stop_request is not none { @time_to_stop = @time_to_stop_here() }
   _ = @sections.pop()
   :ok
 }

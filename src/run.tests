@@ -91,15 +91,15 @@ test "steps that are out of order halt the run" {
 test "a stop request outside any section is signaled at once, and only once" {
   var run = run_after(["step a 1m 1m"])
   expect not run.take_stop_signal()
-  run.request_stop(:signal(:int), 0s)
+  run.request_stop(:signal(:int))
   expect run.take_stop_signal()
-  run.request_stop(:signal(:term), 0s)
+  run.request_stop(:signal(:term))
   expect not run.take_stop_signal() and run.stop_request == :signal(:int)
 }
 
 test "a stop request waits for the outermost section to end" {
   var run = run_after(["enter outer", "enter inner"])
-  run.request_stop(:signal(:int), 0s)
+  run.request_stop(:signal(:int))
   for line in [
     "leave inner", "enter outer", "step a 1m 1m", "done a", "leave outer", "leave outer",
   ] {
@@ -112,7 +112,7 @@ test "a stop request waits for the outermost section to end" {
 
 test "no step or section starts at a safe point once a stop is requested" {
   var run = Run.new(1h)
-  run.request_stop(:signal(:hup), 0s)
+  run.request_stop(:signal(:hup))
   if each(false, true) { expect run.take_stop_signal() }
   expect say(edit run, 0s, each("step a 1s 0s", "enter a")) == :stop and not run.is_protected()
 }
@@ -148,13 +148,13 @@ test "leaving the wrong section leaves the command protected" {
 
 test "an override terminates the command, and another kills it" {
   var run = run_after(["step a 1m 1m"])
-  expect run.override(0s) == :term and not run.take_stop_signal()
-  expect run.override(0s) == :kill and run.unfinished_sections().is_empty()
+  expect run.override() == :term and not run.take_stop_signal()
+  expect run.override() == :kill and run.unfinished_sections().is_empty()
 }
 
 test "an overridden section stays unfinished, even if the command then leaves it" {
   var run = run_after(["enter outer", "enter inner"])
-  expect run.override(0s) == :term
+  expect run.override() == :term
   expect say(edit run, 0s, "enter more") == :stop
   expect say(edit run, 0s, "leave inner") == :ok and say(edit run, 0s, "leave outer") == :ok
   expect run.unfinished_sections() == ["outer", "inner"]
@@ -181,38 +181,67 @@ fn slow_run(kill_after: Positive?) -> Run {
   run
 }
 
+// Does what the supervisor does after each event.
+fn tell_if_safe(edit run: Run, now: NonNegative) {
+  _ = run.take_stop_signal()
+  run.begin_count(now)
+}
+
 test "any request to stop begins the count, which allows for the corrected rollback time" {
   (kill_after, kill_at): (Positive?, NonNegative?) = each((1m, 61m), (none, none))
   var run = slow_run(kill_after)
   match each(0..6) {
-    0 => run.request_stop(:signal(:int), 52m)
+    0 => run.request_stop(:signal(:int))
     1 => run.check_deadline(52m)
     2 => expect say(edit run, 52m, "enter late") == :stop
-    3 => expect run.override(52m) == :term
-    4 => run.record_journal_error("the disk is full", 52m)
-    else => run.record_lost_output(52m)
+    3 => expect run.override() == :term
+    4 => run.record_journal_error("the disk is full")
+    else => run.record_lost_output()
   }
 
+  tell_if_safe(edit run, 52m)
   expect run.kill_at == kill_at
 }
 
 test "neither the step's end nor another request changes the count" {
   var run = slow_run(1m)
-  run.request_stop(:signal(:int), 11m)
+  run.request_stop(:signal(:int))
+  tell_if_safe(edit run, 11m)
   expect say(edit run, 12m, each("done b", "undone b")) == :ok
-  run.request_stop(:signal(:term), 13m)
-  expect run.override(14m) == :term and run.kill_at == 20m
+  run.request_stop(:signal(:term))
+  expect run.override() == :term
+  tell_if_safe(edit run, 14m)
+  expect run.kill_at == 20m
 }
 
-test "a step that starts after the request adds nothing to the count" {
-  var run = Run.new(1h, kill_after: 1m)
-  expect say(edit run, 0s, "enter swap") == :go
-  run.request_stop(:signal(:int), 5m)
-  expect say(edit run, 5m, "step a 9m 9m") == :go and run.kill_at == 6m
+test "a step that ends between the safe point and the signal still counts" {
+  var run = slow_run(1m)
+  run.request_stop(:signal(:int))
+  expect say(edit run, 11m, "done b") == :ok
+  tell_if_safe(edit run, 12m)
+  expect run.kill_at == 21m
+}
+
+test "a stop inside a section is counted from its end, with the step that's running then" {
+  (lines, kill_at): (List<Str>, NonNegative) =
+    each(([], 29m), (["done b"], 21m), (["done b", "step c 1m 9m"], 39m))
+  var run = slow_run(1m)
+  for line in ["enter outer", "enter inner"] { expect say(edit run, 10m, line) == :go }
+  if each(false, true) { run.request_stop(:signal(:int)) } else { expect run.override() == :term }
+  tell_if_safe(edit run, 11m)
+  for line in ["leave inner"] + lines + ["leave outer"] {
+    expect run.kill_at is none
+    _ = say(edit run, 20m, line)
+    tell_if_safe(edit run, 20m)
+  }
+
+  // No step is admitted after an override.
+  expect run.kill_at == if run.is_overridden and lines.size == 2 { 21m } else { kill_at }
 }
 
 test "a refusal or a mistake doesn't begin the count" {
   var run = Run.new(1h, kill_after: 1m)
   expect say(edit run, 0s, each("step a 2h 0s", "enter s a 2h 0s", "done a")) == :stop
+  tell_if_safe(edit run, 0s)
   expect run.kill_at is none
 }

@@ -54,10 +54,8 @@ pub fn supervise(edit run: Run, edit log: Journal?, stopwatch: Stopwatch, signal
 
   // It's only killed by the window's clock, which is also what the count began by.
   claim before kill(_, now) { Stopwatch.elapsed(stopwatch) returned now }
-  claim before Run.request_stop(_, _, now) {
-    last Stopwatch.elapsed returned reading and reading == now
-  }
-
+  claim before Run.begin_count(_, now) { Stopwatch.elapsed(stopwatch) returned now }
+  claim never uses Run.begin_count except [stop_if_safe]
   claim never uses Run.record_kill except [kill]
   claim never uses kill except [signal_if_due]
 
@@ -75,14 +73,12 @@ pub fn supervise(edit run: Run, edit log: Journal?, stopwatch: Stopwatch, signal
   loop {
     invariant is_on_record(run, log)
 
-    while signals.next(wait: 0s) is some(kind) { obey(edit run, kind, stopwatch) }
-    if BlockedSignals.next() is :ok(some(signal)) {
-      ask_to_stop(edit run, :blocked_signal(signal), stopwatch)
-    }
+    while signals.next(wait: 0s) is some(kind) { obey(edit run, kind) }
+    if BlockedSignals.next() is :ok(some(signal)) { ask_to_stop(edit run, :blocked_signal(signal)) }
 
     // This comes before the deadline, so that work which is already over isn't interrupted.
     :ok(event) = Job.next_event() else panic("nothing cancels the supervisor")
-    watch_output(edit run, stopwatch)
+    watch_output(edit run)
     match event {
       some(:line(line)) => serve(edit run, edit log, line, stopwatch)
       some(:exited(exit)) => {
@@ -97,8 +93,8 @@ pub fn supervise(edit run: Run, edit log: Journal?, stopwatch: Stopwatch, signal
     prove is_on_record(run, log)
     now = stopwatch.elapsed()
     watch_deadline(edit run, now)
-    signal_if_due(edit run, now)
-    if event is none { wait_for_news(edit run, now, stopwatch, signals) }
+    signal_if_due(edit run, now, stopwatch)
+    if event is none { wait_for_news(edit run, now, signals) }
   }
 }
 
@@ -125,12 +121,15 @@ pub fn await_output(edit run: Run, stopwatch: Stopwatch, signals: SignalQueue) {
 
   // The report would have to wait for this reader anyway.
   _ = Job.flush(:error)
-  if Job.has_lost_output() { run.record_lost_output(stopwatch.elapsed()) }
+  if Job.has_lost_output() { run.record_lost_output() }
 }
 
-// Whether the command is at a safe point, with a stop that it hasn't been sent.
+// Whether the command is at a safe point, with a stop that it hasn't been sent, or whose count
+// hasn't begun.
 spec fn is_stop_due(run: Run) -> Bool {
-  run.stop_request is not none and run.sections.size == 0 and not run.is_signaled
+  run.stop_request is not none
+    and run.sections.size == 0
+    and (not run.is_signaled or (run.kill_after is not none and run.kill_at is none))
 }
 
 // Whether the command is at a safe point, and has used up the time that the option gave it.
@@ -153,7 +152,7 @@ spec fn covers(recorded: [Text], run: Run) -> Bool {
   recorded.size > 0 or (run.sections.size == 0 and run.interrupted.size == 0)
 }
 
-fn wait_for_news(edit run: Run, now: NonNegative, stopwatch: Stopwatch, signals: SignalQueue) {
+fn wait_for_news(edit run: Run, now: NonNegative, signals: SignalQueue) {
   proved require not is_stop_due(run)
   proved require run.stop_request is not none or now < run.deadline()
 
@@ -176,7 +175,7 @@ fn wait_for_news(edit run: Run, now: NonNegative, stopwatch: Stopwatch, signals:
   }
 
   (_, signal) = tasks.race(() => Job.wait(), () => signals.next(wait: wait))
-  if signal is some(kind) { obey(edit run, kind, stopwatch) }
+  if signal is some(kind) { obey(edit run, kind) }
 }
 
 fn serve(edit run: Run, edit log: Journal?, line: [u8], stopwatch: Stopwatch) {
@@ -222,22 +221,22 @@ fn serve(edit run: Run, edit log: Journal?, line: [u8], stopwatch: Stopwatch) {
 
   request = protocol.parse(line) catch problem {
     answer = run.reject(:unreadable(problem))
-    stop_if_safe(edit run)
+    stop_if_safe(edit run, stopwatch)
     return reply(edit run, log, answer)
   }
 
   // A section is recorded before it's decided on. So a slow disk can't come between reading the
   // clock and giving permission, and a failed one can still keep the command out.
   if request is :enter(name) | :plan(name, _) {
-    record(edit run, edit log, Entry { sections: run.unfinished_sections() + [name] }, stopwatch)
+    record(edit run, edit log, Entry { sections: run.unfinished_sections() + [name] })
   }
 
   now = stopwatch.elapsed()
   answer = run.answer(request, now)
-  record(edit run, edit log, entry_for(run, request, answer), stopwatch)
+  record(edit run, edit log, entry_for(run, request, answer))
 
   // The signal goes first, so that a command that has just left its section goes no further.
-  signal_if_due(edit run, now)
+  signal_if_due(edit run, now, stopwatch)
   reply(edit run, log, answer)
 }
 
@@ -251,7 +250,7 @@ fn entry_for(run: Run, request: Request, answer: Answer) -> Entry {
 }
 
 // Nothing is written after a failure, so a later entry can't hide the gap by closing a section.
-fn record(edit run: Run, edit log: Journal?, entry: Entry, stopwatch: Stopwatch) {
+fn record(edit run: Run, edit log: Journal?, entry: Entry) {
   // The wrapper may die at any point in the write, so the new entry has to be as safe as the old.
   proved require covers(entry.sections, run)
   claim before Journal.add(_, added) { added == entry }
@@ -259,7 +258,7 @@ fn record(edit run: Run, edit log: Journal?, entry: Entry, stopwatch: Stopwatch)
 
   if run.journal_error is not none { return }
   if edit log is some(file) {
-    file.add(entry) catch e { run.record_journal_error("{e}", stopwatch.elapsed()) }
+    file.add(entry) catch e { run.record_journal_error("{e}") }
   }
 }
 
@@ -272,21 +271,21 @@ fn reply(edit run: Run, log: Journal?, answer: Answer) {
 }
 
 // Acts on a signal that the wrapper has received.
-fn obey(edit run: Run, kind: SignalKind, stopwatch: Stopwatch) {
-  claim before override(_, _) { kind is :usr2 }
+fn obey(edit run: Run, kind: SignalKind) {
+  claim before override(_) { kind is :usr2 }
   claim if kind is :usr2 { Job.signal called }
   claim kind is :chld | :cont | :urg | :winch | :tstp or run.stop_request is not none
 
   match kind {
     :chld | :cont | :urg | :winch => {}
     :tstp => Notices.tell("not suspending, since the command may be waiting for an answer")
-    _ if kind == emergency_signal => override(edit run, stopwatch)
-    else => ask_to_stop(edit run, :signal(kind), stopwatch)
+    _ if kind == emergency_signal => override(edit run)
+    else => ask_to_stop(edit run, :signal(kind))
   }
 }
 
-fn ask_to_stop(edit run: Run, request: StopRequest, stopwatch: Stopwatch) {
-  run.request_stop(request, stopwatch.elapsed())
+fn ask_to_stop(edit run: Run, request: StopRequest) {
+  run.request_stop(request)
   explain_delay(run, request)
 }
 
@@ -296,9 +295,9 @@ fn watch_deadline(edit run: Run, now: NonNegative) {
   if run.stop_request is some(request) { explain_delay(run, request) }
 }
 
-fn watch_output(edit run: Run, stopwatch: Stopwatch) {
+fn watch_output(edit run: Run) {
   if run.has_lost_output or not Job.has_lost_output() { return }
-  run.record_lost_output(stopwatch.elapsed())
+  run.record_lost_output()
   explain_delay(run, :output_lost)
 }
 
@@ -310,26 +309,31 @@ fn explain_delay(run: Run, request: StopRequest) {
   Notices.tell("stop ({report.describe_request(request)}) is waiting for {awaited} to end; {how}")
 }
 
-// If the time ran out inside a section, both signals are due at once. Looking before either is sent
-// keeps the outcome from depending on which of them ends the command.
-fn signal_if_due(edit run: Run, now: NonNegative) {
+fn signal_if_due(edit run: Run, now: NonNegative, stopwatch: Stopwatch) {
   // An overdue command is killed just if some of it is still running.
   claim before kill(_, _) { Job.is_running returned :ok(true) }
   claim if is_overdue(old run, now) and not (old run).is_killed() { Job.is_running called }
   claim after Job.is_running returned :ok(true) { Job.signal(:kill) called }
 
-  is_too_late = run.is_kill_due(now) and Job.is_running() is :ok(true)
-  stop_if_safe(edit run)
-  if is_too_late { kill(edit run, now) }
+  stop_if_safe(edit run, stopwatch)
+  if run.is_kill_due(now) and Job.is_running() is :ok(true) { kill(edit run, now) }
 }
 
-fn stop_if_safe(edit run: Run) {
+fn stop_if_safe(edit run: Run, stopwatch: Stopwatch) {
   claim before Job.signal(kind) { kind is :term and (old run).sections.size == 0 }
   claim if (old run).stop_request is not none and (old run).sections.size == 0 {
     (old run).is_signaled or Job.signal called
   }
 
+  // The count begins by a reading of the clock that's taken after the signal, so that no delay in
+  // sending it comes out of the command's time.
+  claim before Job.signal(_) { Stopwatch.elapsed never called }
+  claim before Run.begin_count(_, now) {
+    last Stopwatch.elapsed returned reading and reading == now
+  }
+
   if run.take_stop_signal() { send(:term, "at a safe point") }
+  run.begin_count(stopwatch.elapsed())
 }
 
 fn kill(edit run: Run, now: NonNegative) {
@@ -345,10 +349,10 @@ fn kill(edit run: Run, now: NonNegative) {
   run.record_kill(now)
 }
 
-fn override(edit run: Run, stopwatch: Stopwatch) {
+fn override(edit run: Run) {
   claim Job.signal called
 
-  send(run.override(stopwatch.elapsed()), "as an emergency override")
+  send(run.override(), "as an emergency override")
 }
 
 fn send(kind: SignalKind, why: Str) {

@@ -209,20 +209,19 @@ test "a command that ends in time isn't killed" {
   expect Job.received == ["0 go", "50 term", "64 ok"] and outcome.of(run) == :stopped
 }
 
-test "the count goes on inside a section, but the kill waits for its end" {
+test "the count waits for the end of the outermost section" {
   Job.ignored = [:term]
-  (kill_after, rest): (Positive, List<Text>) =
-    each((5s, ["80 kill", "80 ok"]), (30s, ["80 ok", "90 kill"]))
-
+  (kill_after, last): (Positive, Text) = each((5s, "85 kill"), (30s, "110 kill"))
   run = play(nested, kill_after: kill_after)
-  expect Job.received == ["0 go", "0 go", "40 ok", "80 term"] + rest and outcome.of(run) == :failed
+  expect Job.received == ["0 go", "0 go", "40 ok", "80 term", "80 ok", last]
+  expect outcome.of(run) == :failed
 }
 
 test "it waits even after an override, and the section still needs inspection" {
   Job.ignored = [:term]
   Signals.after(5s, :usr2)
   run = play(nested, kill_after: 5s)
-  expect Job.received == ["0 go", "0 go", "5 term", "40 ok", "80 kill", "80 ok"]
+  expect Job.received == ["0 go", "0 go", "5 term", "40 ok", "80 ok", "85 kill"]
   expect run.is_killed() and outcome.of(run) == :needs_inspection
 }
 
@@ -416,16 +415,21 @@ test "whatever the command and the operator do, the rules hold" (
 
 // Works out from the command's side the second in which it should be killed, if it lasts that long.
 // `received` is what it got without the option, and the interrupt comes half a second early.
-fn second_to_kill(moves: [Move], received: [Text], interrupt_at: Int, kill_after: Int) -> Int? {
+fn second_to_kill(
+  moves: [Move],
+  received: [Text],
+  interrupt_at: Int,
+  kill_after: Duration,
+) -> Int? {
   var answers = received.filter(entry => not entry.ends_with("term"))
-  var now = 0, depth = 0, rollback = 0, time_up: Int? = none
+  var now = 0s, depth = 0, rollback = 0, time_up: Duration? = none
   var latest = Name.a, admitted = Name.a
+  asked = interrupt_at * 1s - 500ms
   for move in moves {
     if move is :step(name, _, _) { latest = name }
+    started = now
     if move is :work(seconds) {
-      if now < interrupt_at <= now + seconds { time_up = interrupt_at + rollback + kill_after }
-      now += seconds
-      if depth == 0 and time_up is some(time) and time <= now { return time - 1 }
+      now += seconds * 1s
     } else if not answers.remove(0).ends_with("stop") {
       match move {
         :step(name, _, seconds) => (admitted, rollback) = (name, seconds)
@@ -433,9 +437,13 @@ fn second_to_kill(moves: [Move], received: [Text], interrupt_at: Int, kill_after
         :leave => depth -= 1
         else => if latest == admitted { rollback = 0 }
       }
-
-      if depth == 0 and time_up is some(time) and time <= now { return now }
     }
+
+    if time_up is none and depth == 0 and asked <= now {
+      time_up = max(asked, started) + rollback * 1s + kill_after
+    }
+
+    if time_up is some(time) and time < now { return time.seconds() }
   }
 
   none
@@ -465,8 +473,10 @@ test "the kill comes just when it should, and changes nothing before that" (
   plain = copy Job.received
   expect not plain.any(entry => entry.ends_with("kill"))
 
-  run = play_stubborn(moves, interrupt_at, kill_after * 1s)
-  if second_to_kill(moves, plain, interrupt_at, kill_after) is some(second) {
+  // A count may begin on a whole second, so this keeps its end from tying with the command's moves.
+  time = kill_after * 1s - 250ms
+  run = play_stubborn(moves, interrupt_at, time)
+  if second_to_kill(moves, plain, interrupt_at, time) is some(second) {
     expect Job.received.find("{second} kill") is some(at) and Job.received[..at] == plain[..at]
     expect outcome.of(run) == :failed and report.text(run, 0s).contains("\n  kill: ")
   } else {
@@ -582,11 +592,11 @@ fn Scene.act(edit self, act: Act) {
     :enter => _ = @enter()
     :leave => if @sections.pop() is some(name) { _ = @ask("leave {name}") }
     :interrupt => {
-      obey(edit @run, :int, Stopwatch.start())
-      stop_if_safe(edit @run)
+      obey(edit @run, :int)
+      stop_if_safe(edit @run, Stopwatch.start())
     }
     :override => {
-      obey(edit @run, :usr2, Stopwatch.start())
+      obey(edit @run, :usr2)
       if @overridden.is_empty() { @overridden = @sections }
     }
   }

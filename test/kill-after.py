@@ -76,14 +76,14 @@ def the_longest_time_never_runs_out(case):
     expect_end(case, 3, "ok\n", is_killed=False)
 
 
-def a_section_is_finished_first(case, trap):
-    job = f"{trap}; say enter a; say enter b; kill $PPID; sleep 1; say leave b; echo whole; say leave a; echo late"
-    start(case, "1h", "100ms", job)
-    expect_end(case, 1, "whole\n", is_killed=True)
+def a_section_is_finished_first(case, trap, code):
+    job = f"{trap}; say enter a; say enter b; kill $PPID; sleep 1; say leave b; echo whole; say leave a"
+    start(case, "1h", "500ms", f"{job}; sleep 6; echo late")
+    expect_end(case, code, "whole\n", is_killed=code == 1)
 
 
 def even_one_that_needs_inspection(case, job):
-    rest = "rest() { sleep 1; echo whole; say leave a; echo late; }"
+    rest = "rest() { sleep 1; echo whole; say leave a; sleep 6; echo late; }"
     start(case, "1h", "100ms", f"{rest}; say enter a; {job}")
     expect_end(case, 4, "whole\n", is_killed=True)
 
@@ -135,8 +135,8 @@ run_all([
     (lost_output_does,),
     (so_does_a_signal_that_can_only_be_blocked,),
     (the_longest_time_never_runs_out,),
-    (a_section_is_finished_first, "trap '' TERM"),
-    (a_section_is_finished_first, "trap - TERM"),
+    (a_section_is_finished_first, "trap '' TERM", 1),
+    (a_section_is_finished_first, "trap - TERM", 3),
     (even_one_that_needs_inspection, "kill -s USR2 $PPID; rest"),
     (even_one_that_needs_inspection, "kill $PPID; rest &"),
     (a_stop_that_waited_leaves_time_to_roll_back,),
