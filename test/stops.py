@@ -1,0 +1,34 @@
+#!/usr/bin/env python3
+# A stop reaches all of the command's work, and spares the rollback that it sets off.
+import sys
+
+sys.dont_write_bytecode = True
+from helpers import run_all
+
+
+def expect_stopped(case, output, report_has):
+    case.expect_exit(3)
+    assert case.read("output") == output, case.read("output")
+    assert report_has in case.read("report")
+
+
+def groups_that_are_being_made_get_it(case):
+    job = "for i in $(seq 500); do timeout 60 sh -c 'sleep 9; echo worked on' & done; wait"
+    case.start(job, ["--window", "50ms"])
+    expect_stopped(case, "", "stop: the deadline was reached")
+
+
+def a_rollback_in_its_own_group_does_not(case):
+    job = """set +e
+    back_out() { timeout 5 sh -c 'sleep 1.5; echo rolled back'; say undone a; exit 0; }
+    trap back_out TERM
+    say step a 500ms 3s
+    timeout 9 sh -c 'sleep 5; echo worked on'"""
+    case.start(job, ["--window", "4s"])
+    expect_stopped(case, "rolled back\n", "undone: a")
+
+
+run_all([
+    (groups_that_are_being_made_get_it,),
+    (a_rollback_in_its_own_group_does_not,),
+])
