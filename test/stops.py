@@ -1,6 +1,6 @@
 #!/usr/bin/env python3
 # A stop reaches all of the command's work, and spares the rollback that it sets off.
-import sys
+import os, sys
 
 sys.dont_write_bytecode = True
 from helpers import run_all
@@ -28,7 +28,14 @@ def a_rollback_in_its_own_group_does_not(case):
     expect_stopped(case, "rolled back\n", "undone: a")
 
 
+def each_process_of_a_drawn_tree_gets_it_once(case, seed):
+    tree = os.path.join(os.path.dirname(os.path.abspath(__file__)), "tree.py")
+    case.start(f"exec '{sys.executable}' -S '{tree}' {seed}")
+    expect_stopped(case, "", "command: exited with 0")
+
+
 run_all([
     (groups_that_are_being_made_get_it,),
     (a_rollback_in_its_own_group_does_not,),
+    *[(each_process_of_a_drawn_tree_gets_it_once, seed) for seed in range(36)],
 ])
