@@ -19,6 +19,7 @@ None.
    time since being told to stop.
 10. A run that `--kill-after` cut short is never reported as finished, or as stopped at a safe point.
 11. Nothing that I add to the journal about a step is lost unnoticed, or clears an inspection.
+12. A stop reaches all the work in the command's session, and spares the rollback that it sets off.
 
 ## Other rules that a user would notice
 - The window opens when the wrapper starts. It counts time that the machine spends asleep, and
@@ -72,6 +73,9 @@ None.
   It inherits the operator's descriptors, except for 3 to 5, and 6 if there's a journal.
 - The run lasts until the command's whole session has ended, and a signal goes to every process
   group in it. A process that leaves the session, such as a daemon, is neither signaled nor waited for.
+- The wrapper sends no process SIGTERM twice for one stop, though `timeout` passes its own on too.
+- It waits at most a second for the session to be suspended, and then signals it anyway. So a process
+  that it may not signal, that /proc hides or that keeps SIGTERM blocked can still start work that's missed.
 - A `leave` counts only if the command is seen alive after the line has been read, or the section was
   begun by a process that had already outlived it. The command is alive while any of its threads
   works on, and dead from when a signal kills it.

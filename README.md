@@ -120,11 +120,16 @@ of the wrapper's entries, as a crash may leave, is shown and then dropped.
 A safe point is any time when no protected section is open.
 
 - **Ctrl-C, SIGTERM or SIGHUP** asks for a stop. At the first safe point, each of the command's
-  process groups gets one SIGTERM. Asking again does no more.
+  process groups gets one SIGTERM, even one that's being made just then. A rollback that the signal
+  sets off gets none. Asking again does no more.
 - **The deadline** does the same, when all that's left is the running step's corrected rollback time.
 - **Lost output** does too (see below).
 - **SIGUSR2 is the emergency override.** It sends SIGTERM at once, even inside a section, and a
   second one sends SIGKILL.
+
+So that a signal reaches all of the command at once, the wrapper suspends it with SIGSTOP, usually for
+some milliseconds, and then wakes it with SIGCONT. If the wrapper is killed just then, the command
+stays suspended until you send it SIGCONT.
 
 Other signals that would end the wrapper ask for a stop too. For SIGABRT and a few more, that needs
 `env` from coreutils 8.31 or later ([NOTES.md](NOTES.md) lists them).

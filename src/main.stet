@@ -15,14 +15,8 @@ import ./run { Run }
 import ./supervisor { Stopwatch }
 
 // The supervisor's claims cover every signal that the command is sent.
-claim never uses ProcessControl.signal_group except [supervisor.supervise]
-claim never uses ProcessControl.signal except [ProcessControl.signal_group]
-
-claim never uses ProcessControl.signal_group except [
-  process.Child.signal,
-  process.Child.is_session_over,
-]
-
+claim never uses ProcessControl.signal except [supervisor.supervise]
+claim never uses ProcessControl.signal except [process.Child.signal, process.Child.is_session_over]
 claim never uses Exec.signal
 claim never uses Exec.signal_adopted
 

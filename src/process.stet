@@ -3,7 +3,7 @@ import exec { ChildId }
 import io
 import net { Conn }
 import streams { LineReader }
-import system { FsError }
+import system
 import tasks
 import unix { ProcessControl, SignalKind }
 import ./job { Event, Job }
@@ -12,6 +12,7 @@ import ./procfs
 import ./protocol { Answer }
 import ./relay { Stream }
 import ./run { Exit }
+import ./session { Pid }
 
 const read_bytes = 65_536
 const look_interval = 10ms
@@ -29,8 +30,6 @@ pub type Child {
   is_gone: Bool = false,  // Its whole session has been seen to end.
   has_closed_requests: Bool = false,
 }
-
-type Pid = Int where it > 1
 
 pub data CannotStart { reason: Text }
 
@@ -110,20 +109,7 @@ pub Child is Job {
   }
 
   fn signal(self, kind: SignalKind) -> Job.signal {
-    // They're all found first, so that a rollback which the signal sets off isn't signaled too.
-    var failure: FsError? = none, is_sent = false
-    for group in @groups() {
-      match ProcessControl.signal_group(group, kind) {
-        :done => is_sent = true
-        :failed(:missing) => {}
-        :failed(cause) => failure = cause
-      }
-
-      // A suspended process wouldn't act on it.
-      _ = ProcessControl.signal_group(group, :cont)
-    }
-
-    if is_sent and failure is none { :sent } else { :failed(failure else :missing) }
+    if session.signal(@pid, kind) is some(cause) { :failed(cause) } else { :sent }
   }
 
   fn is_running(edit self) -> Job.is_running { :ok(not @is_session_over()) }
@@ -196,13 +182,6 @@ fn Child.buffered_line(edit self) -> List<u8>? {
   if has_line { copy @lines.line() } else { none }
 }
 
-// The command's own process group, and then any that programs such as `timeout` have made in its
-// session. If /proc can't be listed, the first still has to be supervised.
-fn Child.groups(self) -> List<Pid> {
-  found = procfs.groups_in(@pid) catch _ { return [@pid] }
-  [@pid] + found.filter_map(group => if group == @pid { none } else { Pid.of(group) })
-}
-
 // SIGURG is ignored by default, so it can ask whether there's anyone to receive it.
 fn Child.is_session_over(edit self) -> Bool {
   // Looking at the command never stops it.
@@ -210,7 +189,8 @@ fn Child.is_session_over(edit self) -> Bool {
 
   if @is_gone { return true }
   reap_orphans()
-  @is_gone = ProcessControl.signal_group(@pid, :urg) is :failed(:missing) and @groups() == [@pid]
+  @is_gone = ProcessControl.signal_group(@pid, :urg) is :failed(:missing)
+    and procfs.Census.new(@pid).newcomers().is_empty()
   @is_gone
 }
 

@@ -3,9 +3,13 @@ import io
 import tasks
 
 // Describes one thread. A process's own entry is that of its main thread.
-data Stat {
+pub data Stat {
+  pid: Int,
+  parent: Int,
   group: Int,
   session: Int,
+  start_tick: Int,
+  is_still: Bool,    // This thread is neither running nor in a sleep that a signal would end.
   is_exiting: Bool,  // This thread has begun to exit, or has ended.
   is_killed: Bool,   // A fatal signal, or another thread's exit, is ending the whole process.
 }
@@ -28,11 +32,16 @@ pub fn is_dying(pid: Int) -> Bool {
 }
 
 fn has_live_thread(pid: Int) -> Bool {
+  has_thread(pid, thread => not thread.is_exiting and not thread.is_killed)
+}
+
+// Whether a process that has been sent SIGSTOP has come to rest. A thread that's waiting in the
+// kernel, as for the disk or after vfork, counts too, since it will stop before it does any more.
+pub fn is_still(pid: Int) -> Bool { not has_thread(pid, thread => not thread.is_still) }
+
+fn has_thread(pid: Int, matches: fn(Stat) -> Bool) -> Bool {
   ids = io.list_names("/proc/{pid}/task") catch _ { return false }
-  ids.any(id => {
-    thread = stat("/proc/{pid}/task/{id}/stat") else return false
-    not thread.is_exiting and not thread.is_killed
-  })
+  ids.any(id => stat("/proc/{pid}/task/{id}/stat") is some(thread) and matches(thread))
 }
 
 // Returns none if the thread is gone, or is hidden from this user.
@@ -40,23 +49,30 @@ fn stat(file: Path) -> Stat? {
   parse_stat(io.open(file).read_all() catch _ { return none })
 }
 
-// The process groups that have a member in this session.
-pub fn groups_in(session: Int) -> Set<Int> {
-  var groups = Set<Int>()
-  for name in io.list_names("/proc") {
-    pid = name.to_int() else continue
-    if stat("/proc/{pid}/stat") is some(process) and process.session == session {
-      groups.add(process.group)
-    }
-  }
+// Returns none unless /proc shows this process in this session.
+pub fn member(pid: Int, session: Int) -> Stat? {
+  process = try stat("/proc/{pid}/stat")
+  if process.session == session { process } else { none }
+}
 
-  groups
+// Finds a session's processes. They may start others during a look, so it can take several.
+pub type Census { session: Int, seen: Set<Int> = Set() }
+
+pub fn Census.new(session: Int) -> Census { Census { session } }
+
+// The members that no earlier look found, or none if /proc can't be listed. A process can't join a
+// session, so each is only read once, which makes the later looks quick.
+pub fn Census.newcomers(edit self) -> List<Stat> {
+  names = io.list_names("/proc") catch _ { return [] }
+  pids = names.filter_map(name => name.to_int()).filter(pid => not @seen.has(pid))
+  @seen.extend(pids)
+  pids.filter_map(pid => member(pid, @session))
 }
 
 // The fields are listed in proc_pid_stat(5). The name in parentheses can hold any bytes.
 fn parse_stat(line: [u8]) -> Stat? {
   fields = (try (try line.cut_last(')').1).utf8()).words().list()
-  [_, _, group, session, _, _, flag_digits, ..] = fields else return none
+  [state, parent, group, session, _, _, flag_digits, ..] = fields else return none
   flags = try flag_digits.to_int()
   pending = try (try fields.get(28)).to_int()
 
@@ -65,8 +81,12 @@ fn parse_stat(line: [u8]) -> Stat? {
   exit_signal = (try (try fields.get(49)).to_int()) & 0x7f
   is_fatal = exit_signal is not 0 | 19..=22
   Stat {
+    pid: try line.cut(' ').0.to_int(),
+    parent: try parent.to_int(),
     group: try group.to_int(),
     session: try session.to_int(),
+    start_tick: try (try fields.get(19)).to_int(),
+    is_still: state is not "R" | "S",
     is_exiting: (flags & exiting_flag) != 0,
     is_killed: is_fatal or (flags & signaled_flag) != 0 or (pending & kill_bit) != 0,
   }

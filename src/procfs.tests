@@ -1,17 +1,30 @@
 fn line_for(name: [u8], state: Str, flags: Int, pending: Int = 0, exit: Int = 0) -> List<u8> {
-  rest = "{flags} {"0 ".repeat(21)}{pending} {"0 ".repeat(20)}{exit}\n"
+  rest = "{flags} {"0 ".repeat(12)}77 {"0 ".repeat(8)}{pending} {"0 ".repeat(20)}{exit}\n"
   concat(["5761 (", name, ") {state} 4973 4972 2101 0 -1 {rest}"])
 }
 
 test "a name can't pass for the fields after it" {
-  expect parse_stat(line_for(each("tail", "a) R 1 2 3 4 5 6 (\n"), "S", 0))
-    == Stat { group: 4972, session: 2101, is_exiting: false, is_killed: false }
+  expect parse_stat(line_for(each("tail", "a) R 1 2 3 4 5 6 (\n"), "S", 0)) == Stat {
+    pid: 5761,
+    parent: 4973,
+    group: 4972,
+    session: 2101,
+    start_tick: 77,
+    is_still: false,
+    is_exiting: false,
+    is_killed: false,
+  }
 }
 
 test "a thread is exiting from when it begins to, and stays so as a zombie" (name: List<u8>) {
   expect parse_stat(line_for(name, "S", 4_194_304))?.is_exiting == false
   expect parse_stat(line_for(name, "R", 4_195_340))?.is_exiting == true
   expect parse_stat(line_for(name, "Z", 4_228_108))?.is_exiting == true
+}
+
+test "a thread is still unless it's running, or a signal would wake it" {
+  expect parse_stat(line_for("sh", each("R", "S"), 0))?.is_still == false
+  expect parse_stat(line_for("sh", each("T", "t", "D", "Z"), 0))?.is_still == true
 }
 
 fn is_killed(flags: Int, pending: Int, exit: Int) -> Bool? {

@@ -1,0 +1,95 @@
+// Signals all of a session as if at one instant. Linux can only do that for a process group, and
+// the groups change while they're being looked for, so the session is suspended first.
+import system { FsError }
+import tasks
+import unix { ProcessControl, SignalKind }
+import ./procfs { Census, Stat }
+
+pub type Pid = Int where it > 1
+
+// These keep a process that can't be suspended, or that keeps starting others, from holding up the
+// signal.
+const longest_wait = 1s
+const most_looks = 100
+
+// Returns why the signal couldn't be sent, if any group refused it or none was left.
+pub fn signal(session: Pid, kind: SignalKind) -> FsError? {
+  found = suspend(session)
+  members = ancestors_first(found.filter_map(pid => procfs.member(pid, session)))
+
+  // Its first group is known even if /proc doesn't show it.
+  groups = Set.of([session] + members.filter_map(member => Pid.of(member.group))).keys()
+  var failure: FsError? = none, is_sent = false
+  for group in reverse groups {
+    match ProcessControl.signal_group(group, kind) {
+      :done => is_sent = true
+      :failed(:missing) => {}
+      :failed(cause) => failure = cause
+    }
+  }
+
+  // Only now can a rollback begin. Ancestors wake last, so that none sees its child suspended, or
+  // ends while a group that it started still is, to which Linux would then send SIGHUP.
+  for member in reverse members {
+    if Pid.of(member.pid) is some(pid) { _ = ProcessControl.signal(pid, :cont) }
+  }
+
+  // One may have left the session just before it was suspended, and /proc may hide one that someone
+  // else suspended.
+  for pid in found { _ = ProcessControl.signal(pid, :cont) }
+  for group in groups { _ = ProcessControl.signal_group(group, :cont) }
+  if is_sent { failure } else { failure else :missing }
+}
+
+// Returns every process that it found, even if that couldn't be suspended. Parents go first, since
+// one such as a shell with job control would act on seeing its child suspended.
+fn suspend(session: Pid) -> List<Pid> {
+  give_up = Clock.monotonic() + longest_wait
+  var census = Census.new(session), found = List<Pid>()
+  for _ in 0..most_looks {
+    newcomers = census.newcomers()
+    if newcomers.is_empty() { break }
+    for generation in generations(newcomers) {
+      var awaited = List<Pid>()
+      for member in generation {
+        pid = Pid.of(member.pid) else continue
+        found.push(pid)
+        if ProcessControl.signal(pid, :stop) is :done { awaited.push(pid) }
+      }
+
+      for pid in awaited {
+        while not procfs.is_still(pid) and Clock.monotonic() < give_up { _ = tasks.sleep(1ms) }
+      }
+    }
+  }
+
+  found
+}
+
+// The members whose parent isn't among them, then their children, and so on.
+fn generations(members: [Stat]) -> List<List<Stat>> {
+  var left = copy members, sorted = List<List<Stat>>()
+  while not left.is_empty() {
+    pids = Set.of(left.map(member => member.pid))
+    eldest = left.filter(member => not pids.has(member.parent))
+
+    // A pid that was reused during the look could make a cycle.
+    if eldest.is_empty() { return sorted + [left] }
+    left.retain(member => pids.has(member.parent))
+    sorted.push(eldest)
+  }
+
+  sorted
+}
+
+// An orphan no longer shows who started it, but it's younger than they are. So each tree of
+// processes goes by the age of its root.
+fn ancestors_first(members: [Stat]) -> List<Stat> {
+  parents_first = generations(members).flat_map(generation => generation)
+  var root_birth = Map<Int, (Int, Int)>()
+  for member in parents_first {
+    root_birth[member.pid] = root_birth.get(member.parent) else (member.start_tick, member.pid)
+  }
+
+  parents_first.sorted_by(member => root_birth[member.pid])
+}
