@@ -12,11 +12,13 @@ pub data Stat {
   is_still: Bool,    // This thread is neither running nor in a sleep that a signal would end.
   is_exiting: Bool,  // This thread has begun to exit, or has ended.
   is_killed: Bool,   // A fatal signal, or another thread's exit, is ending the whole process.
+  blocks_term: Bool,
 }
 
 const exiting_flag = 0x4     // the kernel's PF_EXITING
 const signaled_flag = 0x400  // and its PF_SIGNALED
 const kill_bit = 1 << 8      // SIGKILL's, which Linux sets in each thread that has to end
+const term_bit = 1 << 14
 
 // Whether no thread of this process can be seen to go on working. Its files close, and so others
 // can learn of its death, before its parent does. It's false if /proc doesn't show the process.
@@ -38,6 +40,8 @@ fn has_live_thread(pid: Int) -> Bool {
 // Whether a process that has been sent SIGSTOP has come to rest. A thread that's waiting in the
 // kernel, as for the disk or after vfork, counts too, since it will stop before it does any more.
 pub fn is_still(pid: Int) -> Bool { not has_thread(pid, thread => not thread.is_still) }
+
+pub fn blocks_term(pid: Int) -> Bool { stat("/proc/{pid}/stat")?.blocks_term == true }
 
 fn has_thread(pid: Int, matches: fn(Stat) -> Bool) -> Bool {
   ids = io.list_names("/proc/{pid}/task") catch _ { return false }
@@ -75,6 +79,7 @@ fn parse_stat(line: [u8]) -> Stat? {
   [state, parent, group, session, _, _, flag_digits, ..] = fields else return none
   flags = try flag_digits.to_int()
   pending = try (try fields.get(28)).to_int()
+  blocked = try (try fields.get(29)).to_int()
 
   // This shows a fatal signal from the moment it's sent, but only on a recent Linux, and to a user
   // who may trace the process. It also shows one that has only suspended it.
@@ -89,5 +94,6 @@ fn parse_stat(line: [u8]) -> Stat? {
     is_still: state is not "R" | "S",
     is_exiting: (flags & exiting_flag) != 0,
     is_killed: is_fatal or (flags & signaled_flag) != 0 or (pending & kill_bit) != 0,
+    blocks_term: (blocked & term_bit) != 0,
   }
 }

@@ -1,5 +1,12 @@
-fn line_for(name: [u8], state: Str, flags: Int, pending: Int = 0, exit: Int = 0) -> List<u8> {
-  rest = "{flags} {"0 ".repeat(12)}77 {"0 ".repeat(8)}{pending} {"0 ".repeat(20)}{exit}\n"
+fn line_for(
+  name: [u8],
+  state: Str,
+  flags: Int,
+  pending: Int = 0,
+  exit: Int = 0,
+  blocked: Int = 0,
+) -> List<u8> {
+  rest = "{flags} {"0 ".repeat(12)}77 {"0 ".repeat(8)}{pending} {blocked} {"0 ".repeat(19)}{exit}\n"
   concat(["5761 (", name, ") {state} 4973 4972 2101 0 -1 {rest}"])
 }
 
@@ -13,6 +20,7 @@ test "a name can't pass for the fields after it" {
     is_still: false,
     is_exiting: false,
     is_killed: false,
+    blocks_term: false,
   }
 }
 
@@ -25,6 +33,12 @@ test "a thread is exiting from when it begins to, and stays so as a zombie" (nam
 test "a thread is still unless it's running, or a signal would wake it" {
   expect parse_stat(line_for("sh", each("R", "S"), 0))?.is_still == false
   expect parse_stat(line_for("sh", each("T", "t", "D", "Z"), 0))?.is_still == true
+}
+
+test "SIGTERM is told from the other blocked signals" {
+  number = each(1..=31)
+  expect parse_stat(line_for("sh", "T", 0, blocked: 1 << (number - 1)))?.blocks_term
+    == (number == 15)
 }
 
 fn is_killed(flags: Int, pending: Int, exit: Int) -> Bool? {

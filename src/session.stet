@@ -7,10 +7,11 @@ import ./procfs { Census, Stat }
 
 pub type Pid = Int where it > 1
 
-// These keep a process that can't be suspended, or that keeps starting others, from holding up the
-// signal.
+// These keep a process from holding up the signal if it can't be suspended, keeps starting others
+// or always has SIGTERM blocked.
 const longest_wait = 1s
 const most_looks = 100
+const most_tries = 20
 
 // Returns why the signal couldn't be sent, if any group refused it or none was left.
 pub fn signal(session: Pid, kind: SignalKind) -> FsError? {
@@ -50,20 +51,30 @@ fn suspend(session: Pid) -> List<Pid> {
     newcomers = census.newcomers()
     if newcomers.is_empty() { break }
     for generation in generations(newcomers) {
-      var awaited = List<Pid>()
-      for member in generation {
-        pid = Pid.of(member.pid) else continue
-        found.push(pid)
-        if ProcessControl.signal(pid, :stop) is :done { awaited.push(pid) }
-      }
-
-      for pid in awaited {
-        while not procfs.is_still(pid) and Clock.monotonic() < give_up { _ = tasks.sleep(1ms) }
-      }
+      pids = generation.filter_map(member => Pid.of(member.pid))
+      suspend_each(pids, give_up)
+      found.extend(pids)
     }
   }
 
   found
+}
+
+// A shell blocks SIGTERM while it starts a process. If it were signaled then, it would still start
+// that one, which would miss the signal. So one that has it blocked gets a moment more.
+fn suspend_each(pids: [Pid], give_up: MonotonicTime) {
+  var left = copy pids
+  for tries in 1..=most_tries {
+    left.retain(pid => ProcessControl.signal(pid, :stop) is :done)
+    for pid in left {
+      while not procfs.is_still(pid) and Clock.monotonic() < give_up { _ = tasks.sleep(1ms) }
+    }
+
+    left.retain(pid => procfs.blocks_term(pid))
+    if left.is_empty() or tries == most_tries or Clock.monotonic() >= give_up { return }
+    for pid in left { _ = ProcessControl.signal(pid, :cont) }
+    _ = tasks.sleep(1ms)
+  }
 }
 
 // The members whose parent isn't among them, then their children, and so on.

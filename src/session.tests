@@ -8,6 +8,7 @@ fn member(pid: Int, parent: Int, start_tick: Int = 0) -> Stat {
     is_still: true,
     is_exiting: false,
     is_killed: false,
+    blocks_term: false,
   }
 }
 

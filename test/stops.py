@@ -18,6 +18,25 @@ def groups_that_are_being_made_get_it(case):
     expect_stopped(case, "", "stop: the deadline was reached")
 
 
+def so_does_work_that_is_started_with_sigterm_blocked(case):
+    """Bash does the same, but for only microseconds before each fork."""
+    job = """if True:
+    import os, signal, time
+    for count in range(200):
+        signal.pthread_sigmask(signal.SIG_BLOCK, [signal.SIGTERM])
+        if count == 3:
+            os.kill(os.getppid(), signal.SIGTERM)
+        time.sleep(0.002)
+        pid = os.fork()
+        signal.pthread_sigmask(signal.SIG_UNBLOCK, [signal.SIGTERM])
+        if pid == 0:
+            os.execlp("timeout", "timeout", "60", "sh", "-c", "sleep 9; echo worked on")
+        time.sleep(0.006)
+    """
+    case.start(f"exec '{sys.executable}' -S -c '{job}'")
+    expect_stopped(case, "", "killed by SIGTERM")
+
+
 def a_rollback_in_its_own_group_does_not(case):
     job = """set +e
     back_out() { timeout 5 sh -c 'sleep 1.5; echo rolled back'; say undone a; exit 0; }
@@ -36,6 +55,7 @@ def each_process_of_a_drawn_tree_gets_it_once(case, seed):
 
 run_all([
     (groups_that_are_being_made_get_it,),
+    *[(so_does_work_that_is_started_with_sigterm_blocked,)] * 20,
     (a_rollback_in_its_own_group_does_not,),
     *[(each_process_of_a_drawn_tree_gets_it_once, seed) for seed in range(36)],
 ])
