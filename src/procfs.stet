@@ -9,11 +9,16 @@ pub data Stat {
   group: Int,
   session: Int,
   start_tick: Int,
-  is_still: Bool,    // This thread is neither running nor in a sleep that a signal would end.
+  state: State,
   is_exiting: Bool,  // This thread has begun to exit, or has ended.
   is_killed: Bool,   // A fatal signal, or another thread's exit, is ending the whole process.
   blocks_term: Bool,
 }
+
+pub type State =
+  | active     // running, or in a sleep that a signal would end
+  | in_kernel  // in a wait that SIGSTOP doesn't end, as for the disk or a lock
+  | still      // suspended, or ended
 
 const exiting_flag = 0x4     // the kernel's PF_EXITING
 const signaled_flag = 0x400  // and its PF_SIGNALED
@@ -37,13 +42,9 @@ fn has_live_thread(pid: Int) -> Bool {
   has_thread(pid, thread => not thread.is_exiting and not thread.is_killed)
 }
 
-// Whether a process that has been sent SIGSTOP has come to rest. A thread that's waiting in the
-// kernel, as for the disk or after vfork, counts too, since it will stop before it does any more.
-pub fn is_still(pid: Int) -> Bool { not has_thread(pid, thread => not thread.is_still) }
-
 pub fn blocks_term(pid: Int) -> Bool { stat("/proc/{pid}/stat")?.blocks_term == true }
 
-fn has_thread(pid: Int, matches: fn(Stat) -> Bool) -> Bool {
+pub fn has_thread(pid: Int, matches: fn(Stat) -> Bool) -> Bool {
   ids = io.list_names("/proc/{pid}/task") catch _ { return false }
   ids.any(id => stat("/proc/{pid}/task/{id}/stat") is some(thread) and matches(thread))
 }
@@ -76,7 +77,7 @@ pub fn Census.newcomers(edit self) -> List<Stat> {
 // The fields are listed in proc_pid_stat(5). The name in parentheses can hold any bytes.
 fn parse_stat(line: [u8]) -> Stat? {
   fields = (try (try line.cut_last(')').1).utf8()).words().list()
-  [state, parent, group, session, _, _, flag_digits, ..] = fields else return none
+  [letter, parent, group, session, _, _, flag_digits, ..] = fields else return none
   flags = try flag_digits.to_int()
   pending = try (try fields.get(28)).to_int()
   blocked = try (try fields.get(29)).to_int()
@@ -91,7 +92,11 @@ fn parse_stat(line: [u8]) -> Stat? {
     group: try group.to_int(),
     session: try session.to_int(),
     start_tick: try (try fields.get(19)).to_int(),
-    is_still: state is not "R" | "S",
+    state: match letter {
+      "R" | "S" => :active
+      "D" => :in_kernel
+      else => :still
+    },
     is_exiting: (flags & exiting_flag) != 0,
     is_killed: is_fatal or (flags & signaled_flag) != 0 or (pending & kill_bit) != 0,
     blocks_term: (blocked & term_bit) != 0,

@@ -17,7 +17,7 @@ test "a name can't pass for the fields after it" {
     group: 4972,
     session: 2101,
     start_tick: 77,
-    is_still: false,
+    state: :active,
     is_exiting: false,
     is_killed: false,
     blocks_term: false,
@@ -30,9 +30,10 @@ test "a thread is exiting from when it begins to, and stays so as a zombie" (nam
   expect parse_stat(line_for(name, "Z", 4_228_108))?.is_exiting == true
 }
 
-test "a thread is still unless it's running, or a signal would wake it" {
-  expect parse_stat(line_for("sh", each("R", "S"), 0))?.is_still == false
-  expect parse_stat(line_for("sh", each("T", "t", "D", "Z"), 0))?.is_still == true
+test "a thread is only still if it's suspended or has ended" {
+  expect parse_stat(line_for("sh", each("R", "S"), 0))?.state == :active
+  expect parse_stat(line_for("sh", "D", 0))?.state == :in_kernel
+  expect parse_stat(line_for("sh", each("T", "t", "Z"), 0))?.state == :still
 }
 
 test "SIGTERM is told from the other blocked signals" {

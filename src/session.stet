@@ -10,6 +10,7 @@ pub type Pid = Int where it > 1
 // These keep a process from holding up the signal if it can't be suspended, keeps starting others
 // or always has SIGTERM blocked.
 const longest_wait = 1s
+const longest_fork = 250ms
 const most_looks = 100
 const most_tries = 20
 
@@ -45,16 +46,18 @@ pub fn signal(session: Pid, kind: SignalKind) -> FsError? {
 // Returns every process that it found, even if that couldn't be suspended. Parents go first, since
 // one such as a shell with job control would act on seeing its child suspended.
 fn suspend(session: Pid) -> List<Pid> {
-  give_up = Clock.monotonic() + longest_wait
   var census = Census.new(session), found = List<Pid>()
+  var newcomers = census.newcomers()
+  give_up = Clock.monotonic() + longest_wait
   for _ in 0..most_looks {
-    newcomers = census.newcomers()
     if newcomers.is_empty() { break }
     for generation in generations(newcomers) {
       pids = generation.filter_map(member => Pid.of(member.pid))
       suspend_each(pids, give_up)
       found.extend(pids)
     }
+
+    newcomers = census.newcomers()
   }
 
   found
@@ -66,14 +69,28 @@ fn suspend_each(pids: [Pid], give_up: MonotonicTime) {
   var left = copy pids
   for tries in 1..=most_tries {
     left.retain(pid => ProcessControl.signal(pid, :stop) is :done)
-    for pid in left {
-      while not procfs.is_still(pid) and Clock.monotonic() < give_up { _ = tasks.sleep(1ms) }
-    }
-
+    await_stillness(left, give_up)
     left.retain(pid => procfs.blocks_term(pid))
     if left.is_empty() or tries == most_tries or Clock.monotonic() >= give_up { return }
     for pid in left { _ = ProcessControl.signal(pid, :cont) }
     _ = tasks.sleep(1ms)
+  }
+}
+
+// A thread that's waiting in the kernel will stop before it does any more. But it may be in the
+// middle of a fork, so it's only passed over once that would have been done.
+fn await_stillness(pids: [Pid], give_up: MonotonicTime) {
+  forks_done = Clock.monotonic() + longest_fork
+  for pid in pids {
+    while Clock.monotonic() < give_up {
+      may_be_forking = Clock.monotonic() < forks_done
+      is_busy = procfs.has_thread(pid, thread => {
+        thread.state is :active or (thread.state is :in_kernel and may_be_forking)
+      })
+
+      if not is_busy { break }
+      _ = tasks.sleep(1ms)
+    }
   }
 }
 

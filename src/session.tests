@@ -5,7 +5,7 @@ fn member(pid: Int, parent: Int, start_tick: Int = 0) -> Stat {
     group: 100,
     session: 100,
     start_tick,
-    is_still: true,
+    state: :still,
     is_exiting: false,
     is_killed: false,
     blocks_term: false,
