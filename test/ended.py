@@ -1,9 +1,9 @@
 #!/usr/bin/env python3
 # A run lasts while any of its session works on, and no longer, whoever is left to reap it.
-import sys
+import itertools, os, subprocess, sys, time
 
 sys.dont_write_bytecode = True
-from helpers import run_all
+from helpers import PROGRAM, run_all
 
 
 def expect_finished(case, output):
@@ -18,7 +18,55 @@ def a_daemon_that_does_not_reap_is_not_waited_for(case, *options):
     expect_finished(case, "leaving\nhelped\n")
 
 
+# The helper's parent leaves the session, and lives until the test lets it go.
+COMMAND = """
+import ctypes, os, signal, sys, threading, time
+group, parent, manner = sys.argv[1:]
+
+def finish():
+    time.sleep(0 if manner == "at once" else 1.3)
+    os.write(1, b"helped\\n")
+    os._exit(0)
+
+def help():
+    if group == "own group":
+        os.setpgid(0, 0)
+    if manner == "in a second thread":
+        threading.Thread(target=finish).start()
+        ctypes.CDLL(None).pthread_exit(None)
+    for _ in range(300 if manner == "through successors" else 0):
+        if os.fork():
+            os._exit(0)
+    finish()
+
+if os.fork() == 0:
+    if parent == "reaps":
+        signal.signal(signal.SIGCHLD, signal.SIG_IGN)
+    if os.fork() == 0:
+        help()
+    os.setsid()
+    if parent != "exits":
+        os.read(0, 1)
+"""
+
+
+def the_run_ends_with_its_last_helper(case, *kind):
+    words = [PROGRAM, "--window", "1h", sys.executable, "-S", "-c", COMMAND, *kind]
+    case.launch(words, stdin=subprocess.PIPE)
+    with case.wrapper.stdin:
+        expect_finished(case, "helped\n")
+        delay = time.time() - os.path.getmtime(case.path("output"))
+        assert delay < 2.5, f"it ended {delay} s after the helper"
+
+
+KINDS = itertools.product(
+    ["first group", "own group"],
+    ["exits", "reaps", "never reaps"],
+    ["at once", "later", "in a second thread", "through successors"],
+)
+
 run_all([
     (a_daemon_that_does_not_reap_is_not_waited_for,),
     (a_daemon_that_does_not_reap_is_not_waited_for, "--kill-after", "500ms"),
+    *[(the_run_ends_with_its_last_helper, *kind) for kind in KINDS],
 ])
