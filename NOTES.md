@@ -73,6 +73,8 @@ None.
   It inherits the operator's descriptors, except for 3 to 5, and 6 if there's a journal.
 - The run lasts until the command's whole session has ended, and a signal goes to every process
   group in it. A process that leaves the session, such as a daemon, is neither signaled nor waited for.
+- A process that has ended isn't waited for, and is no reason to signal or kill, even if nothing has
+  reaped it. The end of a daemon's child is noticed within about a second, which the report's time includes.
 - The wrapper sends no process SIGTERM twice for one stop, though `timeout` passes its own on too.
 - It waits at most a second for the session to be suspended, and then signals it anyway. So a process
   that it may not signal, that /proc hides or that keeps SIGTERM blocked can still start work that's missed.

@@ -16,7 +16,7 @@ pub port Job {
   next_event() within forever -> Event?
 
   // Waits until the command sends something, or output is lost. A process that ends raises SIGCHLD
-  // instead.
+  // instead, unless its parent has left the session.
   wait() within forever -> woke
 
   // Never waits, so it returns false if the pipe is full of answers that haven't been read.
@@ -25,7 +25,7 @@ pub port Job {
   // Doesn't wait for the signal to be handled, though finding the processes counts as a wait.
   signal(kind: SignalKind) within forever -> sent | failed(FsError)
 
-  // Whether any process is left in its session, whatever events have yet to be reported.
+  // Whether any process still runs in its session, whatever events have yet to be reported.
   is_running() within forever -> Bool
 
   // Whether any of its output is known to have been dropped.

@@ -5,7 +5,7 @@ import net { Conn }
 import streams { LineReader }
 import system
 import tasks
-import unix { ProcessControl, SignalKind }
+import unix { Process, ProcessControl, SignalKind }
 import ./job { Event, Job }
 import ./output { Output, open_pipe }
 import ./procfs
@@ -27,6 +27,7 @@ pub type Child {
   lines: LineReader,
   events: Deque<Event> = Deque(),  // are known, and have yet to be reported
   has_exited: Bool = false,
+  survivor: Int,  // was the last seen running, and is tried first to spare a search of /proc
   is_gone: Bool = false,  // Its whole session has been seen to end.
   has_closed_requests: Bool = false,
 }
@@ -72,7 +73,15 @@ pub fn start(program: Setting, arguments: [Text], locked: read io.File?) -> Chil
   Net.close(their_requests)
   Net.close(their_answers)
   pid = Pid.of(Exec.pid(id)) else panic("a child has a pid until it's waited for")
-  Child { id, pid, requests, answers, output, lines: LineReader.new(system.no_limit) }
+  Child {
+    id,
+    pid,
+    survivor: pid,
+    requests,
+    answers,
+    output,
+    lines: LineReader.new(system.no_limit),
+  }
 }
 
 fn share(file: io.File) -> Conn {
@@ -189,8 +198,22 @@ fn Child.is_session_over(edit self) -> Bool {
 
   if @is_gone { return true }
   reap_orphans()
-  @is_gone = ProcessControl.signal_group(@pid, :urg) is :failed(:missing)
-    and procfs.Census.new(@pid).newcomers().is_empty()
+  if procfs.member(@survivor, @pid)?.has_ended == false { return false }
+
+  var census = procfs.Census.new(@pid)
+  members = census.newcomers()
+  if members.first_where(member => not member.has_ended) is some(found) {
+    @survivor = found.pid
+    return false
+  }
+
+  // One of them may have started another as it ended.
+  if not census.newcomers().is_empty() { return false }
+
+  // /proc may hide a process, so the first group is asked too. But one that a daemon has yet to
+  // reap would answer for it.
+  @is_gone = members.any(member => member.group == @pid and member.parent != Process.pid())
+    or ProcessControl.signal_group(@pid, :urg) is :failed(:missing)
   @is_gone
 }
 

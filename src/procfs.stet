@@ -12,6 +12,7 @@ pub data Stat {
   state: State,
   is_exiting: Bool,  // This thread has begun to exit, or has ended.
   is_killed: Bool,   // A fatal signal, or another thread's exit, is ending the whole process.
+  has_ended: Bool,   // All the threads have ended, and the process only has to be reaped.
   blocks_term: Bool,
 }
 
@@ -79,6 +80,7 @@ fn parse_stat(line: [u8]) -> Stat? {
   fields = (try (try line.cut_last(')').1).utf8()).words().list()
   [letter, parent, group, session, _, _, flag_digits, ..] = fields else return none
   flags = try flag_digits.to_int()
+  threads = try (try fields.get(17)).to_int()
   pending = try (try fields.get(28)).to_int()
   blocked = try (try fields.get(29)).to_int()
 
@@ -99,6 +101,7 @@ fn parse_stat(line: [u8]) -> Stat? {
     },
     is_exiting: (flags & exiting_flag) != 0,
     is_killed: is_fatal or (flags & signaled_flag) != 0 or (pending & kill_bit) != 0,
+    has_ended: letter is "Z" | "X" and threads <= 1,
     blocks_term: (blocked & term_bit) != 0,
   }
 }

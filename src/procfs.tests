@@ -5,8 +5,9 @@ fn line_for(
   pending: Int = 0,
   exit: Int = 0,
   blocked: Int = 0,
+  threads: Int = 1,
 ) -> List<u8> {
-  rest = "{flags} {"0 ".repeat(12)}77 {"0 ".repeat(8)}{pending} {blocked} {"0 ".repeat(19)}{exit}\n"
+  rest = "{flags} {"0 ".repeat(10)}{threads} 0 77 {"0 ".repeat(8)}{pending} {blocked} {"0 ".repeat(19)}{exit}\n"
   concat(["5761 (", name, ") {state} 4973 4972 2101 0 -1 {rest}"])
 }
 
@@ -20,6 +21,7 @@ test "a name can't pass for the fields after it" {
     state: :active,
     is_exiting: false,
     is_killed: false,
+    has_ended: false,
     blocks_term: false,
   }
 }
@@ -34,6 +36,12 @@ test "a thread is only still if it's suspended or has ended" {
   expect parse_stat(line_for("sh", each("R", "S"), 0))?.state == :active
   expect parse_stat(line_for("sh", "D", 0))?.state == :in_kernel
   expect parse_stat(line_for("sh", each("T", "t", "Z"), 0))?.state == :still
+}
+
+test "a zombie has only ended once its other threads have" {
+  expect parse_stat(line_for("sh", each("Z", "X"), 0x4))?.has_ended == true
+  expect parse_stat(line_for("sh", "Z", 0x4, threads: 2))?.has_ended == false
+  expect parse_stat(line_for("sh", each("R", "S", "D", "T", "t"), 0))?.has_ended == false
 }
 
 test "SIGTERM is told from the other blocked signals" {

@@ -43,15 +43,15 @@ pub fn signal(session: Pid, kind: SignalKind) -> FsError? {
   if is_sent { failure } else { failure else :missing }
 }
 
-// Returns every process that it found, even if that couldn't be suspended. Parents go first, since
-// one such as a shell with job control would act on seeing its child suspended.
+// Returns every live process that it found, even if that couldn't be suspended. Parents go first,
+// since one such as a shell with job control would act on seeing its child suspended.
 fn suspend(session: Pid) -> List<Pid> {
   var census = Census.new(session), found = List<Pid>()
   var newcomers = census.newcomers()
   give_up = Clock.monotonic() + longest_wait
   for _ in 0..most_looks {
     if newcomers.is_empty() { break }
-    for generation in generations(newcomers) {
+    for generation in generations(newcomers.filter(member => not member.has_ended)) {
       pids = generation.filter_map(member => Pid.of(member.pid))
       suspend_each(pids, give_up)
       found.extend(pids)

@@ -8,6 +8,7 @@ fn member(pid: Int, parent: Int, start_tick: Int = 0) -> Stat {
     state: :still,
     is_exiting: false,
     is_killed: false,
+    has_ended: false,
     blocks_term: false,
   }
 }
