@@ -47,6 +47,18 @@ def a_rollback_in_its_own_group_does_not(case):
     expect_stopped(case, "rolled back\n", "undone: a")
 
 
+def timeout_does_not_pass_it_on_to_a_rollback(case, launcher):
+    job = f"""work='trap "echo stopping; sleep 0.3; echo rolled back; exit" TERM; echo >> ready; read -r _ < never'
+    mkfifo never
+    for _ in $(seq 20); do {launcher} sh -c "$work" & done
+    until [ "$(cat ready | wc -l)" = 20 ]; do sleep 0.1; done
+    sleep 0.5; kill $PPID; wait"""
+    case.start(job)
+    case.expect_exit(3)
+    lines = sorted(case.read("output").splitlines())
+    assert lines == ["rolled back"] * 20 + ["stopping"] * 20, lines
+
+
 def each_process_of_a_drawn_tree_gets_it_once(case, seed):
     tree = os.path.join(os.path.dirname(os.path.abspath(__file__)), "tree.py")
     case.start(f"exec '{sys.executable}' -S '{tree}' {seed}")
@@ -57,5 +69,7 @@ run_all([
     (groups_that_are_being_made_get_it,),
     *[(so_does_work_that_is_started_with_sigterm_blocked,)] * 20,
     (a_rollback_in_its_own_group_does_not,),
+    (timeout_does_not_pass_it_on_to_a_rollback, "timeout 60"),
+    (timeout_does_not_pass_it_on_to_a_rollback, "timeout 60 sh -c '\"$@\"; exit' - timeout 60"),
     *[(each_process_of_a_drawn_tree_gets_it_once, seed) for seed in range(36)],
 ])
