@@ -75,7 +75,8 @@ None.
   group in it. A process that leaves the session, such as a daemon, is neither signaled nor waited for.
 - A process that has ended isn't waited for, and is no reason to signal or kill, even if nothing has
   reaped it. The end of a daemon's child is noticed within about a second, which the report's time includes.
-- The wrapper sends no process SIGTERM twice for one stop, though `timeout` passes its own on too.
+- The wrapper sends no process SIGTERM twice for one stop. The copy that `timeout` passes on to its
+  group merges with it, but one that another program passes on may come separately.
 - It waits at most a second for the session to be suspended, and then signals it anyway. So a process
   that it may not signal, that /proc hides or that keeps SIGTERM blocked can still start work that's missed.
 - A `leave` counts only if the command is seen alive after the line has been read, or the section was

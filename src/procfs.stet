@@ -14,10 +14,12 @@ pub data Stat {
   is_killed: Bool,   // A fatal signal, or another thread's exit, is ending the whole process.
   has_ended: Bool,   // All the threads have ended, and the process only has to be reaped.
   blocks_term: Bool,
+  is_timeout: Bool,  // It's the program `timeout`.
 }
 
 pub type State =
-  | active     // running, or in a sleep that a signal would end
+  | running
+  | asleep     // in a wait that a signal would end
   | in_kernel  // in a wait that SIGSTOP doesn't end, as for the disk or a lock
   | still      // suspended, or ended
 
@@ -77,7 +79,9 @@ pub fn Census.newcomers(edit self) -> List<Stat> {
 
 // The fields are listed in proc_pid_stat(5). The name in parentheses can hold any bytes.
 fn parse_stat(line: [u8]) -> Stat? {
-  fields = (try (try line.cut_last(')').1).utf8()).words().list()
+  (start, some(rest)) = line.cut_last(')') else return none
+  (pid, some(name)) = start.cut_bytes(" (") else return none
+  fields = (try rest.utf8()).words().list()
   [letter, parent, group, session, _, _, flag_digits, ..] = fields else return none
   flags = try flag_digits.to_int()
   threads = try (try fields.get(17)).to_int()
@@ -89,13 +93,14 @@ fn parse_stat(line: [u8]) -> Stat? {
   exit_signal = (try (try fields.get(49)).to_int()) & 0x7f
   is_fatal = exit_signal is not 0 | 19..=22
   Stat {
-    pid: try line.cut(' ').0.to_int(),
+    pid: try pid.to_int(),
     parent: try parent.to_int(),
     group: try group.to_int(),
     session: try session.to_int(),
     start_tick: try (try fields.get(19)).to_int(),
     state: match letter {
-      "R" | "S" => :active
+      "R" => :running
+      "S" => :asleep
       "D" => :in_kernel
       else => :still
     },
@@ -103,5 +108,6 @@ fn parse_stat(line: [u8]) -> Stat? {
     is_killed: is_fatal or (flags & signaled_flag) != 0 or (pending & kill_bit) != 0,
     has_ended: letter is "Z" | "X" and threads <= 1,
     blocks_term: (blocked & term_bit) != 0,
+    is_timeout: name == "timeout".bytes,
   }
 }

@@ -18,11 +18,12 @@ test "a name can't pass for the fields after it" {
     group: 4972,
     session: 2101,
     start_tick: 77,
-    state: :active,
+    state: :asleep,
     is_exiting: false,
     is_killed: false,
     has_ended: false,
     blocks_term: false,
+    is_timeout: false,
   }
 }
 
@@ -33,7 +34,8 @@ test "a thread is exiting from when it begins to, and stays so as a zombie" (nam
 }
 
 test "a thread is only still if it's suspended or has ended" {
-  expect parse_stat(line_for("sh", each("R", "S"), 0))?.state == :active
+  expect parse_stat(line_for("sh", "R", 0))?.state == :running
+  expect parse_stat(line_for("sh", "S", 0))?.state == :asleep
   expect parse_stat(line_for("sh", "D", 0))?.state == :in_kernel
   expect parse_stat(line_for("sh", each("T", "t", "Z"), 0))?.state == :still
 }

@@ -30,11 +30,7 @@ pub fn signal(session: Pid, kind: SignalKind) -> FsError? {
     }
   }
 
-  // Only now can a rollback begin. Ancestors wake last, so that none sees its child suspended, or
-  // ends while a group that it started still is, to which Linux would then send SIGHUP.
-  for member in reverse members {
-    if Pid.of(member.pid) is some(pid) { _ = ProcessControl.signal(pid, :cont) }
-  }
+  wake(members)
 
   // One may have left the session just before it was suspended, and /proc may hide one that someone
   // else suspended.
@@ -82,16 +78,35 @@ fn suspend_each(pids: [Pid], give_up: MonotonicTime) {
 fn await_stillness(pids: [Pid], give_up: MonotonicTime) {
   forks_done = Clock.monotonic() + longest_fork
   for pid in pids {
-    while Clock.monotonic() < give_up {
-      may_be_forking = Clock.monotonic() < forks_done
-      is_busy = procfs.has_thread(pid, thread => {
-        thread.state is :active or (thread.state is :in_kernel and may_be_forking)
-      })
+    wait_while(pid, give_up, thread => match thread.state {
+      :running | :asleep => true
+      :in_kernel => Clock.monotonic() < forks_done
+      :still => false
+    })
+  }
+}
 
-      if not is_busy { break }
-      _ = tasks.sleep(1ms)
+// Ancestors wake last, so that none sees its child suspended, or ends while a group that it started
+// still is, to which Linux would then send SIGHUP.
+fn wake(members: [Stat]) {
+  give_up = Clock.monotonic() + longest_wait
+  timeouts = Set.of(members.filter(member => member.is_timeout).map(member => member.pid))
+  for member in reverse members {
+    pid = Pid.of(member.pid) else continue
+    if not timeouts.has(member.group) {
+      _ = ProcessControl.signal(pid, :cont)
+    } else if pid == member.group {
+      // `timeout` passes SIGTERM on to the group that it leads. While the others are suspended,
+      // that merges with the one they have, and can't land in a rollback.
+      _ = ProcessControl.signal(pid, :cont)
+      wait_while(pid, give_up, thread => thread.state is :running | :in_kernel)
+      _ = ProcessControl.signal_group(pid, :cont)
     }
   }
+}
+
+fn wait_while(pid: Pid, give_up: MonotonicTime, is_busy: fn(Stat) -> Bool) {
+  while Clock.monotonic() < give_up and procfs.has_thread(pid, is_busy) { _ = tasks.sleep(1ms) }
 }
 
 // The members whose parent isn't among them, then their children, and so on.
