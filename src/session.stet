@@ -42,6 +42,11 @@ pub fn signal(session: Pid, kind: SignalKind) -> FsError? {
 // Returns every live process that it found, even if that couldn't be suspended. Parents go first,
 // since one such as a shell with job control would act on seeing its child suspended.
 fn suspend(session: Pid) -> List<Pid> {
+  // The first look takes longest, and the command could start much more work during it.
+  if procfs.member(session, session) is not none {
+    suspend_each([session], Clock.monotonic() + longest_wait)
+  }
+
   var census = Census.new(session), found = List<Pid>()
   var newcomers = census.newcomers()
   give_up = Clock.monotonic() + longest_wait
