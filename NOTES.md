@@ -77,8 +77,10 @@ None.
   reaped it. The end of a daemon's child is noticed within about a second, which the report's time includes.
 - The wrapper sends no process SIGTERM twice for one stop. The copy that `timeout` passes on to its
   group merges with it, but one that another program passes on may come separately.
-- It waits at most 2s for the session to be suspended, and then signals it anyway. So a process
-  that it may not signal, that /proc hides or that keeps SIGTERM blocked can still start work that's missed.
+- It waits at most 2s for the session to be suspended, and then signals it anyway. A process that has
+  SIGTERM blocked, or is busy and has a handler for it, first gets a moment to start what it's starting.
+  Work that a process starts after its signal is taken for a rollback. Work may also be missed if it's
+  started by a process that the wrapper may not signal, or that /proc hides.
 - A `leave` counts only if the command is seen alive after the line has been read, or the section was
   begun by a process that had already outlived it. The command is alive while any of its threads
   works on, and dead from when a signal kills it.

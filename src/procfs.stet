@@ -14,6 +14,7 @@ pub data Stat {
   is_killed: Bool,   // A fatal signal, or another thread's exit, is ending the whole process.
   has_ended: Bool,   // All the threads have ended, and the process only has to be reaped.
   blocks_term: Bool,
+  catches_term: Bool,
   is_timeout: Bool,  // It's the program `timeout`.
 }
 
@@ -31,7 +32,7 @@ const term_bit = 1 << 14
 // Whether no thread of this process can be seen to go on working. Its files close, and so others
 // can learn of its death, before its parent does. It's false if /proc doesn't show the process.
 pub fn is_dying(pid: Int) -> Bool {
-  main = stat("/proc/{pid}/stat") else return false
+  main = process(pid) else return false
   if main.is_killed { return true }
   if not main.is_exiting { return false }
 
@@ -45,7 +46,7 @@ fn has_live_thread(pid: Int) -> Bool {
   has_thread(pid, thread => not thread.is_exiting and not thread.is_killed)
 }
 
-pub fn blocks_term(pid: Int) -> Bool { stat("/proc/{pid}/stat")?.blocks_term == true }
+pub fn process(pid: Int) -> Stat? { stat("/proc/{pid}/stat") }
 
 pub fn has_thread(pid: Int, matches: fn(Stat) -> Bool) -> Bool {
   ids = io.list_names("/proc/{pid}/task") catch _ { return false }
@@ -59,8 +60,8 @@ fn stat(file: Path) -> Stat? {
 
 // Returns none unless /proc shows this process in this session.
 pub fn member(pid: Int, session: Int) -> Stat? {
-  process = try stat("/proc/{pid}/stat")
-  if process.session == session { process } else { none }
+  found = try process(pid)
+  if found.session == session { found } else { none }
 }
 
 // Finds a session's processes. They may start others during a look, so it can take several.
@@ -87,6 +88,7 @@ fn parse_stat(line: [u8]) -> Stat? {
   threads = try (try fields.get(17)).to_int()
   pending = try (try fields.get(28)).to_int()
   blocked = try (try fields.get(29)).to_int()
+  caught = try (try fields.get(31)).to_int()
 
   // This shows a fatal signal from the moment it's sent, but only on a recent Linux, and to a user
   // who may trace the process. It also shows one that has only suspended it.
@@ -108,6 +110,7 @@ fn parse_stat(line: [u8]) -> Stat? {
     is_killed: is_fatal or (flags & signaled_flag) != 0 or (pending & kill_bit) != 0,
     has_ended: letter is "Z" | "X" and threads <= 1,
     blocks_term: (blocked & term_bit) != 0,
+    catches_term: (caught & term_bit) != 0,
     is_timeout: name == "timeout".bytes,
   }
 }

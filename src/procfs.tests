@@ -5,9 +5,10 @@ fn line_for(
   pending: Int = 0,
   exit: Int = 0,
   blocked: Int = 0,
+  caught: Int = 0,
   threads: Int = 1,
 ) -> List<u8> {
-  rest = "{flags} {"0 ".repeat(10)}{threads} 0 77 {"0 ".repeat(8)}{pending} {blocked} {"0 ".repeat(19)}{exit}\n"
+  rest = "{flags} {"0 ".repeat(10)}{threads} 0 77 {"0 ".repeat(8)}{pending} {blocked} 0 {caught} {"0 ".repeat(17)}{exit}\n"
   concat(["5761 (", name, ") {state} 4973 4972 2101 0 -1 {rest}"])
 }
 
@@ -23,6 +24,7 @@ test "a name can't pass for the fields after it" {
     is_killed: false,
     has_ended: false,
     blocks_term: false,
+    catches_term: false,
     is_timeout: false,
   }
 }
@@ -46,9 +48,11 @@ test "a zombie has only ended once its other threads have" {
   expect parse_stat(line_for("sh", each("R", "S", "D", "T", "t"), 0))?.has_ended == false
 }
 
-test "SIGTERM is told from the other blocked signals" {
+test "SIGTERM is told from the other signals that are blocked or caught" {
   number = each(1..=31)
   expect parse_stat(line_for("sh", "T", 0, blocked: 1 << (number - 1)))?.blocks_term
+    == (number == 15)
+  expect parse_stat(line_for("sh", "T", 0, caught: 1 << (number - 1)))?.catches_term
     == (number == 15)
 }
 

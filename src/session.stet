@@ -8,11 +8,11 @@ import ./procfs { Census, Stat }
 pub type Pid = Int where it > 1
 
 // These keep a process from holding up the signal if it can't be suspended, keeps starting others
-// or always has SIGTERM blocked.
+// or is never ready for SIGTERM.
 const longest_wait = 1s
 const longest_fork = 250ms
 const most_looks = 100
-const most_tries = 20
+const most_tries = 40
 
 // Returns why the signal couldn't be sent, if any group refused it or none was left.
 pub fn signal(session: Pid, kind: SignalKind) -> FsError? {
@@ -64,18 +64,35 @@ fn suspend(session: Pid) -> List<Pid> {
   found
 }
 
-// A shell blocks SIGTERM while it starts a process. If it were signaled then, it would still start
-// that one, which would miss the signal. So one that has it blocked gets a moment more.
+// A shell blocks SIGTERM while it starts a process, and only runs a trap between commands. If it
+// were signaled on its way to starting one, that would miss the signal. So a process gets a moment
+// more if it has SIGTERM blocked, or has a handler for it and is busy.
 fn suspend_each(pids: [Pid], give_up: MonotonicTime) {
   var left = copy pids
   for tries in 1..=most_tries {
-    left.retain(pid => ProcessControl.signal(pid, :stop) is :done)
-    await_stillness(left, give_up)
-    left.retain(pid => procfs.blocks_term(pid))
-    if left.is_empty() or tries == most_tries or Clock.monotonic() >= give_up { return }
-    for pid in left { _ = ProcessControl.signal(pid, :cont) }
+    // Half of the time is kept for suspending the rest.
+    is_last = tries == most_tries or Clock.monotonic() + longest_wait / 2 >= give_up
+    var stopped = List<Pid>(), put_off = List<Pid>()
+    for pid in left {
+      if not is_last and is_busy_with_handler(pid) {
+        put_off.push(pid)
+      } else if ProcessControl.signal(pid, :stop) is :done {
+        stopped.push(pid)
+      }
+    }
+
+    await_stillness(stopped, give_up)
+    if is_last { return }
+    blocking = stopped.filter(pid => procfs.process(pid)?.blocks_term == true)
+    for pid in blocking { _ = ProcessControl.signal(pid, :cont) }
+    left = put_off + blocking
+    if left.is_empty() { return }
     _ = tasks.sleep(1ms)
   }
+}
+
+fn is_busy_with_handler(pid: Pid) -> Bool {
+  procfs.process(pid) is some(stat) and stat.catches_term and stat.state is :running | :in_kernel
 }
 
 // A thread that's waiting in the kernel will stop before it does any more. But it may be in the

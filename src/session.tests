@@ -10,6 +10,7 @@ fn member(pid: Int, parent: Int, start_tick: Int = 0) -> Stat {
     is_killed: false,
     has_ended: false,
     blocks_term: false,
+    catches_term: false,
     is_timeout: false,
   }
 }

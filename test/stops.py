@@ -37,6 +37,27 @@ def so_does_work_that_is_started_with_sigterm_blocked(case):
     expect_stopped(case, "", "killed by SIGTERM")
 
 
+def and_work_that_is_started_before_a_trap_is_run(case):
+    """A shell only runs a trap between commands, which are some 100 microseconds apart."""
+    job = """if True:
+    import os, signal, time
+    caught = []
+    signal.signal(signal.SIGTERM, lambda *_: caught.append(True))
+    for count in range(200):
+        if caught:
+            break
+        if count == 3:
+            os.kill(os.getppid(), signal.SIGTERM)
+        started = time.monotonic()
+        while time.monotonic() < started + 0.002:
+            pass
+        os.posix_spawnp("timeout", ["timeout", "60", "sh", "-c", "sleep 9; echo worked on"], os.environ)
+        time.sleep(0.2)
+    """
+    case.start(f"exec '{sys.executable}' -S -c '{job}'")
+    expect_stopped(case, "", "exited with 0")
+
+
 def a_rollback_in_its_own_group_does_not(case):
     job = """set +e
     back_out() { timeout 5 sh -c 'sleep 1.5; echo rolled back'; say undone a; exit 0; }
@@ -68,6 +89,7 @@ def each_process_of_a_drawn_tree_gets_it_once(case, seed):
 run_all([
     (groups_that_are_being_made_get_it,),
     *[(so_does_work_that_is_started_with_sigterm_blocked,)] * 20,
+    *[(and_work_that_is_started_before_a_trap_is_run,)] * 20,
     (a_rollback_in_its_own_group_does_not,),
     (timeout_does_not_pass_it_on_to_a_rollback, "timeout 60"),
     (timeout_does_not_pass_it_on_to_a_rollback, "timeout 60 sh -c '\"$@\"; exit' - timeout 60"),
