@@ -73,6 +73,7 @@ None.
   It inherits the operator's descriptors, except for 3 to 5, and 6 if there's a journal.
 - The run lasts until the command's whole session has ended, and a signal goes to every process
   group in it. A process that leaves the session, such as a daemon, is neither signaled nor waited for.
+  That goes for work under `setsid` too, which may go on after the report.
 - A process that has ended isn't waited for, and is no reason to signal or kill, even if nothing has
   reaped it. The end of a daemon's child is noticed within about a second, which the report's time includes.
 - The wrapper sends no process SIGTERM twice for one stop. The copy that `timeout` passes on to its
@@ -100,6 +101,10 @@ None.
   zero bytes after it: exit code 2, nothing started, and the file unchanged.
 - A run that refuses to start without `--inspected` has a `check:` line for every step that the journal
   has as done, even outside the section, in the journal's order. With none, it doesn't say how to mark one.
+- The journal doesn't record a step that was cut short. The next run does it again, and doesn't report
+  it as half done, even if that run stops before the step.
+- Replacing the journal during a run, as `sed -i` does, lets a second run in. The first only notices at
+  its next write, and then fails.
 - The order of steps comes from this run's announcements, and from when each first reached the
   journal. If the command adds, moves or passes over a step while the journal has one as undone, the
   report names two places to resume, "whichever comes first".

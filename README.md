@@ -175,8 +175,15 @@ The output arrives in order, and before the report. A stalled reader can hold up
 not a deadline, a stop or an override. So once the run has to end, the report waits only 2s for a
 stalled reader that it doesn't share. If the wrapper is killed, the output still flows.
 
+## Known bugs
+- A new journal that's named through a link is created empty, and is then refused until you delete it.
+- A command that someone else killed is reported as stopped at a safe point, with 3 and not 1, if a
+  helper outlives it until a stop.
+
+[REVIEWS.md](REVIEWS.md) has an input for each.
+
 ## What's proved
-The proofs are about the wrapper's decisions, and follow the ten rules in [NOTES.md](NOTES.md). For
+The proofs are about the wrapper's decisions, and follow the twelve rules in [NOTES.md](NOTES.md). For
 all of the rules, these are only tested:
 - **What it's told:** reading the clock, signals, requests and the journal, and seeing processes end.
 - **What it then does:** waking on time, getting the right signal to the right processes, and the
@@ -266,18 +273,30 @@ slows no later request.
 **9. No kill comes unasked, or early.**
 - Apart from the override, the wrapper sends SIGKILL only with `--kill-after`, outside any section,
   once the count has run out and some of the command seems to be running.
-- The count is set at the first request to stop, to the running step's corrected rollback time and
-  TIME more. Nothing changes it afterward, and no refusal before the deadline begins it.
+- The command's time is set at the first safe point at or after the first request to stop, to the
+  corrected rollback time of the step that's running there and TIME more. No refusal before the
+  deadline sets it, and nothing changes it afterward.
+- All of that time is counted from a reading of the clock that's taken after the wrapper has tried to
+  send SIGTERM. The count begins before the wrapper answers or waits again at that safe point, and
+  never restarts.
 - While the count runs, no wait for the command is set to end after the count does.
 
-Only tested: that the kill does come, and that it ends the run. Telling whether any of the command is
-running has a known bug, in which a daemon keeps the wrapper waiting ([REVIEWS.md](REVIEWS.md)).
+Only tested: that the kill does come, and that it ends the run. So is telling whether any of the command
+is running.
 
 **10. A killed run hasn't finished or stopped.**
 - Once `--kill-after` has tried to kill the command, the run has failed or needs inspection, and exits
   with 1 or 4. Rule 4 says which.
 
 Only tested: that a command which ends in time is reported as it would be without the option.
+
+**11. No note in the journal is lost unnoticed.** Rule 4 covers a note that has been read.
+
+Only tested: that every note counts, is refused as damage, or is shown as it's dropped, and that an
+inspection lists each step that the journal has as done.
+
+**12. A stop reaches all the work, and spares its rollback.** This is only tested, on real processes.
+[NOTES.md](NOTES.md) says what it can still miss.
 
 The scripts in test/ try real processes, pipes, terminals and signals on the built program. Some
 need Python 3.

@@ -1,4 +1,6 @@
 # Reviews
+The third bug of each review still stands. The others have been fixed, and the owner's questions are
+settled in NOTES.md and README.md.
 
 ## 2027-01-08, of e5405ef
 Tried on the built program:
