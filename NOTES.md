@@ -59,8 +59,9 @@ None.
 - `--kill-after` never kills inside a section, even after one override or the command's own death. A
   command that's stuck in one is waited for, with no report.
 - A killed run that needs inspection exits with 4, and its report has the `kill:` line too.
-- After that kill, SIGKILL is sent again about once a second, with no more notices, until all of the
-  command has ended. A process that can't be killed is still waited for, and the run has still failed.
+- After a kill by `--kill-after`, SIGKILL is sent again about once a second, with no more notices,
+  until all of the command has ended. A process that can't be killed is still waited for, and the run
+  has still failed.
 - Every other signal that can be caught and would end the wrapper is a stop request too, including
   Ctrl-\, SIGUSR1 and SIGABRT. Ctrl-Z, SIGTTIN and SIGTTOU are ignored. SIGKILL, a real fault, and
   signals 32 and 33, which the C library keeps for itself, end it with no report.

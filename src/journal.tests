@@ -163,6 +163,7 @@ test "wherever a note lands, it counts and the inspection stays, or else it's da
 }
 
 test "no part of an entry is taken for a whole one" (entry: Entry) {
+  set_time_limit(5m)  // It reads every part of entries that can be 100 KB long.
   line = line_for(entry).into_bytes()
   for size in 0..line.size - 1 {
     contents = concat([header, line[..size]])
