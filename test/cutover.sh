@@ -4,7 +4,6 @@ set -eu
 . "$(dirname "$0")/helpers.sh"
 example="$(dirname "$0")/../example/cutover.sh"
 
-await_output() { eventually grep -q "$1" output; }
 expect_last() { [ "$(tail -n 2 output | tr '\n' ,)" = "$1" ] || fail "the output was $(cat output)"; }
 
 echo "it doesn't begin in a window that's too short"
@@ -53,8 +52,7 @@ start --window 1h --journal killed "$example"
 await_output "copying the rows"
 kill -s KILL $wrapper
 expect_exit 137
-is_unlocked() { "$PROGRAM" --window 1h --journal killed true || [ $? != 2 ]; }
-eventually is_unlocked
+eventually is_unlocked killed
 expect_last "deleting the copies,dropping it,"
 for name in copy create; do expect_report "warning: undid $name, "; done
 

@@ -6,16 +6,10 @@ sys.dont_write_bytecode = True
 from helpers import PROGRAM, run_all
 
 
-def expect_finished(case, output):
-    case.expect_exit(0)
-    assert case.read("output") == output, case.read("output")
-    assert case.read("report").startswith("safepoint: finished\n")
-
-
 def a_daemon_that_does_not_reap_is_not_waited_for(case, *options):
     job = "( (sleep 0.5; echo helped) & exec setsid sleep 6 >/dev/null 2>&1 ) & echo leaving"
     case.start(job, ["--window", "3s", *options])
-    expect_finished(case, "leaving\nhelped\n")
+    case.expect_end(0, "leaving\nhelped\n")
 
 
 # The helper's parent leaves the session, and lives until the test lets it go.
@@ -54,7 +48,7 @@ def the_run_ends_with_its_last_helper(case, *kind):
     words = [PROGRAM, "--window", "1h", sys.executable, "-S", "-c", COMMAND, *kind]
     case.launch(words, stdin=subprocess.PIPE)
     with case.wrapper.stdin:
-        expect_finished(case, "helped\n")
+        case.expect_end(0, "helped\n")
         delay = time.time() - os.path.getmtime(case.path("output"))
         assert delay < 2.5, f"it ended {delay} s after the helper"
 

@@ -4,8 +4,6 @@ set -eu
 . "$(dirname "$0")/helpers.sh"
 example="$(dirname "$0")/../example/migrate.sh"
 
-await_output() { eventually grep -q "$1" output; }
-
 echo "a short window stops it after its first step"
 start --window 7s --journal journal "$example"
 expect_exit 3

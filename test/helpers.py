@@ -1,19 +1,17 @@
 # Shared by the Python scripts here. Their cases run side by side, each in a folder of its own.
-import concurrent.futures, os, pty, select, socket, subprocess, sys, tempfile, time, traceback, tty
+import concurrent.futures, os, pathlib, pty, select, socket, subprocess, sys, tempfile, time, traceback, tty
 
 PROGRAM = os.environ["PROGRAM"]
 LOST = "\n  output: some of the command's output was lost\n"
 PLACES = ["pipe", "named pipe", "socket", "terminal"]
 
-# What a job can call, as in helpers.sh.
-PRELUDE = """
-say() { echo "$*" >&3; read -r answer <&4 || answer=closed; }
-pause() {
-  echo $$ > paused
-  for _ in $(seq 1200); do [ -e proceed ] && return; sleep 0.05; done
-  exit 99
-}
-"""
+COMMANDS = pathlib.Path(__file__).resolve().parent / "commands"
+PRELUDE = (COMMANDS / "prelude.sh").read_text()
+
+
+def python_command(script, *arguments):
+    """The words that run one of the scripts in commands/."""
+    return [sys.executable, "-B", "-S", str(COMMANDS / script), *map(str, arguments)]
 
 
 def eventually(is_true):
@@ -54,7 +52,7 @@ class Case:
             return file.read()
 
     def create(self, name):
-        return os.open(self.path(name), os.O_WRONLY | os.O_CREAT)
+        return os.open(self.path(name), os.O_WRONLY | os.O_CREAT | os.O_TRUNC)
 
     def place(self, kind):
         """Returns the reading and the writing end of somewhere for output to go."""
@@ -78,7 +76,12 @@ class Case:
             os.close(descriptor)
 
     def start(self, job, options=("--window", "1h"), **streams):
-        self.launch(["setsid", PROGRAM, *options, "sh", "-ec", PRELUDE + job], **streams)
+        """The job is shell text, which can call what commands/prelude.sh defines."""
+        self.start_command(["sh", "-ec", PRELUDE + job], options, **streams)
+
+    def start_command(self, words, options=("--window", "1h"), **streams):
+        """The wrapper leads a group, like a job at a terminal."""
+        self.launch(["setsid", PROGRAM, *options, *words], **streams)
 
     def await_file(self, name):
         eventually(lambda: self.has(name))
@@ -89,6 +92,14 @@ class Case:
     def expect_exit(self, code):
         got = self.wrapper.wait(30)
         assert got == code, f"expected exit code {code}, but got {got}"
+
+    def expect_end(self, code, output="", report_has=""):
+        """Checks the exit code, all of the output, and the report, which has to agree with the code."""
+        self.expect_exit(code)
+        assert self.read("output") == output, self.read("output")
+        report = self.read("report")
+        assert report_has in report, f"expected {report_has!r} in the report"
+        assert report.startswith("safepoint: finished\n") == (code == 0)
 
 
 def run_case(test, *arguments):

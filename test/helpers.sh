@@ -6,30 +6,10 @@ fail() {
   exit 1
 }
 
-# Writes the script ./job from standard input. It can call `say WORDS`, which sends a request and
-# adds the answer to the file `answers`, and `pause`, which makes the file `paused` and waits for the
-# test to call `proceed`.
+# Writes the script ./job from standard input. It can call what commands/prelude.sh defines.
 job() {
   rm -f answers paused proceed report
-  cat > job <<'END'
-#!/bin/sh
-say() {
-  echo "$*" >&3
-  read -r answer <&4 || answer=closed
-  printf '%s ' "$answer" >> answers
-}
-
-pause() {
-  ticks=$(seq 1200)  # This comes first, or a prompt signal could cut it short.
-  echo $$ > paused
-  for _ in $ticks; do
-    if [ -e proceed ]; then return; fi
-    sleep 0.05
-  done
-  exit 99
-}
-END
-  cat >> job
+  { echo '#!/bin/sh'; cat "$(dirname "$0")/commands/prelude.sh" -; } > job
   chmod +x job
 }
 
@@ -52,7 +32,10 @@ eventually() {
 
 await_pause() { eventually test -s paused; }
 await_notice() { eventually grep -qF -- "$1" report; }
+await_output() { eventually grep -q "$1" output; }
 await_zombie() { eventually grep -q '^State:.Z' "/proc/$1/status"; }
+
+is_unlocked() { "$PROGRAM" --window 1h --journal "$1" true || [ $? != 2 ]; }
 
 # Until it's sent SIGCONT, the wrapper is as late as a slow disk or a busy machine could make it.
 suspend_wrapper() {

@@ -58,8 +58,7 @@ start --window 1h --journal second --inspected true
 expect_exit 2
 expect_report "in use by another run or its command"
 kill -s KILL -- "-$(cat paused)"
-is_unlocked() { "$PROGRAM" --window 1h --journal second true || [ $? != 2 ]; }
-eventually is_unlocked
+eventually is_unlocked second
 for _ in 1 2; do
   start --window 1h --journal second ./job
   expect_exit 4

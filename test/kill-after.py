@@ -10,52 +10,57 @@ NOTICE = "safepoint: sent SIGKILL because the command didn't stop in time\n"
 
 
 def start(case, window, kill_after, job, *options, **streams):
-    """The job ignores SIGTERM, and can `ask`, which prints the answer."""
-    prelude = """set +e; trap '' TERM; ask() { say "$@"; echo "$answer"; }\n"""
-    case.start(prelude + job, ["--window", window, "--kill-after", kill_after, *options], **streams)
+    """The job ignores SIGTERM."""
+    options = ["--window", window, "--kill-after", kill_after, *options]
+    case.start(f"set +e; trap '' TERM\n{job}", options, **streams)
 
 
-def expect_end(case, code, output, is_killed, report_has=""):
-    case.expect_exit(code)
+def was_killed(case):
+    """A kill has one notice, and one line in the report."""
     report = case.read("report")
-    assert case.read("output") == output, case.read("output")
-    assert report.count(KILLED) == report.count(NOTICE) == is_killed and report_has in report
+    assert report.count(KILLED) == report.count(NOTICE) <= 1
+    return KILLED in report
 
 
 def it_is_killed_after_the_deadline(case):
     start(case, "1s", "500ms", "echo started; sleep 6; echo late")
-    expect_end(case, 1, "started\n", is_killed=True, report_has="killed by SIGKILL")
+    case.expect_end(1, "started\n", "killed by SIGKILL")
+    assert was_killed(case)
 
 
 def it_gets_its_rollback_time_first(case):
     job = "trap 'sleep 1.5; ask undone a; exit 0' TERM; ask step a 100ms 4s; sleep 6; echo late"
     start(case, "5s", "200ms", job)
-    expect_end(case, 3, "go\nok\n", is_killed=False, report_has="undone: a")
+    case.expect_end(3, "go\nok\n", "undone: a")
+    assert not was_killed(case)
 
 
 def the_next_run_resumes_from_the_journal(case):
     job = "ask step a 1s 0s; ask done a; ask step b 500ms 1s; sleep 7; ask done b"
     start(case, "3s", "300ms", job, "--journal", "j")
-    expect_end(case, 1, "go\nok\ngo\n", is_killed=True, report_has="cut short: b")
-    for name in ["output", "report"]:
-        os.remove(case.path(name))
+    case.expect_end(1, "go\nok\ngo\n", "cut short: b")
+    assert was_killed(case)
     start(case, "1m", "300ms", "ask step a 1s 0s; ask step b 500ms 1s; ask done b", "--journal", "j")
-    expect_end(case, 0, "skip\ngo\nok\n", is_killed=False, report_has="finished")
+    case.expect_end(0, "skip\ngo\nok\n", "finished")
+    assert not was_killed(case)
 
 
 def killing_only_a_helper_fails_the_run(case, helper):
     start(case, "1s", "500ms", f"{helper} & echo leaving")
-    expect_end(case, 1, "leaving\n", is_killed=True, report_has="exited with 0")
+    case.expect_end(1, "leaving\n", "exited with 0")
+    assert was_killed(case)
 
 
 def asking_again_does_not_restart_the_count(case):
     start(case, "1h", "3s", "kill $PPID; sleep 2; echo again; kill $PPID; sleep 2; echo late")
-    expect_end(case, 1, "again\n", is_killed=True)
+    case.expect_end(1, "again\n")
+    assert was_killed(case)
 
 
 def a_refused_step_does_not_begin_it(case):
     start(case, "1m", "100ms", "ask step a 2m 1s; sleep 1; echo tidied")
-    expect_end(case, 3, "stop\ntidied\n", is_killed=False, report_has="refused: a")
+    case.expect_end(3, "stop\ntidied\n", "refused: a")
+    assert not was_killed(case)
 
 
 def lost_output_does(case):
@@ -68,24 +73,28 @@ def lost_output_does(case):
 
 def so_does_a_signal_that_can_only_be_blocked(case):
     start(case, "1h", "100ms", "kill -s ABRT $PPID; pause")
-    expect_end(case, 1, "", is_killed=True, report_has="requested by SIGABRT")
+    case.expect_end(1, "", "requested by SIGABRT")
+    assert was_killed(case)
 
 
 def the_longest_time_never_runs_out(case):
     start(case, "1h", "320000000h", "say step a 1s 30m; kill $PPID; sleep 0.5; ask undone a")
-    expect_end(case, 3, "ok\n", is_killed=False)
+    case.expect_end(3, "ok\n")
+    assert not was_killed(case)
 
 
 def a_section_is_finished_first(case, trap, code):
     job = f"{trap}; say enter a; say enter b; kill $PPID; sleep 1; say leave b; echo whole; say leave a"
     start(case, "1h", "500ms", f"{job}; sleep 6; echo late")
-    expect_end(case, code, "whole\n", is_killed=code == 1)
+    case.expect_end(code, "whole\n")
+    assert was_killed(case) == (code == 1)
 
 
 def even_one_that_needs_inspection(case, job):
     rest = "rest() { sleep 1; echo whole; say leave a; sleep 6; echo late; }"
     start(case, "1h", "100ms", f"{rest}; say enter a; {job}")
-    expect_end(case, 4, "whole\n", is_killed=True)
+    case.expect_end(4, "whole\n")
+    assert was_killed(case)
 
 
 def a_stop_that_waited_leaves_time_to_roll_back(case):
@@ -93,25 +102,29 @@ def a_stop_that_waited_leaves_time_to_roll_back(case):
     say step a 5s 1s; say enter s; kill $PPID; sleep 2; say leave s
     echo "stopping: $stopping"; sleep 0.6; echo rolled back; say undone a"""
     start(case, "1h", "300ms", job)
-    expect_end(case, 3, "stopping: yes\nrolled back\n", is_killed=False, report_has="undone: a")
+    case.expect_end(3, "stopping: yes\nrolled back\n", "undone: a")
+    assert not was_killed(case)
 
 
 def the_count_waits_for_an_overridden_section_too(case):
     job = """say enter s; say step a 5s 8s; kill -s USR2 $PPID; sleep 2; say done a; say leave s
     sleep 0.5; echo still here; sleep 3; echo late"""
     start(case, "1h", "1500ms", job)
-    expect_end(case, 4, "still here\n", is_killed=True)
+    case.expect_end(4, "still here\n")
+    assert was_killed(case)
 
 
 def endless_requests_do_not_put_it_off(case, flood):
     start(case, "1s", "100ms", f"timeout -s KILL 60 sh -c \"trap '' TERM; {flood}\" >&3")
-    expect_end(case, 1, "", is_killed=True)
+    case.expect_end(1, "")
+    assert was_killed(case)
 
 
 def no_new_group_escapes(case):
     job = "set -m; for i in $(seq 300); do sleep 60 & [ $i != 20 ] || kill $PPID; done; wait"
     start(case, "1h", "10ms", f"exec bash -c '{job}'")
-    expect_end(case, 1, "", is_killed=True)
+    case.expect_end(1, "")
+    assert was_killed(case)
 
 
 def a_late_wrapper_does_not_blame_a_command_that_ended_in_time(case, ending):
@@ -121,7 +134,8 @@ def a_late_wrapper_does_not_blame_a_command_that_ended_in_time(case, ending):
     case.proceed()
     time.sleep(3.5)
     case.wrapper.send_signal(signal.SIGCONT)
-    expect_end(case, 3, "", is_killed=False, report_has="undone: a")
+    case.expect_end(3, "", "undone: a")
+    assert not was_killed(case)
 
 
 run_all([

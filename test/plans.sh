@@ -47,13 +47,12 @@ expect_report "refused: section cutover needs 1m0s and 2m0s to roll back"
 
 echo "a list of 10,000 steps can be done, undone and done again"
 job <<'END'
-ask() { echo "$*" >&3; read -r answer <&4; [ "$answer" != stop ] || exit 1; }
-all() { for i in $(seq 10000); do ask step batch-$i 1s 1s; ask done batch-$i; done; }
-ask enter all $(seq -f 'batch-%g 1s 1s' 10000)
+all() { for i in $(seq 10000); do insist step batch-$i 1s 1s; insist done batch-$i; done; }
+insist enter all $(seq -f 'batch-%g 1s 1s' 10000)
 all
-for i in $(seq 10000 -1 1); do ask undone batch-$i; done
+for i in $(seq 10000 -1 1); do insist undone batch-$i; done
 all
-ask leave all
+insist leave all
 END
 start --window 1000h ./job
 expect_exit 0

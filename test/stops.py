@@ -1,21 +1,15 @@
 #!/usr/bin/env python3
 # A stop reaches all of the command's work, and spares the rollback that it sets off.
-import os, sys
+import sys
 
 sys.dont_write_bytecode = True
-from helpers import run_all
-
-
-def expect_stopped(case, output, report_has):
-    case.expect_exit(3)
-    assert case.read("output") == output, case.read("output")
-    assert report_has in case.read("report")
+from helpers import python_command, run_all
 
 
 def groups_that_are_being_made_get_it(case):
     job = "for i in $(seq 500); do timeout 60 sh -c 'sleep 9; echo worked on' & done; wait"
     case.start(job, ["--window", "50ms"])
-    expect_stopped(case, "", "stop: the deadline was reached")
+    case.expect_end(3, "", "stop: the deadline was reached")
 
 
 def so_does_work_that_is_started_with_sigterm_blocked(case):
@@ -34,7 +28,7 @@ def so_does_work_that_is_started_with_sigterm_blocked(case):
         time.sleep(0.006)
     """
     case.start(f"exec '{sys.executable}' -S -c '{job}'")
-    expect_stopped(case, "", "killed by SIGTERM")
+    case.expect_end(3, "", "killed by SIGTERM")
 
 
 def and_work_that_is_started_before_a_trap_is_run(case):
@@ -55,7 +49,7 @@ def and_work_that_is_started_before_a_trap_is_run(case):
         time.sleep(0.2)
     """
     case.start(f"exec '{sys.executable}' -S -c '{job}'")
-    expect_stopped(case, "", "exited with 0")
+    case.expect_end(3, "", "exited with 0")
 
 
 def a_rollback_in_its_own_group_does_not(case):
@@ -65,7 +59,7 @@ def a_rollback_in_its_own_group_does_not(case):
     say step a 500ms 3s
     timeout 9 sh -c 'sleep 5; echo worked on'"""
     case.start(job, ["--window", "4s"])
-    expect_stopped(case, "rolled back\n", "undone: a")
+    case.expect_end(3, "rolled back\n", "undone: a")
 
 
 def timeout_does_not_pass_it_on_to_a_rollback(case, launcher):
@@ -81,9 +75,8 @@ def timeout_does_not_pass_it_on_to_a_rollback(case, launcher):
 
 
 def each_process_of_a_drawn_tree_gets_it_once(case, seed):
-    tree = os.path.join(os.path.dirname(os.path.abspath(__file__)), "tree.py")
-    case.start(f"exec '{sys.executable}' -S '{tree}' {seed}")
-    expect_stopped(case, "", "command: exited with 0")
+    case.start_command(python_command("tree.py", seed))
+    case.expect_end(3, "", "command: exited with 0")
 
 
 run_all([
