@@ -1,5 +1,6 @@
 # Shared by the Python scripts here. Their cases run side by side, each in a folder of its own.
-import concurrent.futures, os, pathlib, pty, select, socket, subprocess, sys, tempfile, time, traceback, tty
+import concurrent.futures, os, pathlib, pty, select, signal, socket, subprocess, sys, tempfile, time
+import traceback, tty
 
 PROGRAM = os.environ["PROGRAM"]
 LOST = "\n  output: some of the command's output was lost\n"
@@ -19,6 +20,15 @@ def eventually(is_true):
     while not is_true():
         assert time.monotonic() < give_up, "never true"
         time.sleep(0.01)
+
+
+def await_state(pid, letter):
+    """The letter is T for a process that's suspended, or Z for one that has ended and isn't reaped."""
+    eventually(lambda: f"\nState:\t{letter}" in pathlib.Path(f"/proc/{pid}/status").read_text())
+
+
+def await_reaped(pid):
+    eventually(lambda: not os.path.exists(f"/proc/{pid}"))
 
 
 def read_until(reader, ending=None):
@@ -54,6 +64,10 @@ class Case:
     def create(self, name):
         return os.open(self.path(name), os.O_WRONLY | os.O_CREAT | os.O_TRUNC)
 
+    def write_job(self, job):
+        """Makes a script for `sh job`, which can call what commands/prelude.sh defines."""
+        pathlib.Path(self.path("job")).write_text(PRELUDE + job)
+
     def place(self, kind):
         """Returns the reading and the writing end of somewhere for output to go."""
         if kind == "pipe":
@@ -86,8 +100,24 @@ class Case:
     def await_file(self, name):
         eventually(lambda: self.has(name))
 
+    def await_pid(self, name):
+        eventually(lambda: self.has(name) and self.read(name))
+        return int(self.read(name))
+
+    def await_pause(self):
+        """Returns the job's pid."""
+        return self.await_pid("paused")
+
     def proceed(self):
         os.close(self.create("proceed"))
+
+    def suspend_wrapper(self):
+        """Until it's woken, the wrapper is as late as a slow disk or a busy machine could make it."""
+        self.wrapper.send_signal(signal.SIGSTOP)
+        await_state(self.wrapper.pid, "T")
+
+    def wake_wrapper(self):
+        self.wrapper.send_signal(signal.SIGCONT)
 
     def expect_exit(self, code):
         got = self.wrapper.wait(30)
@@ -116,7 +146,7 @@ def run_case(test, *arguments):
                 case.wrapper.kill()
 
 
-def run_all(cases):
+def run_all(cases, at_once=6):
     """Each case is a function, and then its arguments after the Case."""
-    with concurrent.futures.ThreadPoolExecutor(6) as pool:
+    with concurrent.futures.ThreadPoolExecutor(at_once) as pool:
         sys.exit("".join(pool.map(lambda case: run_case(*case), cases)) or 0)

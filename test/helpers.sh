@@ -33,15 +33,8 @@ eventually() {
 await_pause() { eventually test -s paused; }
 await_notice() { eventually grep -qF -- "$1" report; }
 await_output() { eventually grep -q "$1" output; }
-await_zombie() { eventually grep -q '^State:.Z' "/proc/$1/status"; }
 
 is_unlocked() { "$PROGRAM" --window 1h --journal "$1" true || [ $? != 2 ]; }
-
-# Until it's sent SIGCONT, the wrapper is as late as a slow disk or a busy machine could make it.
-suspend_wrapper() {
-  kill -s STOP "$wrapper"
-  eventually grep -q '^State:.T' "/proc/$wrapper/status"
-}
 
 expect_exit() {
   code=0

@@ -1,6 +1,6 @@
 #!/usr/bin/env python3
 # With --kill-after, a command that won't stop is killed, but never early or inside a section.
-import os, signal, sys, time
+import os, sys, time
 
 sys.dont_write_bytecode = True
 from helpers import eventually, run_all
@@ -130,10 +130,10 @@ def no_new_group_escapes(case):
 def a_late_wrapper_does_not_blame_a_command_that_ended_in_time(case, ending):
     start(case, "1h", "3s", f"say step a 1s 0s; kill $PPID; (pause; echo undone a >&3) {ending}")
     eventually(lambda: "sent SIGTERM" in case.read("report"))
-    case.wrapper.send_signal(signal.SIGSTOP)
+    case.suspend_wrapper()
     case.proceed()
     time.sleep(3.5)
-    case.wrapper.send_signal(signal.SIGCONT)
+    case.wake_wrapper()
     case.expect_end(3, "", "undone: a")
     assert not was_killed(case)
 

@@ -1,5 +1,5 @@
 #!/bin/sh
-# Stop requests, overrides and deaths, with real processes and signals.
+# Stop requests and overrides, with real processes and signals.
 set -eu
 . "$(dirname "$0")/helpers.sh"
 
@@ -36,43 +36,6 @@ eventually test -e terminated
 kill -s USR2 $wrapper
 expect_exit 4
 expect_report "killed by SIGKILL"
-
-for ending in 'exit 0' 'exit 7' 'kill -s KILL $$' 'exec 3>&- 4<&-; sleep 0.2' 'printf "leave a" >&3'; do
-  echo "a command that ends inside a section needs inspection: $ending"
-  echo "say enter a; $ending" | job
-  start --window 1h ./job
-  expect_exit 4
-  expect_report "protected section a was cut short"
-done
-
-echo "a process that outlives a dead command is left alone, and can't clear the inspection"
-job <<'END'
-say enter swap
-(pause; say leave swap; touch survived) &
-END
-start --window 1h ./job
-await_pause
-eventually test ! -e "/proc/$(cat paused)"
-sleep 1
-proceed
-expect_exit 4
-[ -e survived ] || fail "it was killed inside the section"
-
-echo "nor can it by leaving the section before the wrapper has seen the death"
-job <<'END'
-say enter swap
-(pause; echo leave swap >&3; touch left; read -r _ <&4) &
-wait
-END
-start --window 1h ./job
-await_pause
-suspend_wrapper
-kill -s KILL "$(cat paused)"
-await_zombie "$(cat paused)"
-proceed
-eventually test -e left
-kill -s CONT $wrapper
-expect_exit 4
 
 echo "a rollback is waited for even if the shell above it dies at once"
 job <<'END'
