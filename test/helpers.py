@@ -6,6 +6,17 @@ PROGRAM = os.environ["PROGRAM"]
 LOST = "\n  output: some of the command's output was lost\n"
 PLACES = ["pipe", "named pipe", "socket", "terminal"]
 
+# Lines for bash that put a job in various process groups, and may exit before it does.
+ARRANGEMENTS = [
+    "sh job; exit $?",
+    "sh job &",
+    "timeout 60 sh job; exit $?",
+    "timeout 60 sh job &",
+    "timeout 60 timeout 60 sh job; exit $?",
+    "set -m; sh job & wait",
+    "set -m; sleep 0.1 & sh job &",
+]
+
 COMMANDS = pathlib.Path(__file__).resolve().parent / "commands"
 PRELUDE = (COMMANDS / "prelude.sh").read_text()
 
@@ -93,12 +104,19 @@ class Case:
         """The job is shell text, which can call what commands/prelude.sh defines."""
         self.start_command(["sh", "-ec", PRELUDE + job], options, **streams)
 
+    def start_arranged(self, arrangement, job):
+        self.write_job(job)
+        self.start_command(["bash", "-c", arrangement])
+
     def start_command(self, words, options=("--window", "1h"), **streams):
         """The wrapper leads a group, like a job at a terminal."""
         self.launch(["setsid", PROGRAM, *options, *words], **streams)
 
     def await_file(self, name):
         eventually(lambda: self.has(name))
+
+    def await_notice(self, words):
+        eventually(lambda: words in self.read("report"))
 
     def await_pid(self, name):
         eventually(lambda: self.has(name) and self.read(name))

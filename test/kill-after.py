@@ -3,7 +3,7 @@
 import os, sys, time
 
 sys.dont_write_bytecode = True
-from helpers import eventually, run_all
+from helpers import run_all
 
 KILLED = "\n  kill: the command didn't stop in time\n"
 NOTICE = "safepoint: sent SIGKILL because the command didn't stop in time\n"
@@ -129,7 +129,7 @@ def no_new_group_escapes(case):
 
 def a_late_wrapper_does_not_blame_a_command_that_ended_in_time(case, ending):
     start(case, "1h", "3s", f"say step a 1s 0s; kill $PPID; (pause; echo undone a >&3) {ending}")
-    eventually(lambda: "sent SIGTERM" in case.read("report"))
+    case.await_notice("sent SIGTERM")
     case.suspend_wrapper()
     case.proceed()
     time.sleep(3.5)

@@ -1,5 +1,5 @@
 #!/bin/sh
-# Stop requests and overrides, with real processes and signals.
+# Signals to the wrapper while a section is open. Only the override may interrupt it.
 set -eu
 . "$(dirname "$0")/helpers.sh"
 
@@ -36,32 +36,6 @@ eventually test -e terminated
 kill -s USR2 $wrapper
 expect_exit 4
 expect_report "killed by SIGKILL"
-
-echo "a rollback is waited for even if the shell above it dies at once"
-job <<'END'
-trap 'sleep 0.5; say undone a; exit 0' TERM
-say step a 1m 1m; pause
-END
-start --window 1h sh -c './job; exit $?'
-await_pause
-kill $wrapper
-expect_exit 3
-expect_report "undone: a"
-
-echo "a suspended command is woken to take its signal"
-echo pause | job
-start --window 1h ./job
-await_pause
-kill -s STOP "$(cat paused)"
-kill $wrapper
-expect_exit 3
-
-echo "a daemon that the command starts is neither waited for nor killed"
-echo 'pause; touch daemon-lived' | job
-start --window 1h sh -c 'setsid ./job &'
-expect_exit 0
-proceed
-eventually test -e daemon-lived
 
 echo "killing the wrapper doesn't interrupt a section"
 nested_job

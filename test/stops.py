@@ -1,9 +1,46 @@
 #!/usr/bin/env python3
 # A stop reaches all of the command's work, and spares the rollback that it sets off.
-import sys
+import os, signal, sys
 
 sys.dont_write_bytecode = True
-from helpers import python_command, run_all
+from helpers import ARRANGEMENTS, await_reaped, python_command, run_all
+
+
+def it_reaches_any_group_after_its_section(case, arrangement):
+    job = """trap 'trap "" TERM; sleep 0.2; say undone a; exit 0' TERM
+    sleep 0.5  # A shell that doesn't wait has to exit before the section, or it would need inspection.
+    say step a 1m 1m; say enter swap; pause; say leave swap; sleep 30"""
+    case.start_arranged(arrangement, job)
+    case.await_pause()
+    case.wrapper.terminate()
+    case.await_notice("is waiting for section swap")
+    case.proceed()
+    case.expect_end(3, "", "undone: a")
+
+
+def an_override_reaches_any_group_and_a_second_kills_it(case, arrangement):
+    case.start_arranged(arrangement, "trap ': > terminated' TERM; say enter swap; pause")
+    job = case.await_pause()
+    case.wrapper.send_signal(signal.SIGUSR2)
+    case.await_file("terminated")
+    case.wrapper.send_signal(signal.SIGUSR2)
+    await_reaped(job)
+    case.expect_exit(4)
+
+
+def a_rollback_is_waited_for_even_if_the_shell_above_it_dies(case):
+    case.write_job("trap 'sleep 0.5; say undone a; exit 0' TERM; say step a 1m 1m; pause")
+    case.start("sh job; exit $?")
+    case.await_pause()
+    case.wrapper.terminate()
+    case.expect_end(3, "", "undone: a")
+
+
+def a_suspended_command_is_woken_to_take_it(case):
+    case.start("pause")
+    os.kill(case.await_pause(), signal.SIGSTOP)
+    case.wrapper.terminate()
+    case.expect_exit(3)
 
 
 def groups_that_are_being_made_get_it(case):
@@ -80,6 +117,10 @@ def each_process_of_a_drawn_tree_gets_it_once(case, seed):
 
 
 run_all([
+    *[(it_reaches_any_group_after_its_section, each) for each in ARRANGEMENTS],
+    *[(an_override_reaches_any_group_and_a_second_kills_it, each) for each in ARRANGEMENTS],
+    (a_rollback_is_waited_for_even_if_the_shell_above_it_dies,),
+    (a_suspended_command_is_woken_to_take_it,),
     (groups_that_are_being_made_get_it,),
     *[(so_does_work_that_is_started_with_sigterm_blocked,)] * 20,
     *[(and_work_that_is_started_before_a_trap_is_run,)] * 20,

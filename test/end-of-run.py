@@ -3,7 +3,21 @@
 import itertools, os, subprocess, sys, time
 
 sys.dont_write_bytecode = True
-from helpers import PROGRAM, run_all
+from helpers import ARRANGEMENTS, PROGRAM, run_all
+
+
+def work_in_any_group_is_waited_for(case, arrangement):
+    case.start_arranged(arrangement, "sleep 0.2; say step a 1m 1m; say done a")
+    case.expect_exit(0)
+    assert "done: a in " in case.read("report")
+
+
+def a_daemon_is_neither_waited_for_nor_killed(case):
+    case.write_job("pause; touch daemon-lived")
+    case.start("setsid sh job &")
+    case.expect_exit(0)
+    case.proceed()
+    case.await_file("daemon-lived")
 
 
 def a_daemon_that_does_not_reap_is_not_waited_for(case, *options):
@@ -60,6 +74,8 @@ KINDS = itertools.product(
 )
 
 run_all([
+    *[(work_in_any_group_is_waited_for, each) for each in ARRANGEMENTS],
+    (a_daemon_is_neither_waited_for_nor_killed,),
     (a_daemon_that_does_not_reap_is_not_waited_for,),
     (a_daemon_that_does_not_reap_is_not_waited_for, "--kill-after", "500ms"),
     *[(the_run_ends_with_its_last_helper, *kind) for kind in KINDS],
