@@ -48,6 +48,34 @@ expect_exit 0
 expect_answers skip go ok
 expect_report "not announced: b, which an earlier run undid"
 
+echo "a run that passes over an undone step, and then stops, names both places to resume"
+cat > passed-b <<'END'
+safepoint journal 1
+{"done":"a","sections":[]}
+{"undone":"b","sections":[]}
+{"done":"c","sections":[]}
+END
+echo 'say step c 1s 0s; say step d 2m 0s' | job
+start --window 1m --journal passed-b ./job
+expect_exit 3
+expect_answers skip stop
+expect_report "resume: at step d or at step b, whichever comes first"
+
+echo "a torn last entry is shown and dropped, so its step is done again"
+printf 'safepoint journal 1\n{"done":"a","sections":[]}\n{"done":"b","sec' > torn
+echo 'say step a 1s 0s; say step b 1s 0s; say done b' | job
+start --window 1m --journal torn ./job
+expect_exit 0
+expect_answers skip go ok
+expect_report "dropping the journal's unfinished last line: "'{"done":"b","sec'
+
+echo "an entry that would clear an inspection doesn't count without its newline"
+printf 'safepoint journal 1\n{"sections":["swap"]}\n{"sections":[]}' > unended
+start --window 1m --journal unended echo ran
+expect_exit 4
+expect_report "an earlier run ended inside protected section swap"
+[ ! -s output ] || fail "the command was started"
+
 echo "a section needs inspection even if the wrapper died along with the command"
 echo 'say enter swap; pause; say leave swap' | job
 start --window 1h --journal second ./job

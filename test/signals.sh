@@ -37,6 +37,18 @@ kill -s USR2 $wrapper
 expect_exit 4
 expect_report "killed by SIGKILL"
 
+echo "a command that ignores the first override works on until the second"
+job <<'END'
+trap '' TERM
+say enter swap; kill -s USR2 $PPID; sleep 1; echo still here
+kill -s USR2 $PPID; sleep 4; echo late
+END
+start --window 1h ./job
+expect_exit 4
+expect_answers go
+expect_report "command: killed by SIGKILL"
+[ "$(cat output)" = "still here" ] || fail "the output was $(cat output)"
+
 echo "killing the wrapper doesn't interrupt a section"
 nested_job
 start --window 1h ./job

@@ -23,6 +23,13 @@ expect_answers go ok stop
 expect_report "done: slow in "
 expect_report "resume: at step next"
 
+echo "so is one whose rollback time alone no longer fits"
+echo 'say step a 100ms 0s; sleep 0.6; say done a; say step b 1m 14m' | job
+start --window 1h ./job
+expect_exit 3
+expect_answers go ok stop
+expect_report "resume: at step b"
+
 echo "a late step is stopped while there's still time to undo it"
 job <<'END'
 trap 'say undone late; exit 0' TERM
@@ -51,6 +58,16 @@ await_notice "waiting for section swap"
 proceed
 expect_exit 3
 [ -e swapped ] || fail "the section was interrupted"
+expect_report "overrun: "
+
+echo "the deadline waits for the outer section, and the stop comes before the last answer"
+job <<'END'
+say enter outer; say enter inner; sleep 2.5; say leave inner
+sleep 0.3; say leave outer; say step late 1s 0s
+END
+start --window 2s ./job
+expect_exit 3
+expect_answers go go ok
 expect_report "overrun: "
 
 echo "a line may arrive in pieces, or with others"

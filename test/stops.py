@@ -111,6 +111,17 @@ def timeout_does_not_pass_it_on_to_a_rollback(case, launcher):
     assert lines == ["rolled back"] * 20 + ["stopping"] * 20, lines
 
 
+def nor_at_the_deadline_under_a_shell_that_dies(case):
+    case.write_job("trap 'echo stopping; sleep 0.5; echo rolled back; exit 0' TERM; sleep 6 & wait; echo late")
+    case.start("timeout 9 sh job; exit", ["--window", "2s"])
+    case.expect_end(3, "stopping\nrolled back\n", "stop: the deadline was reached")
+
+
+def a_command_that_keeps_sigterm_blocked_gets_it_once(case):
+    case.start_command(python_command("blocks-sigterm.py"))
+    case.expect_end(3, "go\ntold\nonce\nok\n", "stop: requested by SIGABRT")
+
+
 def each_process_of_a_drawn_tree_gets_it_once(case, seed):
     case.start_command(python_command("tree.py", seed))
     case.expect_end(3, "", "command: exited with 0")
@@ -127,5 +138,7 @@ run_all([
     (a_rollback_in_its_own_group_does_not,),
     (timeout_does_not_pass_it_on_to_a_rollback, "timeout 60"),
     (timeout_does_not_pass_it_on_to_a_rollback, "timeout 60 sh -c '\"$@\"; exit' - timeout 60"),
+    (nor_at_the_deadline_under_a_shell_that_dies,),
+    (a_command_that_keeps_sigterm_blocked_gets_it_once,),
     *[(each_process_of_a_drawn_tree_gets_it_once, seed) for seed in range(36)],
 ])
