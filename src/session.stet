@@ -7,12 +7,24 @@ import ./procfs { Census, Stat }
 
 pub type Pid = Int where it > 1
 
-// These keep a process from holding up the signal if it can't be suspended, keeps starting others
-// or is never ready for SIGTERM.
-const longest_wait = 1s
+// A process that can't be suspended holds up the signal for this long at most. The command's own
+// gets that much, and then all the others share as much again.
+const suspend_limit = 1s
+
+// Only the first part of that is spent on processes that aren't ready, to leave time for the rest.
+const readiness_limit = 500ms
+
+// A process that's never ready, such as one that keeps SIGTERM blocked, is put off this many times.
+const most_put_offs = 39
+
+// A process that stays in the kernel for longer than this is taken not to be forking.
 const longest_fork = 250ms
+
+// A process that can't be suspended may keep starting others, so the search ends after this many.
 const most_looks = 100
-const most_tries = 40
+
+// How long all the `timeout` processes together get to pass a signal on.
+const pass_on_limit = 1s
 
 // Returns why the signal couldn't be sent, if any group refused it or none was left.
 pub fn signal(session: Pid, kind: SignalKind) -> FsError? {
@@ -44,12 +56,12 @@ pub fn signal(session: Pid, kind: SignalKind) -> FsError? {
 fn suspend(session: Pid) -> List<Pid> {
   // The first look takes longest, and the command could start much more work during it.
   if procfs.member(session, session) is not none {
-    suspend_each([session], Clock.monotonic() + longest_wait)
+    suspend_each([session], Clock.monotonic() + suspend_limit)
   }
 
   var census = Census.new(session), found = List<Pid>()
   var newcomers = census.newcomers()
-  give_up = Clock.monotonic() + longest_wait
+  give_up = Clock.monotonic() + suspend_limit
   for _ in 0..most_looks {
     if newcomers.is_empty() { break }
     for generation in generations(newcomers.filter(member => not member.has_ended)) {
@@ -64,32 +76,41 @@ fn suspend(session: Pid) -> List<Pid> {
   found
 }
 
-// A shell blocks SIGTERM while it starts a process, and only runs a trap between commands. If it
-// were signaled on its way to starting one, that would miss the signal. So a process gets a moment
-// more if it has SIGTERM blocked, or has a handler for it and is busy.
+// Gives each process a moment to become ready for SIGTERM, and then suspends it anyway.
 fn suspend_each(pids: [Pid], give_up: MonotonicTime) {
-  var left = copy pids
-  for tries in 1..=most_tries {
-    // Half of the time is kept for suspending the rest.
-    is_last = tries == most_tries or Clock.monotonic() + longest_wait / 2 >= give_up
-    var stopped = List<Pid>(), put_off = List<Pid>()
-    for pid in left {
-      if not is_last and is_busy_with_handler(pid) {
-        put_off.push(pid)
-      } else if ProcessControl.signal(pid, :stop) is :done {
-        stopped.push(pid)
-      }
-    }
-
-    await_stillness(stopped, give_up)
-    if is_last { return }
-    blocking = stopped.filter(pid => procfs.process(pid)?.blocks_term == true)
-    for pid in blocking { _ = ProcessControl.signal(pid, :cont) }
-    left = put_off + blocking
-    if left.is_empty() { return }
+  ready_by = give_up - suspend_limit + readiness_limit
+  var unready = copy pids
+  for _ in 0..most_put_offs {
+    if Clock.monotonic() >= ready_by { break }
+    unready = suspend_if_ready(unready, give_up)
+    if unready.is_empty() { return }
     _ = tasks.sleep(1ms)
   }
+
+  await_stillness(unready.filter(pid => send_stop(pid)), give_up)
 }
+
+// Returns those that aren't ready, and leaves them running. A shell blocks SIGTERM while it starts
+// a process, and only runs a trap between commands. If it were signaled on its way to starting one,
+// that would miss the signal.
+fn suspend_if_ready(pids: [Pid], give_up: MonotonicTime) -> List<Pid> {
+  var stopped = List<Pid>(), busy = List<Pid>()
+  for pid in pids {
+    if is_busy_with_handler(pid) { busy.push(pid) } else if send_stop(pid) { stopped.push(pid) }
+  }
+
+  await_stillness(stopped, give_up)
+  busy + release_if_blocking(stopped)
+}
+
+// Returns those that have SIGTERM blocked. That can only be trusted once they're suspended.
+fn release_if_blocking(stopped: [Pid]) -> List<Pid> {
+  blocking = stopped.filter(pid => procfs.process(pid)?.blocks_term == true)
+  for pid in blocking { _ = ProcessControl.signal(pid, :cont) }
+  blocking
+}
+
+fn send_stop(pid: Pid) -> Bool { ProcessControl.signal(pid, :stop) is :done }
 
 fn is_busy_with_handler(pid: Pid) -> Bool {
   procfs.process(pid) is some(stat) and stat.catches_term and stat.state is :running | :in_kernel
@@ -111,7 +132,7 @@ fn await_stillness(pids: [Pid], give_up: MonotonicTime) {
 // Ancestors wake last, so that none sees its child suspended, or ends while a group that it started
 // still is, to which Linux would then send SIGHUP.
 fn wake(members: [Stat]) {
-  give_up = Clock.monotonic() + longest_wait
+  give_up = Clock.monotonic() + pass_on_limit
   timeouts = Set.of(members.filter(member => member.is_timeout).map(member => member.pid))
   for member in reverse members {
     pid = Pid.of(member.pid) else continue
