@@ -8,11 +8,11 @@ import tasks
 import unix { Process, ProcessControl, SignalKind }
 import ./job { Event, Job }
 import ./output { Output, open_pipe }
-import ./procfs
+import ./procfs { Pid }
 import ./protocol { Answer }
 import ./relay { Stream }
 import ./run { Exit }
-import ./session { Pid }
+import ./session
 
 const read_bytes = 65_536
 const look_interval = 10ms

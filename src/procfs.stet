@@ -2,9 +2,13 @@
 import io
 import tasks
 
+// A process or a group that's safe to signal. To kill(2), a lower number could mean many others.
+pub type Pid = Int where it > 1
+
 // Describes one thread. A process's own entry is that of its main thread.
 pub data Stat {
   pid: Int,
+  name: List<u8>,  // the program's, as `ps` shows it
   parent: Int,
   group: Int,
   session: Int,
@@ -15,7 +19,6 @@ pub data Stat {
   has_ended: Bool,   // All the threads have ended, and the process only has to be reaped.
   blocks_term: Bool,
   catches_term: Bool,
-  is_timeout: Bool,  // It's the program `timeout`.
 }
 
 pub type State =
@@ -96,6 +99,7 @@ fn parse_stat(line: [u8]) -> Stat? {
   is_fatal = exit_signal is not 0 | 19..=22
   Stat {
     pid: try pid.to_int(),
+    name,
     parent: try parent.to_int(),
     group: try group.to_int(),
     session: try session.to_int(),
@@ -111,6 +115,5 @@ fn parse_stat(line: [u8]) -> Stat? {
     has_ended: letter is "Z" | "X" and threads <= 1,
     blocks_term: (blocked & term_bit) != 0,
     catches_term: (caught & term_bit) != 0,
-    is_timeout: name == "timeout".bytes,
   }
 }

@@ -13,8 +13,10 @@ fn line_for(
 }
 
 test "a name can't pass for the fields after it" {
-  expect parse_stat(line_for(each("tail", "a) R 1 2 3 4 5 6 (\n"), "S", 0)) == Stat {
+  name: Str = each("tail", "a) R 1 2 3 4 5 6 (\n")
+  expect parse_stat(line_for(name, "S", 0)) == Stat {
     pid: 5761,
+    name: name.bytes,
     parent: 4973,
     group: 4972,
     session: 2101,
@@ -25,7 +27,6 @@ test "a name can't pass for the fields after it" {
     has_ended: false,
     blocks_term: false,
     catches_term: false,
-    is_timeout: false,
   }
 }
 

@@ -1,6 +1,7 @@
 fn member(pid: Int, parent: Int, start_tick: Int = 0) -> Stat {
   Stat {
     pid,
+    name: [],
     parent,
     group: 100,
     session: 100,
@@ -11,7 +12,6 @@ fn member(pid: Int, parent: Int, start_tick: Int = 0) -> Stat {
     has_ended: false,
     blocks_term: false,
     catches_term: false,
-    is_timeout: false,
   }
 }
 
