@@ -5,21 +5,22 @@ import net { Conn }
 import streams { LineReader }
 import system
 import tasks
-import unix { Process, ProcessControl, SignalKind }
+import unix { ProcessControl, SignalKind }
 import ./job { Event, Job }
 import ./output { Output, open_pipe }
 import ./procfs { Pid }
 import ./protocol { Answer }
 import ./relay { Stream }
 import ./run { Exit }
-import ./session
+import ./session { Session }
 
 const read_bytes = 65_536
 const look_interval = 10ms
 
 pub type Child {
   id: ChildId,
-  pid: Pid,  // also names its session and its first process group
+  pid: Pid,
+  session: Session,
   requests: Conn,
   answers: Conn,
   output: Output,
@@ -27,7 +28,6 @@ pub type Child {
   lines: LineReader,
   events: Deque<Event> = Deque(),  // are known, and have yet to be reported
   has_exited: Bool = false,
-  survivor: Int,  // was the last seen running, and is tried first to spare a search of /proc
   is_gone: Bool = false,  // Its whole session has been seen to end.
   has_closed_requests: Bool = false,
 }
@@ -76,7 +76,7 @@ pub fn start(program: Setting, arguments: [Text], locked: read io.File?) -> Chil
   Child {
     id,
     pid,
-    survivor: pid,
+    session: Session.new(pid),
     requests,
     answers,
     output,
@@ -118,7 +118,7 @@ pub Child is Job {
   }
 
   fn signal(self, kind: SignalKind) -> Job.signal {
-    if session.signal(@pid, kind) is some(cause) { :failed(cause) } else { :sent }
+    if @session.signal(kind) is some(cause) { :failed(cause) } else { :sent }
   }
 
   fn is_running(edit self) -> Job.is_running { :ok(not @is_session_over()) }
@@ -191,29 +191,13 @@ fn Child.buffered_line(edit self) -> List<u8>? {
   if has_line { copy @lines.line() } else { none }
 }
 
-// SIGURG is ignored by default, so it can ask whether there's anyone to receive it.
 fn Child.is_session_over(edit self) -> Bool {
   // Looking at the command never stops it.
   claim before ProcessControl.signal_group(_, kind) { kind is :urg }
 
   if @is_gone { return true }
   reap_orphans()
-  if procfs.member(@survivor, @pid)?.has_ended == false { return false }
-
-  var census = procfs.Census.new(@pid)
-  members = census.newcomers()
-  if members.first_where(member => not member.has_ended) is some(found) {
-    @survivor = found.pid
-    return false
-  }
-
-  // One of them may have started another as it ended.
-  if not census.newcomers().is_empty() { return false }
-
-  // /proc may hide a process, so the first group is asked too. But one that a daemon has yet to
-  // reap would answer for it.
-  @is_gone = members.any(member => member.group == @pid and member.parent != Process.pid())
-    or ProcessControl.signal_group(@pid, :urg) is :failed(:missing)
+  @is_gone = @session.is_over()
   @is_gone
 }
 

@@ -8,7 +8,8 @@ import ./plan {
 }
 import ./protocol { Answer, NonNegative, Positive, Request, Step, Unreadable }
 
-// A process group that's made just as the others are killed gets missed, so the kill is repeated.
+// The kill is repeated, since it can miss work that's started by a process that the wrapper
+// couldn't suspend: one that it may not signal, that /proc hides, or that it gave up waiting for.
 const kill_interval = 1s
 
 pub type Progress =
