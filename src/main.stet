@@ -118,8 +118,7 @@ fn wrap(
   claim after process.start(_, _, _) returned _ { supervisor.supervise called }
   claim before supervisor.supervise(begun, kept, _, _) {
     begun.window == options.window
-      and begun.kill_after == options.kill_after
-      and begun.kill_at is none
+      and begun.countdown == (if options.kill_after is some(time) { :idle(time) } else { :off })
       and identical(begun.earlier, history.steps)
       and (kept is none) == (old log is none)
   }

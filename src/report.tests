@@ -143,6 +143,8 @@ test "a killed run says so, along with the usual lines" {
   var run = Run.new(1h, kill_after: 5m)
   expect say(edit run, 0s, "step a 10m 1m") == :go
   run.check_deadline(59m)
+  expect run.take_stop_signal()
+  run.begin_count(59m)
   run.record_kill(65m)
   run.record_exit(:killed(9))
   expect text(run, 65m) == """

@@ -2,15 +2,12 @@
 // the system, and every `now` is the time since the window opened.
 import unix { SignalKind }
 import ./blocked { BlockedSignal }
+import ./countdown { Countdown }
 import ./pace { Pace, allows_for, allows_for_total, is_no_quicker }
 import ./plan {
   Departure, Plan, have_own_names, time_to_back_out, time_to_finish, time_to_undo, totals_agree,
 }
 import ./protocol { Answer, NonNegative, Positive, Request, Step, Unreadable }
-
-// The kill is repeated, since it can miss work that's started by a process that the wrapper
-// couldn't suspend: one that it may not signal, that /proc hides, or that it gave up waiting for.
-const kill_interval = 1s
 
 pub type Progress =
   | listed  // by a planned section, and not asked for yet
@@ -63,7 +60,6 @@ pub type Exit = exited(Int) | killed(Int)
 
 pub type Run {
   pub readonly window: Positive,
-  pub readonly kill_after: Positive? = none,
   pub readonly pace: Pace = Pace {},
   // The steps in the journal when this run began, in the order that they first reached it.
   pub readonly earlier: Map<Text, Standing> = Map(),
@@ -83,11 +79,7 @@ pub type Run {
   pub readonly interrupted: List<Text> = [],
   pub readonly exit: Exit? = none,
   pub readonly stop_request: StopRequest? = none,  // only the first
-  // How long the command gets to stop, if there's a `kill_after` and a request has reached a safe
-  // point.
-  pub readonly time_to_stop: NonNegative? = none,
-  pub readonly kill_at: NonNegative? = none,  // when that's up, once the count has begun
-  last_kill: NonNegative? = none,             // doesn't count the override's
+  pub readonly countdown: Countdown = :off,
   pub readonly is_signaled: Bool = false,
   pub readonly is_overridden: Bool = false,
   pub readonly shortfall: Shortfall? = none,
@@ -154,24 +146,19 @@ pub type Run {
 
   // The time to stop is set at the first safe point at or after the first request, to the corrected
   // rollback time of the step that's running there and `kill_after` more. It never changes.
-  claim (@time_to_stop is not none)
-    == (@kill_after is not none and @stop_request is not none and @sections.size == 0)
-  claim every method {
-    if old @time_to_stop is none and @time_to_stop is some(time) and @kill_after is some(extra) {
+  claim @countdown is :off
+    or (@countdown is not :idle(_)) == (@stop_request is not none and @sections.size == 0)
+  claim every method except [begin_count, record_kill] {
+    if old @countdown is :idle(kill_after) and @countdown is :set(time) {
       rollback: Duration = if @current is some(current) { current.reserve } else { 0s }
-      time == rollback + extra
+      time == rollback + kill_after
     } else {
-      @time_to_stop == old @time_to_stop
+      @countdown == old @countdown
     }
   }
-  claim every method { @kill_after == old @kill_after }
 
   // It isn't counted until the command has been told to stop.
-  claim if @kill_at is not none { @is_signaled and @time_to_stop is not none }
-  claim every method except [begin_count] { @kill_at == old @kill_at }
-
-  // A kill stays on record, and nothing else counts as one.
-  claim every method except [record_kill] { @last_kill == old @last_kill }
+  claim if @countdown is :running(_) | :killed(_, _) { @is_signaled }
 
   // Nothing clears the need for an inspection.
   claim every method {
@@ -209,7 +196,7 @@ pub fn Run.new(
   kill_after: Positive? = none,
 ) -> Run {
   claim result.window == window and identical(result.earlier, old earlier)
-  claim result.kill_after == kill_after and result.kill_at is none and not result.is_killed()
+  claim result.countdown == if kill_after is some(time) { :idle(time) } else { :off }
   claim result.pace.estimated == 0s and result.pace.taken == 0s
   claim result.steps.is_empty() and result.sections.is_empty() and not result.is_halted()
   claim every name: Text {
@@ -221,7 +208,7 @@ pub fn Run.new(
     if standing is :done { completed.add(name) }
   }
 
-  Run { window, kill_after, earlier, completed }
+  Run { window, earlier, completed, countdown: Countdown.new(kill_after) }
 }
 
 pub fn Run.is_protected(self) -> Bool { not @sections.is_empty() }
@@ -240,22 +227,34 @@ pub fn Run.request_stop(edit self, request: StopRequest) {
   claim @stop_request is not none
 
   if @stop_request is not none { return }
-  if not @is_protected() { @time_to_stop = @time_to_stop_here() }
+
+  // This is the request's safe point, unless it has to wait for `leave`. The command's time is set
+  // here, since the step that's running may end before the signal is sent.
+  if not @is_protected() { @countdown.set_time(@reserve()) }
   @stop_request = request
 }
 
-fn Run.time_to_stop_here(self) -> NonNegative? { @reserve() + (try @kill_after) }
-
-// Begins the count for `kill_after`, if the command has been told to stop and is at a safe point.
+// Begins the count for --kill-after, if the command has been told to stop and is at a safe point.
 pub fn Run.begin_count(edit self, now: NonNegative) {
-  claim if old @kill_at is none and @is_signaled and @time_to_stop is some(time) {
-    @kill_at is some(time_up) and time_up == now + time
+  claim if old @countdown is :set(time) and @is_signaled {
+    @countdown is :running(time_up) and time_up == now + time
   } else {
-    @kill_at == old @kill_at
+    @countdown == old @countdown
   }
 
-  if @kill_at is none and @is_signaled and @time_to_stop is some(time) { @kill_at = now + time }
+  if @is_signaled { @countdown.begin(now) }
 }
+
+pub fn Run.record_kill(edit self, now: NonNegative) {
+  proved require @countdown is :running(_) | :killed(_, _)
+  claim old @countdown is :running(time_up) | :killed(time_up, _)
+    and @countdown == :killed(time_up, now)
+
+  @countdown.record_kill(now)
+}
+
+// Whether --kill-after has cut the run short, even if the signal couldn't be sent.
+pub fn Run.is_killed(self) -> Bool { @countdown is :killed(_, _) }
 
 // A run that can't be recorded stops, since the next one wouldn't know what it had done.
 pub fn Run.record_journal_error(edit self, reason: Str) {
@@ -308,18 +307,6 @@ pub fn Run.take_stop_signal(edit self) -> Bool {
   @is_signaled = true
   true
 }
-
-// Whether to kill what's left of the command now.
-pub fn Run.is_kill_due(self, now: NonNegative) -> Bool {
-  time_up = @kill_at else return false
-  if now < time_up { return false }
-  if @last_kill is some(last) { now >= last + kill_interval } else { true }
-}
-
-pub fn Run.record_kill(edit self, now: NonNegative) { @last_kill = now }
-
-// Whether `kill_after` has cut the run short, even if the signal couldn't be sent.
-pub fn Run.is_killed(self) -> Bool { @last_kill is not none }
 
 // Records an emergency override, and returns the signal that it sends. The first lets the command
 // clean up, and any other doesn't.
@@ -789,7 +776,9 @@ fn Run.leave(edit self, name: Str) -> Answer {
     @skippable.clear()
   }
 
-  if @sections.size == 1 and @stop_request is not none { @time_to_stop = @time_to_stop_here() }
+  // A stop that `request_stop` had to leave waiting reaches its safe point here, so the command's
+  // time goes by the step that's running now.
+  if @sections.size == 1 and @stop_request is not none { @countdown.set_time(@reserve()) }
   _ = @sections.pop()
   :ok
 }

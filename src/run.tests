@@ -200,7 +200,7 @@ test "any request to stop begins the count, which allows for the corrected rollb
   }
 
   tell_if_safe(edit run, 52m)
-  expect run.kill_at == kill_at
+  expect run.countdown.kill_at() == kill_at
 }
 
 test "neither the step's end nor another request changes the count" {
@@ -211,7 +211,7 @@ test "neither the step's end nor another request changes the count" {
   run.request_stop(:signal(:term))
   expect run.override() == :term
   tell_if_safe(edit run, 14m)
-  expect run.kill_at == 20m
+  expect run.countdown.kill_at() == 20m
 }
 
 test "a step that ends between the safe point and the signal still counts" {
@@ -219,7 +219,7 @@ test "a step that ends between the safe point and the signal still counts" {
   run.request_stop(:signal(:int))
   expect say(edit run, 11m, "done b") == :ok
   tell_if_safe(edit run, 12m)
-  expect run.kill_at == 21m
+  expect run.countdown.kill_at() == 21m
 }
 
 test "a stop inside a section is counted from its end, with the step that's running then" {
@@ -230,18 +230,19 @@ test "a stop inside a section is counted from its end, with the step that's runn
   if each(false, true) { run.request_stop(:signal(:int)) } else { expect run.override() == :term }
   tell_if_safe(edit run, 11m)
   for line in ["leave inner"] + lines + ["leave outer"] {
-    expect run.kill_at is none
+    expect run.countdown.kill_at() is none
     _ = say(edit run, 20m, line)
     tell_if_safe(edit run, 20m)
   }
 
   // No step is admitted after an override.
-  expect run.kill_at == if run.is_overridden and lines.size == 2 { 21m } else { kill_at }
+  expect run.countdown.kill_at()
+    == if run.is_overridden and lines.size == 2 { 21m } else { kill_at }
 }
 
 test "a refusal or a mistake doesn't begin the count" {
   var run = Run.new(1h, kill_after: 1m)
   expect say(edit run, 0s, each("step a 2h 0s", "enter s a 2h 0s", "done a")) == :stop
   tell_if_safe(edit run, 0s)
-  expect run.kill_at is none
+  expect run.countdown.kill_at() is none
 }

@@ -129,14 +129,13 @@ pub fn await_output(edit run: Run, stopwatch: Stopwatch, signals: SignalQueue) {
 spec fn is_stop_due(run: Run) -> Bool {
   run.stop_request is not none
     and run.sections.size == 0
-    and (not run.is_signaled or (run.kill_after is not none and run.kill_at is none))
+    and (not run.is_signaled or run.countdown is :idle(_) | :set(_))
 }
 
 // Whether the command is at a safe point, and has used up the time that the option gave it.
 spec fn is_overdue(run: Run, now: Duration) -> Bool {
-  run.kill_after is not none
-    and run.sections.size == 0
-    and run.kill_at is some(time_up)
+  run.sections.size == 0
+    and run.countdown is :running(time_up) | :killed(time_up, _)
     and now >= time_up
 }
 
@@ -163,12 +162,14 @@ fn wait_for_news(edit run: Run, now: NonNegative, signals: SignalQueue) {
 
   // And for the end of the count.
   claim before SignalQueue.next(_, limit) {
-    if (old run).kill_at is some(time_up) and now < time_up { now + limit <= time_up }
+    if (old run).countdown is :running(time_up) | :killed(time_up, _) and now < time_up {
+      now + limit <= time_up
+    }
   }
 
   wait = if run.stop_request is none {
     min(run.deadline() - now, longest_wait)
-  } else if run.kill_at is some(time_up) and now < time_up {
+  } else if run.countdown.kill_at() is some(time_up) and now < time_up {
     min(time_up - now, longest_wait)
   } else {
     longest_wait
@@ -316,7 +317,7 @@ fn signal_if_due(edit run: Run, now: NonNegative, stopwatch: Stopwatch) {
   claim after Job.is_running returned :ok(true) { Job.signal(:kill) called }
 
   stop_if_safe(edit run, stopwatch)
-  if run.is_kill_due(now) and Job.is_running() is :ok(true) { kill(edit run, now) }
+  if run.countdown.is_kill_due(now) and Job.is_running() is :ok(true) { kill(edit run, now) }
 }
 
 fn stop_if_safe(edit run: Run, stopwatch: Stopwatch) {
