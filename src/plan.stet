@@ -10,6 +10,7 @@ pub type Plan {
   pub readonly steps: List<Step> = [],
   positions: Map<Text, Size> = Map(),
   unfinished: SortedMap<Size, ()> = SortedMap.new(),  // the positions of those that aren't complete
+  skippable: Set<Size> = Set(),  // and of those that earlier runs did, until each is asked for
   pub readonly to_finish: i128 = 0,  // the estimates of the steps that aren't complete
   pub readonly to_undo_all: i128 = 0,  // the rollback times of all the steps
   to_back_out: i128 = 0,  // those of the complete ones
@@ -89,7 +90,10 @@ pub fn Plan.new(section: Str, depth: Size, steps: [Step], completed: Set<Text>) 
 
     if plan.positions.has(step.name) { fail ListedTwice { name: step.name } }
     plan.add(step)
-    if completed.has(step.name) { plan.record_done(step.name) }
+    if completed.has(step.name) {
+      plan.record_done(step.name)
+      plan.skippable.add(at)
+    }
   }
 
   plan
@@ -115,8 +119,14 @@ pub fn Plan.record_done(edit self, name: Str) {
 pub fn Plan.record_undone(edit self, name: Str) {
   at = @positions.get(name) else return
   if @unfinished.put(at, ()) is not none { return }
+  _ = @skippable.swap_remove(at)
   @to_finish += @steps[at].estimate.micros()
   @to_back_out -= @steps[at].rollback.micros()
+}
+
+// Whether an earlier run did this step, and it hasn't been skipped or undone since it was listed.
+pub fn Plan.take_skip(edit self, name: Str) -> Bool {
+  @positions.get(name) is some(at) and @skippable.swap_remove(at)
 }
 
 pub fn Plan.is_all_or_none(self) -> Bool {

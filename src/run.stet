@@ -72,8 +72,6 @@ pub type Run {
   pub readonly sections: List<Text> = [],
   // The one among them that's planned, if any.
   pub readonly plan: Plan? = none,
-  // Its steps that earlier runs did, and that haven't been answered with `skip` yet.
-  skippable: Set<Text> = Set(),
   // The sections that were open when the command died or was overridden. Leaving them afterward
   // doesn't clear this, since their work was still interrupted.
   pub readonly interrupted: List<Text> = [],
@@ -633,9 +631,8 @@ fn Run.start_step(edit self, step: Step, now: NonNegative) -> Answer {
 fn Run.skip(edit self, step: Step) -> Answer {
   proved require @completed.has(step.name)
 
-  if @steps.has(step.name) and not @skippable.swap_remove(step.name) {
-    return @reject(:repeated_step(step.name))
-  }
+  is_only_listed = if edit @plan is some(plan) { plan.take_skip(step.name) } else { false }
+  if @steps.has(step.name) and not is_only_listed { return @reject(:repeated_step(step.name)) }
 
   @steps[step.name] = :skipped
   :skip
@@ -675,7 +672,6 @@ fn Run.undo_step(edit self, name: Str, now: NonNegative) -> Answer {
     }
   } else if @completed.has(name) {
     _ = @completed.swap_remove(name)
-    _ = @skippable.swap_remove(name)
     if edit @plan is some(plan) { plan.record_undone(name) }
   } else {
     return @reject(:not_running(name))
@@ -723,7 +719,6 @@ fn Run.enter_planned(edit self, name: Str, steps: [Step], now: NonNegative) -> A
 
   @sections.push(name)
   @plan = plan
-  @skippable = Set.of(steps.map(step => step.name)).intersection(@completed)
   :go
 }
 
@@ -773,7 +768,6 @@ fn Run.leave(edit self, name: Str) -> Answer {
   if @plan is some(plan) and plan.depth == @sections.size - 1 {
     if @current is not none or not plan.is_all_or_none() { return @reject(:half_done(name)) }
     @plan = none
-    @skippable.clear()
   }
 
   // A stop that `request_stop` had to leave waiting reaches its safe point here, so the command's
