@@ -591,40 +591,25 @@ pub fn Run.reject(edit self, take mistake: Mistake) -> Answer {
 fn Run.start_step(edit self, step: Step, now: NonNegative) -> Answer {
   // A mistake may have lost a step, so recording a later one could move the resume point past it.
   if @mistake is not none { return :stop }
-  if @current is some(current) {
-    return @reject(:overlapping_step(step.name, current.step.name))
-  }
-
-  if @plan is some(plan) and plan.departure(step) is some(departure) {
-    return @reject(:off_plan(step.name, plan.section, departure))
-  }
-
+  if @mistake_in_starting(step) is some(mistake) { return @reject(mistake) }
   if @completed.has(step.name) { return @skip(step) }
   if @is_halted() { return @refuse(step) }
 
-  if @plan is some(plan) {
-    proof totals_agree(plan, @completed)
-  }
-
-  // Refusing now lets the command back out early, unless finishing would be quicker than that.
-  if @plan is some(plan)
-      and not plan.is_shorter_to_go_on()
-      and @shortfall_of(plan, now) is some(shortfall) {
+  reserve = @fit_step(step, now) catch shortfall {
     @shortfall = shortfall
     return @refuse(step)
   }
 
-  duration = @pace.correct(step.estimate)
-  rollback = @pace.correct(step.rollback)
-  left = @window - now
-  if duration is some(doing) and rollback is some(reserve) and doing <= left - reserve {
-    @steps[step.name] = :running
-    @current = Current { step, started: now, reserve }
-    return :go
-  }
+  @steps[step.name] = :running
+  @current = Current { step, started: now, reserve }
+  :go
+}
 
-  @shortfall = Shortfall { name: step.name, duration, rollback, left }
-  @refuse(step)
+fn Run.mistake_in_starting(self, step: Step) -> Mistake? {
+  if @current is some(current) { return :overlapping_step(step.name, current.step.name) }
+  plan = try @plan
+  departure = try plan.departure(step)
+  :off_plan(step.name, plan.section, departure)
 }
 
 // If this run has seen the name before, two steps share it, and skipping would lose one of them.
@@ -712,7 +697,7 @@ fn Run.enter_planned(edit self, name: Str, steps: [Step], now: NonNegative) -> A
   @announce(steps)
   if steps.all(step => @completed.has(step.name)) { return :skip }
   if @is_halted() { return :stop }
-  if @shortfall_of(plan, now) is some(shortfall) {
+  @fit_section(plan, now) catch shortfall {
     @shortfall = shortfall
     return :stop
   }
@@ -746,22 +731,6 @@ fn Run.announce(edit self, steps: [Step]) {
   }
 }
 
-// Returns none if there's time to finish the section and then undo all of it.
-fn Run.shortfall_of(self, plan: Plan, now: NonNegative) -> Shortfall? {
-  proved require plan.agrees_with(@completed)
-  claim (result is none) == section_fits(self, plan.steps, now)
-
-  proof totals_agree(plan, @completed)
-  duration = @pace.correct_total(plan.to_finish)
-  rollback = @pace.correct_total(plan.to_undo_all)
-  left = @window - now
-  if duration is some(doing) and rollback is some(undoing) and doing <= left - undoing {
-    return none
-  }
-
-  Shortfall { name: plan.section, is_section: true, duration, rollback, left }
-}
-
 // A wrong name closes nothing, since the command may be deeper in than it thinks.
 fn Run.leave(edit self, name: Str) -> Answer {
   if @sections.last() != name { return @reject(:not_innermost(name)) }
@@ -775,4 +744,44 @@ fn Run.leave(edit self, name: Str) -> Answer {
   if @sections.size == 1 and @stop_request is not none { @countdown.set_time(@reserve()) }
   _ = @sections.pop()
   :ok
+}
+
+// Returns the time to keep for undoing the step, or fails with a Shortfall.
+fn Run.fit_step(self, step: Step, now: NonNegative) -> NonNegative {
+  if @plan is some(plan) {
+    proof totals_agree(plan, @completed)
+
+    // Refusing now lets the command back out early, unless finishing would be quicker than that.
+    if not plan.is_shorter_to_go_on() { @fit_section(plan, now) }
+  }
+
+  @fit(step.name, @pace.correct(step.estimate), @pace.correct(step.rollback), now)
+}
+
+// Fails with a Shortfall unless there's time to finish the section and then undo all of it.
+fn Run.fit_section(self, plan: Plan, now: NonNegative) {
+  proved require plan.agrees_with(@completed)
+  claim succeeds == section_fits(self, plan.steps, now)
+
+  proof totals_agree(plan, @completed)
+  duration = @pace.correct_total(plan.to_finish)
+  rollback = @pace.correct_total(plan.to_undo_all)
+  _ = @fit(plan.section, duration, rollback, now, is_section: true)
+}
+
+// Returns the rollback time, if both of these corrected times fit what's left of the window.
+fn Run.fit(
+  self,
+  name: Str,
+  duration: NonNegative?,
+  rollback: NonNegative?,
+  now: NonNegative,
+  is_section: Bool = false,
+) -> NonNegative {
+  left = @window - now
+  if duration is some(doing) and rollback is some(undoing) and doing <= left - undoing {
+    return undoing
+  }
+
+  fail Shortfall { name, is_section, duration, rollback, left }
 }
