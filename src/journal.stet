@@ -3,8 +3,8 @@
 import io
 import json { Json }
 import system { Disk }
-import ./protocol
 import ./run { Standing }
+import ./torn
 
 const header = "safepoint journal 1\n"
 
@@ -41,35 +41,24 @@ pub type Journal {
 
 // Creates the file if it's missing. Fails with `busy` if another run has it.
 pub fn open(path: Path) -> (Journal, History) {
-  // Saving it whole means that a file without the header is never one of ours, so it's never cut.
-  if not io.exists(path) {
-    io.save_new(path, header) catch io.Error { reason: :exists, .. } {}
-  }
-
+  create_if_missing(path)
   var log = io.open_appender(path, wait: 0s)
   locked = lock_for_command(path)
-  contents = log.file.read_all()
-  entries = contents.strip_prefix(header) else fail Damage.not_a_journal
 
-  // A crash may have left part of an entry, and the command never got an answer to that request.
-  // Any other last line may be the operator's, so it's read as if it had its newline.
-  whole = if entries.find_last('\n') is some(at) { at + 1 } else { 0 }
-  torn = torn_entry(entries[whole..])
-  keeps_rest = torn is none and not names_nothing(entries[whole..])
-  history = replay(if keeps_rest { entries } else { entries[..whole] })
-
-  // A note that lacks its end looks just like a torn entry.
-  if torn is some(part) and not part.is_empty() {
-    notice = "safepoint: dropping the journal's unfinished last line: {part.utf8_lossy()}"
-    Log.line(system.unquoted_line(notice))
-  }
-
-  if keeps_rest { log.add("\n") } else { log.cut_to(header.size + whole) }
+  // Damage is found before any repair, so a file that's refused is left as it was.
+  reading = read_contents(log.file.read_all())
+  repair(edit log, reading)
 
   // An earlier run may not have synced its last write, or its removal of one that failed. A power
   // cut mustn't change the history once this run has acted on it.
   log.sync()
-  (Journal { log, locked, sections: history.sections }, history)
+  (Journal { log, locked, sections: reading.history.sections }, take reading.history)
+}
+
+// Saving it whole means that a file without the header is never one of ours, so it's never cut.
+fn create_if_missing(path: Path) {
+  if io.exists(path) { return }
+  io.save_new(path, header) catch io.Error { reason: :exists, .. } {}
 }
 
 // The command mustn't be able to write through this file, and one that's only open to read can only
@@ -92,61 +81,50 @@ fn set_lock(file: io.File, mode: system.Lock) {
   if Disk.lock(file.handle, 0, 1, mode) is :failed(cause) { fail file.error(cause) }
 }
 
-// Returns the start of one of the wrapper's entries, if this line is that and can't be read. A
-// power cut may leave zero bytes in place of the rest.
-fn torn_entry(line: [u8]) -> [u8]? {
-  if read_entry(line) is not none { return none }
+// What becomes of whatever follows the last newline.
+type Tail =
+  | kept  // It may be the operator's, so it's read as if it had its newline.
+  // It's dropped, but shown first, since a note that lacks its end looks the same.
+  | torn(List<u8>)
+  | dropped  // It names no step or section, so there's nothing to show.
+
+data Reading { history: History, tail: Tail, tail_at: Int }
+
+// Fails with the file's Damage, if it has any.
+fn read_contents(contents: [u8]) -> Reading {
+  entries = contents.strip_prefix(header) else fail Damage.not_a_journal
+  whole = if entries.find_last('\n') is some(at) { at + 1 } else { 0 }
+  tail = judge_tail(entries[whole..])
+  history = replay(if tail is :kept { entries } else { entries[..whole] })
+  Reading { history, tail, tail_at: header.size + whole }
+}
+
+// A crash may have cut the wrapper's last write short, and then the command never got an answer to
+// that request.
+fn judge_tail(line: [u8]) -> Tail {
+  // Without its newline, {"sections":[]} may be such a write, so it mustn't clear an inspection.
+  if read_entry(line) is some(entry) {
+    return if entry == (Entry {}) { :dropped } else { :kept }
+  }
+
+  // A power cut may leave zero bytes in place of the rest.
   part = line.trim_end_chars("\0")
-  if starts_own_entry(part) { part } else { none }
+  if part.is_empty() { return :dropped }
+  if torn.starts_own_entry(part) { :torn(part) } else { :kept }
 }
 
-// Follows what `line_for` writes, for as far as `part` goes.
-fn starts_own_entry(part: [u8]) -> Bool {
-  // Another character stands in for one that was cut in two.
-  unbroken = part.trim_partial_char()
-  line = concat([unbroken, if unbroken.size < part.size { "é" } else { "" }])
-  var rest = Unread { bytes: line }
-  is_at_sections = if rest.skip(`{"done":`) or rest.skip(`{"undone":`) {
-    rest.skip_name() and rest.skip(`,"sections":[`)
-  } else {
-    rest.skip(`{"sections":[`)
+// Has the file end with a newline, so that the next entry gets a line of its own.
+fn repair(edit log: io.Appender, reading: Reading) {
+  match reading.tail {
+    :kept => log.add("\n")
+    :torn(part) => {
+      notice = "safepoint: dropping the journal's unfinished last line: {part.utf8_lossy()}"
+      Log.line(system.unquoted_line(notice))
+      log.cut_to(reading.tail_at)
+    }
+    :dropped => log.cut_to(reading.tail_at)
   }
-
-  if not is_at_sections { return false }
-  var separator: Str = ""
-  while not rest.skip("]}") {
-    if not (rest.skip(separator) and rest.skip_name()) { return false }
-    separator = ","
-  }
-
-  rest.bytes.is_empty()
 }
-
-// The rest of a line that may have been cut anywhere, so its end matches whatever is expected.
-type Unread { bytes: [u8] }
-
-fn Unread.skip(edit self, expected: [u8]) -> Bool {
-  found = @bytes.first_items(expected.size)
-  if not expected.starts_with(found) { return false }
-  @bytes = @bytes[found.size..]
-  true
-}
-
-fn Unread.skip_name(edit self) -> Bool {
-  if not @skip(`"`) { return false }
-  if @bytes.is_empty() { return true }
-  var name = List<u8>()
-  while not @skip(`"`) {
-    name.push(@bytes[0])
-    if @skip(`\"`) or @skip(`\\`) { continue }
-    if @bytes[0] == '\\' { return false }
-    @bytes = @bytes[1..]
-  }
-
-  name.utf8() is some(text) and protocol.is_word(text)
-}
-
-fn names_nothing(line: [u8]) -> Bool { read_entry(line) == Entry {} }
 
 fn read_entry(line: [u8]) -> Entry? {
   json.decode_saved<Entry>(line) catch _ { none }
