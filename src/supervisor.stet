@@ -9,11 +9,18 @@ import ./protocol { Answer, NonNegative, Request }
 import ./report
 import ./run { Run, StopRequest }
 
-// No key sends this signal, so impatience at the terminal can't become an override.
-pub const emergency_signal: SignalKind = :usr2
+// What the wrapper takes a signal to mean.
+type Meaning = news | suspend | stop | override
 
-// The others that would end the wrapper are all taken as requests to stop. blocked.stet has those
-// that can't be received here.
+// No key sends SIGUSR2, so impatience at the terminal can't become an override.
+table meaning_of(kind: SignalKind) -> Meaning {
+  :chld or :cont or :urg or :winch => :news
+  :tstp                            => :suspend
+  :usr2                            => :override
+  else                             => :stop
+}
+
+// blocked.stet has those that can't be received here.
 pub const caught_signals: List<SignalKind> = SignalKind.all.filter(kind => kind.can_be_received)
 
 // Timers stand still while the machine sleeps, so look at the clock at least this often.
@@ -111,7 +118,7 @@ pub fn await_output(edit run: Run, stopwatch: Stopwatch, signals: SignalQueue) {
     wait = min(run.window - stopwatch.elapsed(), longest_wait)
     (flush, signal) = tasks.race(() => Job.flush(:output), () => signals.next(wait: wait))
     if flush is :flushed { break }
-    is_hurried = signal is some(kind) and kind is not :chld | :cont | :urg | :winch | :tstp
+    is_hurried = signal is some(kind) and meaning_of(kind) is :stop | :override
       or BlockedSignals.next() is :ok(some(_))
   }
 
@@ -277,11 +284,11 @@ fn obey(edit run: Run, kind: SignalKind) {
   claim if kind is :usr2 { Job.signal called }
   claim kind is :chld | :cont | :urg | :winch | :tstp or run.stop_request is not none
 
-  match kind {
-    :chld | :cont | :urg | :winch => {}
-    :tstp => Notices.tell("not suspending, since the command may be waiting for an answer")
-    _ if kind == emergency_signal => override(edit run)
-    else => ask_to_stop(edit run, :signal(kind))
+  match meaning_of(kind) {
+    :news => {}
+    :suspend => Notices.tell("not suspending, since the command may be waiting for an answer")
+    :stop => ask_to_stop(edit run, :signal(kind))
+    :override => override(edit run)
   }
 }
 
