@@ -47,24 +47,25 @@ pub fn supervise(edit run: Run, edit log: Journal?, stopwatch: Stopwatch, signal
   claim never uses Journal.add except [record]
   claim never uses record except [serve]
 
-  claim never uses Job.signal except [stop_if_safe, override, kill]
+  claim never uses Job.signal except [stop_and_count_if_safe, override, kill]
   claim never uses override except [obey]
   claim never uses Job.reply except [serve]
 
-  // There's one way to answer and one to wait, and neither can be taken while a stop is due.
+  // There's one way to answer and one to wait, and neither can be taken while a stop or its count
+  // is due.
   claim never uses Job.reply except [reply]
   claim never uses Job.wait except [wait_for_news]
 
   // The command only counts as signaled if it's sent a signal.
-  claim never uses Run.take_stop_signal except [stop_if_safe]
+  claim never uses Run.take_stop_signal except [stop_and_count_if_safe]
   claim never uses Run.override except [override]
 
   // It's only killed by the window's clock, which is also what the count began by.
   claim before kill(_, now) { Stopwatch.elapsed(stopwatch) returned now }
   claim before Run.begin_count(_, now) { Stopwatch.elapsed(stopwatch) returned now }
-  claim never uses Run.begin_count except [stop_if_safe]
+  claim never uses Run.begin_count except [stop_and_count_if_safe]
   claim never uses Run.record_kill except [kill]
-  claim never uses kill except [signal_if_due]
+  claim never uses kill except [kill_if_overdue]
 
   // No signal is read and then dropped.
   claim after SignalQueue.next(_, _) returned some(received) { obey(kind: received) called }
@@ -100,7 +101,8 @@ pub fn supervise(edit run: Run, edit log: Journal?, stopwatch: Stopwatch, signal
     prove is_on_record(run, log)
     now = stopwatch.elapsed()
     watch_deadline(edit run, now)
-    signal_if_due(edit run, now, stopwatch)
+    stop_and_count_if_safe(edit run, stopwatch)
+    kill_if_overdue(edit run, now)
     if event is none { wait_for_news(edit run, now, signals) }
   }
 }
@@ -131,12 +133,14 @@ pub fn await_output(edit run: Run, stopwatch: Stopwatch, signals: SignalQueue) {
   if Job.has_lost_output() { run.record_lost_output() }
 }
 
-// Whether the command is at a safe point, with a stop that it hasn't been sent, or whose count
-// hasn't begun.
+// Whether the command is at a safe point, with a stop that it hasn't been sent.
 spec fn is_stop_due(run: Run) -> Bool {
-  run.stop_request is not none
-    and run.sections.size == 0
-    and (not run.is_signaled or run.countdown is :idle(_) | :set(_))
+  run.stop_request is not none and run.sections.size == 0 and not run.is_signaled
+}
+
+// Whether a stop has reached a safe point, and the count for --kill-after has yet to begin.
+spec fn is_count_due(run: Run) -> Bool {
+  run.stop_request is not none and run.sections.size == 0 and run.countdown is :idle(_) | :set(_)
 }
 
 // Whether the command is at a safe point, and has used up the time that the option gave it.
@@ -159,7 +163,7 @@ spec fn covers(recorded: [Text], run: Run) -> Bool {
 }
 
 fn wait_for_news(edit run: Run, now: NonNegative, signals: SignalQueue) {
-  proved require not is_stop_due(run)
+  proved require not is_stop_due(run) and not is_count_due(run)
   proved require run.stop_request is not none or now < run.deadline()
 
   // It wakes for the deadline.
@@ -229,7 +233,7 @@ fn serve(edit run: Run, edit log: Journal?, line: [u8], stopwatch: Stopwatch) {
 
   request = protocol.parse(line) catch problem {
     answer = run.reject(:unreadable(problem))
-    stop_if_safe(edit run, stopwatch)
+    stop_and_count_if_safe(edit run, stopwatch)
     return reply(edit run, log, answer)
   }
 
@@ -244,7 +248,8 @@ fn serve(edit run: Run, edit log: Journal?, line: [u8], stopwatch: Stopwatch) {
   record(edit run, edit log, entry_for(run, request, answer))
 
   // The signal goes first, so that a command that has just left its section goes no further.
-  signal_if_due(edit run, now, stopwatch)
+  stop_and_count_if_safe(edit run, stopwatch)
+  kill_if_overdue(edit run, now)
   reply(edit run, log, answer)
 }
 
@@ -273,7 +278,7 @@ fn record(edit run: Run, edit log: Journal?, entry: Entry) {
 // The command may act on an answer at once, so the journal and any signal have to come first.
 fn reply(edit run: Run, log: Journal?, answer: Answer) {
   proved require is_on_record(run, log)
-  proved require not is_stop_due(run)
+  proved require not is_stop_due(run) and not is_count_due(run)
 
   if not Job.reply(answer) { _ = run.reject(:not_listening) }
 }
@@ -317,17 +322,9 @@ fn explain_delay(run: Run, request: StopRequest) {
   Notices.tell("stop ({report.describe_request(request)}) is waiting for {awaited} to end; {how}")
 }
 
-fn signal_if_due(edit run: Run, now: NonNegative, stopwatch: Stopwatch) {
-  // An overdue command is killed just if some of it is still running.
-  claim before kill(_, _) { Job.is_running returned :ok(true) }
-  claim if is_overdue(old run, now) and not (old run).is_killed() { Job.is_running called }
-  claim after Job.is_running returned :ok(true) { Job.signal(:kill) called }
-
-  stop_if_safe(edit run, stopwatch)
-  if run.countdown.is_kill_due(now) and Job.is_running() is :ok(true) { kill(edit run, now) }
-}
-
-fn stop_if_safe(edit run: Run, stopwatch: Stopwatch) {
+// At a safe point, sends any stop that's waiting, and begins the count for --kill-after. After an
+// override, only the count is left to do.
+fn stop_and_count_if_safe(edit run: Run, stopwatch: Stopwatch) {
   claim before Job.signal(kind) { kind is :term and (old run).sections.size == 0 }
   claim if (old run).stop_request is not none and (old run).sections.size == 0 {
     (old run).is_signaled or Job.signal called
@@ -342,6 +339,15 @@ fn stop_if_safe(edit run: Run, stopwatch: Stopwatch) {
 
   if run.take_stop_signal() { send(:term, "at a safe point") }
   run.begin_count(stopwatch.elapsed())
+}
+
+fn kill_if_overdue(edit run: Run, now: NonNegative) {
+  // An overdue command is killed just if some of it is still running.
+  claim before kill(_, _) { Job.is_running returned :ok(true) }
+  claim if is_overdue(old run, now) and not (old run).is_killed() { Job.is_running called }
+  claim after Job.is_running returned :ok(true) { Job.signal(:kill) called }
+
+  if run.countdown.is_kill_due(now) and Job.is_running() is :ok(true) { kill(edit run, now) }
 }
 
 fn kill(edit run: Run, now: NonNegative) {

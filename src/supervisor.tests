@@ -593,7 +593,7 @@ fn Scene.act(edit self, act: Act) {
     :leave => if @sections.pop() is some(name) { _ = @ask("leave {name}") }
     :interrupt => {
       obey(edit @run, :int)
-      stop_if_safe(edit @run, Stopwatch.start())
+      stop_and_count_if_safe(edit @run, Stopwatch.start())
     }
     :override => {
       obey(edit @run, :usr2)
