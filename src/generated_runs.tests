@@ -34,6 +34,105 @@ fn script_for(moves: [Move]) -> List<Action> {
   script
 }
 
+// Something that reached the command, other than a refusal.
+type Arrival = granted(Move) | stop(next_request: Move?) | override
+
+data Observation {
+  arrival: Arrival,
+  second: Int,
+  depth: Int,          // how many sections are open afterward
+  was_signaled: Bool,  // whether a stop or an override came before it
+}
+
+fn observe(moves: [Move]) -> List<Observation> {
+  var requests = moves.filter(move => move is not :work(_))
+  var reasons = Notices.told.filter(notice => notice.starts_with("sent "))
+  var observed = List<Observation>(), depth = 0, was_signaled = false
+  for entry in Job.received {
+    (time_text, some(what)) = entry.cut(' ') else panic("an entry has two words")
+    second = time_text.to_int() else panic("an entry starts with its time")
+    arrival: Arrival = if what == "term" {
+      if reasons.remove(0).ends_with("override") { :override } else { :stop(requests.first()) }
+    } else {
+      request = requests.remove(0)
+      if what == "stop" { continue }
+      :granted(request)
+    }
+
+    if arrival is :granted(:enter) { depth += 1 }
+    if arrival is :granted(:leave) { depth -= 1 }
+    observed.push(Observation { arrival, second, depth, was_signaled })
+    if what == "term" { was_signaled = true }
+  }
+
+  observed
+}
+
+fn expect_steps_fit(observed: [Observation]) {
+  var estimated = 0, taken = 0, step_estimate = 0, step_start = 0, step_rollback: Int? = none
+  for seen in observed {
+    now = seen.second
+    match seen.arrival {
+      :granted(:step(_, estimate, rollback)) => {
+        expect estimate + rollback <= 60 - now
+        expect (estimate + rollback) * taken <= (60 - now) * estimated
+        (step_estimate, step_rollback, step_start) = (estimate, rollback, now)
+      }
+      :granted(:done) => {
+        (estimated, taken) = (estimated + step_estimate, taken + now - step_start)
+        step_rollback = none
+      }
+      :granted(:undone) => if step_rollback.take() is some(rollback)
+          and now - step_start > step_estimate + rollback {
+        (estimated, taken) = (estimated + step_estimate + rollback, taken + now - step_start)
+      }
+      else => {}
+    }
+  }
+}
+
+fn expect_only_the_override_interrupts(observed: [Observation], override_at: Seconds?) {
+  for seen in observed {
+    match seen.arrival {
+      :override => expect override_at == seen.second + 1
+      // The signal comes just before the answer to the last `leave`.
+      :stop(next_request) => if seen.depth != 0 {
+        expect seen.depth == 1 and Job.unanswered_at_signal and next_request == :leave
+      }
+      :granted(_) => {}
+    }
+  }
+}
+
+fn expect_no_new_work_or_stop_after_a_signal(observed: [Observation]) {
+  for seen in observed {
+    if seen.arrival is :granted(:step(_, _, _)) | :granted(:enter) | :stop(_) {
+      expect not seen.was_signaled
+    }
+  }
+}
+
+fn expect_no_stop_forgotten(observed: [Observation], asked_at: [Int]) {
+  for seen in observed {
+    is_stop_due = asked_at.any(time => seen.second >= time)
+    if seen.arrival is :granted(:leave) and seen.depth == 0 and is_stop_due {
+      expect seen.was_signaled
+    }
+  }
+}
+
+// Those that were open at the override, or else those that were never left.
+fn sections_to_inspect(observed: [Observation]) -> Int {
+  overridden = observed.first_where(seen => seen.arrival is :override and seen.depth > 0)
+  overridden?.depth else observed.last()?.depth else 0
+}
+
+fn expect_inspection(run: Run, sections: Int, has_journal: Bool) {
+  expect (outcome.of(run) == :needs_inspection) == (sections > 0)
+  expect report.text(run, 0s).contains("NEEDS INSPECTION") == (sections > 0)
+  if has_journal { expect journal.open("journal").1.sections.size == sections }
+}
+
 test "whatever the command and the operator do, the rules hold" (
   moves: Moves,
   interrupt_at: Seconds?,
@@ -46,63 +145,12 @@ test "whatever the command and the operator do, the rules hold" (
   if override_at is some(seconds) { Signals.after(seconds * 1s - 250ms, :usr2) }
   run = play(script_for(moves), if has_journal { journal.open("journal").0 } else { none })
 
-  var requests = Deque<Move>()
-  for move in moves {
-    if move is not :work(_) { requests.push_back(move) }
-  }
-
-  var depth = 0, estimated = 0, taken = 0, step_estimate = 0, step_start = 0, is_signaled = false
-  var step_rollback: Int? = none, depth_at_override = 0
-  var reasons = Notices.told.filter(notice => notice.starts_with("sent "))
-  for entry in Job.received {
-    (time_text, some(what)) = entry.cut(' ') else panic("an entry has two words")
-    now = time_text.to_int() else panic("an entry starts with its time")
-    if what == "term" and reasons.remove(0).ends_with("override") {
-      expect override_at == now + 1
-      (is_signaled, depth_at_override) = (true, depth)
-      continue
-    }
-
-    if what == "term" {
-      // The signal comes just before the answer to the last `leave`.
-      expect not is_signaled and (depth == 0 or (depth == 1 and Job.unanswered_at_signal))
-      if depth == 1 { expect requests.first() == :leave }
-      is_signaled = true
-      continue
-    }
-
-    move = requests.pop_front() else panic("each answer has a request")
-    if what == "stop" { continue }
-    match move {
-      :step(_, estimate, rollback) => {
-        expect not is_signaled and estimate + rollback <= 60 - now
-        expect (estimate + rollback) * taken <= (60 - now) * estimated
-        (step_estimate, step_rollback, step_start) = (estimate, rollback, now)
-      }
-      :done => {
-        (estimated, taken) = (estimated + step_estimate, taken + now - step_start)
-        step_rollback = none
-      }
-      :undone => if step_rollback.take() is some(rollback)
-          and now - step_start > step_estimate + rollback {
-        (estimated, taken) = (estimated + step_estimate + rollback, taken + now - step_start)
-      }
-      :enter => {
-        expect not is_signaled
-        depth += 1
-      }
-      :leave => depth -= 1
-      :work(_) => panic("work isn't a request")
-    }
-
-    is_stop_due = [60, interrupt_at else 60, output_lost_at else 60].any(time => now >= time)
-    if depth == 0 and is_stop_due and move is :leave { expect is_signaled }
-  }
-
-  to_inspect = if depth_at_override > 0 { depth_at_override } else { depth }
-  expect (outcome.of(run) == :needs_inspection) == (to_inspect > 0)
-  expect report.text(run, 0s).contains("NEEDS INSPECTION") == (to_inspect > 0)
-  if has_journal { expect journal.open("journal").1.sections.size == to_inspect }
+  observed = observe(moves)
+  expect_steps_fit(observed)
+  expect_only_the_override_interrupts(observed, override_at)
+  expect_no_new_work_or_stop_after_a_signal(observed)
+  expect_no_stop_forgotten(observed, [60, interrupt_at else 60, output_lost_at else 60])
+  expect_inspection(run, sections_to_inspect(observed), has_journal)
 }
 
 // Works out from the command's side the second in which it should be killed, if it lasts that long.

@@ -279,7 +279,7 @@ test "a long list doesn't slow the requests that follow it" {
   expect say(edit run, 0s, "leave all") == :ok
 }
 
-// A slow model of the ticket's rules, which goes through the whole list for each request.
+// A slow model of the rules for planned sections, which goes through the whole list each time.
 type Name = a | b | c | d
 type Seconds = Int where 0 <= it <= 12
 data Item { name: Name, estimate: Seconds, rollback: Seconds } where estimate > 0
