@@ -105,6 +105,7 @@ pub fn supervise(edit run: Run, edit log: Journal?, stopwatch: Stopwatch, signal
     watch_deadline(edit run, now)
     stop_and_count_if_safe(edit run, stopwatch)
     kill_if_overdue(edit run, now)
+    prove is_on_record(run, log)
     if event is none { wait_for_news(edit run, now, signals) }
   }
 }
