@@ -1,13 +1,18 @@
 # safepoint
-Fits a stepwise maintenance command into a fixed window, on Linux. It admits each step only if
-there's time to finish it and undo it, and holds back any stop until the command is at a safe point.
+safepoint runs a maintenance command, such as a database migration, within a fixed window of time on
+Linux. It's a wrapper that the command asks before each step, and it admits the step only if there's
+time to finish it and undo it. The command can also mark protected sections, which mustn't be
+interrupted. Any stop then waits for a safe point, which is a time when no such section is open.
+
+Build it, and give a pretend migration seven seconds:
 
     stet build
     tmp/main --window 7s --journal migrate.log example/migrate.sh
 
-The example's first step takes twice its estimate, so the second no longer fits. The report goes to
-standard error:
+The first step takes twice its estimate, so the second no longer fits. The report follows the
+command's output, on standard error. Your times will differ by a few milliseconds.
 
+    adding the column
     safepoint: stopped at a safe point
       refused: backfill needs 4.004s and 2.002s to roll back, with only 4.996s left
       command: exited with 0
@@ -21,10 +26,10 @@ Run it again in the next window, and the journal has it skip what's done:
 
 | Exit code | Meaning |
 |-|-|
-| 0 | Finished. |
+| 0 | The command finished. |
 | 1 | The command failed, broke the protocol or left a step half done, `--kill-after` cut it short, or the journal couldn't be written. |
 | 2 | The command wasn't started. |
-| 3 | Stopped at a safe point, and can be resumed. |
+| 3 | The command stopped at a safe point, and can be resumed. |
 | 4 | **Needs inspection:** the command ended, or was overridden, inside a protected section. With a journal, nothing runs again until you pass `--inspected`, whatever you add to it about steps. |
 
 If the run overran the window, the report says by how much.
@@ -54,7 +59,8 @@ input stays its own. [example/migrate.sh](example/migrate.sh) has shell function
 - Undo a step that's already done only inside a section, so that a crash can't leave it marked as done.
 
 Both of a step's times are multiplied by (time taken ÷ time estimated) over this run's steps so far,
-if that's above 1. The step is admitted if their sum fits in what's left of the window.
+if that's above 1. The step is admitted if their sum fits in what's left of the window. Once a step
+has been refused, no other is admitted in that run.
 
 ## Planning a section
 If half of a section is no use, list its steps as you enter it, in order:
@@ -87,6 +93,10 @@ a short window it backs out:
 
     tmp/main --window 18s example/cutover.sh
 
+    creating the new table
+    copying the rows
+    deleting the copies
+    dropping it
     safepoint: stopped at a safe point
       refused: section cutover needs 8.006s and 8.006s to roll back, with only 13.995s left
       command: exited with 0
@@ -117,8 +127,6 @@ nothing started and the file unchanged. But a last line with no newline that's j
 of the wrapper's entries, as a crash may leave, is shown and then dropped.
 
 ## Stopping
-A safe point is any time when no protected section is open.
-
 - **Ctrl-C, SIGTERM or SIGHUP** asks for a stop. At the first safe point, each of the command's
   process groups gets one SIGTERM, even one that's being made just then. A rollback that the signal
   sets off gets none. Asking again does no more.
@@ -127,12 +135,7 @@ A safe point is any time when no protected section is open.
 - **SIGUSR2 is the emergency override.** It sends SIGTERM at once, even inside a section, and a
   second one sends SIGKILL.
 
-So that a signal reaches all of the command at once, the wrapper suspends it with SIGSTOP, usually for
-some milliseconds, and then wakes it with SIGCONT. If the wrapper is killed just then, the command
-stays suspended until you send it SIGCONT.
-
-Other signals that would end the wrapper ask for a stop too. For SIGABRT and a few more, that needs
-`env` from coreutils 8.31 or later ([NOTES.md](NOTES.md) lists them).
+Other signals that would end the wrapper ask for a stop too, apart from those under [Limits](#limits).
 
 ## Killing a command that won't stop
 The wrapper waits for a command that ignores SIGTERM, unless you pass `--kill-after TIME`. TIME is
@@ -175,128 +178,71 @@ The output arrives in order, and before the report. A stalled reader can hold up
 not a deadline, a stop or an override. So once the run has to end, the report waits only 2s for a
 stalled reader that it doesn't share. If the wrapper is killed, the output still flows.
 
+## Limits
+- The wrapper needs /proc, and sees only the command's own session. Work that leaves it, as a daemon
+  or `setsid` does, isn't stopped, killed or waited for, and may go on after a report of "finished" or
+  "stopped".
+- So that a signal reaches all of the command at once, the wrapper suspends it with SIGSTOP, usually
+  for some milliseconds, and then wakes it with SIGCONT. If the wrapper is killed just then, the command
+  stays suspended until you send it SIGCONT.
+- A command that keeps SIGTERM blocked is told to stop later than others: after about 170 ms, against
+  3 ms, when that was measured.
+- A stop misses work that a process starts after its own signal, since that looks like a rollback. It
+  may also miss work that's started by a process that the wrapper may not signal, or that /proc hides.
+- SIGKILL, a real fault, and the C library's own signals 32 and 33 end the wrapper with no report. So do
+  SIGABRT, SIGBUS, SIGFPE, SIGILL, SIGSEGV, SIGSTKFLT, SIGSYS and SIGTRAP, unless you have `env` from
+  coreutils 8.31 or later.
+- The wrapper knows nothing of a step that's neither announced nor in the journal.
+
 ## Known bugs
-- A new journal that's named through a link is created empty, and is then refused until you delete it.
-- A command that someone else killed is reported as stopped at a safe point, with 3 and not 1, if a
-  helper outlives it until a stop.
+**A new journal that's named through a link is left unusable.** If `real` doesn't exist yet, this
+creates it empty, says "link isn't a journal" and exits with 2. Later runs are refused too, by either
+name, until you delete `real`. A link to an existing journal works.
 
-[REVIEWS.md](REVIEWS.md) has an input for each.
+    ln -s real link
+    tmp/main --window 1m --journal link true
 
-## What's proved
-The proofs are about the wrapper's decisions, and follow the twelve rules in [NOTES.md](NOTES.md). For
-all of the rules, these are only tested:
-- **What it's told:** reading the clock, signals, requests and the journal, and seeing processes end.
-- **What it then does:** waking on time, getting the right signal to the right processes, and the
-  words of the report and notices.
+**A command that someone else killed is reported as stopped at a safe point,** if a helper outlives it
+until a stop. This exits with 3, though it should fail with 1, as it does without `sleep 5 &`.
 
-The wrapper sees only the command's own session. Work that leaves it, as under `setsid`, isn't stopped,
-killed or waited for, and may go on after a report of "finished" or "stopped".
+    tmp/main --window 500ms sh -c 'sleep 5 & kill -TERM $$'
 
-Below, the **pace** is time taken ÷ time estimated, over this run's steps. A run is **stopping** after
-a refusal, a protocol error or an interrupted section, or once a stop request reaches a safe point.
-It's only tested that nothing else stops a run, such as a resized terminal.
+## What's proved, and what's only tested
+The proofs are about what the wrapper decides, given the times, requests, signals and journal entries
+that it has read. `stet prove` shows that these hold for all such input:
 
-**1. Steps fit the window.**
-- A step is admitted only if its corrected duration and rollback time fit what's left of the window.
-  A new step that fits is admitted, unless the run is stopping, another step is running or rule 7
-  keeps it out. None is admitted after a step or a planned section was refused.
-- Each finished step counts toward the pace. An undone step counts only if it outlasted its corrected
-  estimate and rollback time together, and can only slow the pace. Nothing else counts.
-- A correction never shortens an estimate, and stretches it no more than the pace calls for.
-- The deadline leaves just the running step's corrected rollback time. Until a stop is requested, no
-  wait for the command is set to end after the deadline.
+- **Work fits the window.** A step is admitted only if its corrected duration and rollback time fit
+  what's left. A planned section is entered only if it fits, and gets a further step only while it
+  still fits or going on is the shorter way out.
+- **Only the override interrupts a section.** While one is open, nothing but SIGUSR2 makes the wrapper
+  stop or kill the command.
+- **A stop isn't forgotten.** At the first safe point, the wrapper tries to send any stop that's
+  waiting, before it answers the command or waits for it again.
+- **An interrupted section needs inspection.** If the wrapper sees the command end, or overrides it,
+  while a section is open, it exits with 4. Any journal has the outermost section on disk before it's
+  entered, and a run that finds an unfinished one there doesn't start without `--inspected`.
+- **A planned section never closes half done.** It can be left only with all its steps complete, or none.
+- **Unfinished work isn't passed over.** Only a complete step is skipped. Exit code 0 means that the
+  command exited with 0, and that every step that it announced is complete. The place to resume is never
+  beyond an unfinished step, in the order of this run's announcements or of the journal. If two places
+  are named, each is safe by one of those orders.
+- **No kill comes unasked or early.** Apart from the override, the wrapper kills only with
+  `--kill-after`, once the command has had its whole time. That run exits with 1 or 4.
 
-**2. Only the override interrupts a section.**
-- A section stays open until the command leaves it. While one is open, only SIGUSR2 makes the wrapper
-  send a stop signal. Once the command has been signaled, it's let into no new section.
-- While the command runs, the wrapper tries to signal it for each SIGUSR2 that it reads.
+The wrapper's dealings with Linux are only tested, so no proof says that:
 
-Only tested: that the terminal's signals don't reach the command.
+- it reads the clock, requests and signals correctly, wakes on time, and sees processes end, even when a
+  helper's `leave` races with the command's death
+- a stop or a kill reaches all of the command, and a stop spares its rollback
+- the journal reads back as it was written after a crash or a power cut, with none of your notes lost
+  unnoticed
+- output arrives in order, a loss of it is noticed, the command's writes go on succeeding, and a
+  stalled reader holds up no stop
 
-**3. A stop isn't forgotten.**
-- Once the wrapper has read a stop request, it's never withdrawn, and no step or section starts at a
-  safe point. A request that arrives while a line is being answered is read after that answer.
-- At a safe point, the wrapper tries to send a waiting stop before it answers anything, including the
-  last `leave`, and before it waits for the command again.
+It's also only tested that the report's words are right, that a command which does all its work in time
+gets exit code 0, and that a stop which leaves a step half done gives 1 and not 3. Nothing is proved of
+the exit code if the wrapper itself crashes.
 
-**4. An interrupted section needs inspection.**
-- A run exits with 4 if, and only if, it ends with a section open, or saw the command's exit or an
-  override while one was open.
-- Before each answer, the sections to inspect are in the journal, on disk. After a failed write, the
-  journal may lack inner ones, but it names a section if any is open.
-- If the wrapper finds an unfinished section in the journal, then without `--inspected` it exits with
-  4, doesn't start the command and adds no entry.
-- An entry about a step, on a line of its own, never clears or replaces an unfinished section.
-
-Only tested: that a helper's `leave` can't hide the command's death, and that the journal reads back
-as it was written, after a kill, a disk failure or a power cut. Nothing is proved of the exit code if
-the wrapper panics.
-
-**5. Unfinished work isn't passed over.**
-- A step is complete only if the journal has it as done, or its own `done` was accepted while it was
-  running. That lasts until its `undone`. Only a complete step is skipped.
-- A step that this run undid still counts as undone if it's then refused.
-- Each accepted `done` and `undone` is written to the journal before its answer, until a write fails.
-  No other `done` or `undone` is written.
-- A run exits with 0 only if the command did, no step was refused, and every step that it announced,
-  listed or found done in the journal is complete.
-- The resume point is never beyond an unfinished step, in the order that this run announced them or
-  in the journal's. If it names two places, each is safe by one of those orders.
-
-Only tested: that those orders match the command's own, that a command which does all its work in
-time gets exit code 0, and that a stop which leaves a step half done gives 1 and not 3. The wrapper
-knows nothing of a step that's neither announced nor in the journal.
-
-**6. Lost output never interrupts a section.**
-- Once the wrapper has been told of a loss, a stop has been requested, and the run can't exit with 0.
-  Rule 2 keeps that stop out of any section.
-
-Only tested: that the command's writes succeed, that output arrives in order and before the report,
-that a loss is noticed, and that a stalled reader holds up no stop.
-
-**7. A planned section fits the window.**
-- It's entered only if its corrected totals fit what's left.
-- A list that keeps to the protocol is skipped if, and only if, all its steps are complete. Otherwise
-  it's admitted if it fits, unless the run is stopping.
-- Inside, a step is admitted only with its listed times, once those before it are complete, and while
-  the section fits or going on is the shorter way out. Rule 1 holds there too.
-
-Only tested: which steps inside get `skip` and which count as protocol errors, and that a long list
-slows no later request.
-
-**8. A planned section never closes half done.**
-- Its list can't change while it's open.
-- Once any inner sections are closed, its `leave` is accepted if, and only if, no step is running and
-  all the listed steps are complete or none is. Nothing else closes it, so rule 4 covers an exit
-  inside it.
-
-**9. No kill comes unasked, or early.**
-- Apart from the override, the wrapper sends SIGKILL only with `--kill-after`, outside any section,
-  once the count has run out and some of the command seems to be running.
-- The command's time is set at the first safe point at or after the first request to stop, to the
-  corrected rollback time of the step that's running there and TIME more. No refusal before the
-  deadline sets it, and nothing changes it afterward.
-- All of that time is counted from a reading of the clock that's taken after the wrapper has tried to
-  send SIGTERM. The count begins before the wrapper answers or waits again at that safe point, and
-  never restarts.
-- While the count runs, no wait for the command is set to end after the count does.
-
-Only tested: that the kill does come, and that it ends the run. So is telling whether any of the command
-is running.
-
-**10. A killed run hasn't finished or stopped.**
-- Once `--kill-after` has tried to kill the command, the run has failed or needs inspection, and exits
-  with 1 or 4. Rule 4 says which.
-
-Only tested: that a command which ends in time is reported as it would be without the option.
-
-**11. No note in the journal is lost unnoticed.** Rule 4 covers a note that has been read.
-
-Only tested: that every note counts, is refused as damage, or is shown as it's dropped, and that an
-inspection lists each step that the journal has as done.
-
-**12. A stop reaches all the work, and spares its rollback.** This is only tested, on real processes.
-[NOTES.md](NOTES.md) says what it can still miss.
-
-The scripts in test/ try real processes, pipes, terminals and signals on the built program. Some
-need Python 3.
+## Changing it
+[NOTES.md](NOTES.md) has the rules that must always hold, and the finer ones that this page leaves out.
+`stet test --scripts` runs the tests, and [test/README.md](test/README.md) says where a new one belongs.
