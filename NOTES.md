@@ -1,8 +1,5 @@
 # Notes
 
-## Open questions about the spec
-None.
-
 ## Rules that must always hold
 1. No step starts unless there's time left to finish it and then undo it, at the pace so far.
 2. Nothing but my emergency override signals the command inside a protected section, however deeply
@@ -22,98 +19,98 @@ None.
 12. A stop reaches all the work in the command's session, and spares the rollback that it sets off.
 
 ## Other rules that a user would notice
+These are the ones that neither SPEC.md nor README.md gives.
+
+### The window and the pace
 - The window opens when the wrapper starts. It counts time that the machine spends asleep, and
   ignores changes to the date.
-- A correction never shortens an estimate.
-- The pace starts afresh in each run, so one bad night can't rule a step out for good. A step that
-  was undone counts toward it only if it outlasted its corrected estimate and rollback time together.
+- An undone step counts toward the correction only if it outlasted its corrected estimate and rollback
+  time together.
+- A plain section has no estimate of its own, so one that's entered before the deadline may overrun.
+  A step inside any section that doesn't fit is refused with no signal, and the command has to back
+  out by itself. Only a planned section keeps time for that.
+
+### Steps and requests
 - An estimate has to be above zero. A rollback time of `0s` means that there's nothing to undo, so
   abandoning that step at a stop is clean. Abandoning any other without `undone` is a failure.
-- The middle of a step is a safe point, unless a protected section is open. So a stop request
-  interrupts such a step, and its rollback time is what's kept for undoing it.
-- A step inside a protected section that doesn't fit is refused like any other, with no signal, and
-  the command has to back out of the section itself. Only a planned section keeps time for that.
-- A stop that comes just after the last step gives exit code 3, and the next run skips everything.
-- A run that itself leaves a step undone hasn't finished. Its report has `undone: b` once, even if b
-  was then refused, unless b was admitted again.
-- A run that never announces a step that an earlier run undid can still finish. Its report then ends
-  with `not announced: b, which an earlier run undid` for each such step, in the journal's order.
-- While a stop waits for a section to end, steps that fit and inner sections are still admitted.
-- A plain section has no estimate of its own, so one that's entered before the deadline may overrun.
-- A list is answered as a step would be. It gets `skip` even while the run is stopping, and `go`
-  inside a plain section while a stop waits. One that breaks the protocol announces nothing.
-- A list announces its steps for the rule against announcing a complete step again, too. So a listed
-  step that an earlier run did gets `skip` once, inside its section. A second time, or after the list
-  was skipped or refused or its section was left, it breaks the protocol.
-- Such a step is out of order if one before it in the list isn't complete, like any other. One that
-  was passed over still gets `skip` later in the section.
-- The shorter way out never lets a planned section be entered, even if earlier runs did most of it.
-- Leaving a planned section with none of its steps complete is accepted, but the run hasn't finished.
-- Inside a planned section, `undone` is accepted for any complete step, listed or not, in any order.
-- A planned section that's half done can't be left after an override or the command's death either.
+- Announcing a complete step a second time in one run breaks the protocol.
 - A line that breaks the protocol is answered with `stop`, and closes no section. Every later step
-  gets `stop` too, even one that would have been skipped. A last line with no newline is ignored.
-- The count for `--kill-after` runs on the window's clock, even if SIGTERM couldn't be sent. A line
-  that breaks the protocol doesn't begin it, and nor does a refused section. Once it has begun, the
-  wrapper's own waits for the disk count against it.
-- `--kill-after` never kills inside a section, even after one override or the command's own death. A
-  command that's stuck in one is waited for, with no report.
-- A killed run that needs inspection exits with 4, and its report has the `kill:` line too.
-- After a kill by `--kill-after`, SIGKILL is sent again about once a second, with no more notices,
-  until all of the command has ended. A process that can't be killed is still waited for, and the run
-  has still failed.
-- Every other signal that can be caught and would end the wrapper is a stop request too, including
-  Ctrl-\, SIGUSR1 and SIGABRT. Ctrl-Z, SIGTTIN and SIGTTOU are ignored. SIGKILL, a real fault, and
-  signals 32 and 33, which the C library keeps for itself, end it with no report.
-- Stet can't catch SIGABRT, SIGTRAP, SIGSYS, SIGSTKFLT, SIGILL, SIGBUS, SIGFPE or SIGSEGV. So the
-  wrapper first restarts itself under `env --block-signal`, with the same pid but no STET_ variables,
-  and notices them within a second. Without coreutils 8.31 or later, it runs all the same. Those eight
-  then kill it, SIGTTIN and SIGTTOU suspend it, and the command ignores SIGTERM if the caller does.
-- It needs /proc.
-- The command runs in a session of its own, so it can read standard input but can't open /dev/tty.
-  It inherits the operator's descriptors, except for 3 to 5, and 6 if there's a journal.
-- The run lasts until the command's whole session has ended, and a signal goes to every process
-  group in it. A process that leaves the session, such as a daemon, is neither signaled nor waited for.
-  That goes for work under `setsid` too, which may go on after the report.
-- A process that has ended isn't waited for, and is no reason to signal or kill, even if nothing has
-  reaped it. The end of a daemon's child is noticed within about a second, which the report's time includes.
-- The wrapper sends no process SIGTERM twice for one stop. The copy that `timeout` passes on to its
-  group merges with it, but one that another program passes on may come separately.
-- It waits at most 2s for the session to be suspended, and then signals it anyway. A process that has
-  SIGTERM blocked, or is busy and has a handler for it, first gets a moment to start what it's starting.
-  Work that a process starts after its signal is taken for a rollback. Work may also be missed if it's
-  started by a process that the wrapper may not signal, or that /proc hides.
+  gets `stop` too, even one that would have been skipped. A last request with no newline is ignored.
+- Nor is any step admitted once a section has been interrupted. But while a stop waits for a section
+  to end, steps that fit and inner sections, plain or planned, are still admitted.
 - A `leave` counts only if the command is seen alive after the line has been read, or the section was
   begun by a process that had already outlived it. The command is alive while any of its threads
-  works on, and dead from when a signal kills it.
-- If /proc hides the command, as `hidepid` does a set-id one, a `leave` counts unless its exit shows
-  already. Otherwise none of its sections could end.
-- If the wrapper is killed, the command gets no signal, and finds that its answers have ended. The
-  journal stays locked until it exits. Descriptors 5 and 6 are held open for this.
-- A section is in the journal, on disk, before it's entered. If the journal can't be written, the run
-  stops at the next safe point and fails.
-- A journal knows steps only by name, so each migration needs its own. Between runs, the operator can
-  add a line such as `{"done":"swap"}` or `{"undone":"swap"}`, with or without a last newline. That
-  never clears an inspection, even in a journal where an older version let it. `{"sections":[]}` is
-  what `--inspected` writes, so that line can't be told from it.
-- An unreadable last line with no newline is dropped only if it's the start of one entry as the wrapper
-  writes them, ignoring any zero bytes at its end. A note that lacks its end may look the same, so the
-  line is shown on standard error. Any other is damage, even a note such as `{"undone":"swap"}` with
-  zero bytes after it: exit code 2, nothing started, and the file unchanged.
-- A run that refuses to start without `--inspected` has a `check:` line for every step that the journal
-  has as done, even outside the section, in the journal's order. With none, it doesn't say how to mark one.
-- The journal doesn't record a step that was cut short. The next run does it again, and doesn't report
-  it as half done, even if that run stops before the step.
-- Replacing the journal during a run, as `sed -i` does, lets a second run in. The first only notices at
-  its next write, and then fails.
+  works on, and dead from when a signal kills it. If /proc hides it, as `hidepid` does a set-id one, a
+  `leave` counts unless its exit shows already.
+
+### Planned sections
+- A complete list gets `skip` even while the run is stopping, as a step does. One that breaks the
+  protocol announces nothing.
+- A listed step that an earlier run did gets `skip` once inside its section, even if it was passed over
+  at first, so long as those before it are complete. A second time, or after the list was skipped or
+  refused or its section was left, it breaks the protocol.
+- The shorter way out never lets a section be entered, even if earlier runs did most of it.
+- Inside, `undone` is accepted for any complete step, listed or not, in any order.
+- One that's half done can't be left even after an override or the command's death.
+
+### Stops and kills
+- A stop request that arrives while a line is being answered is read after that answer.
+- The wrapper waits at most 2s for the session to be suspended, and then signals it anyway. A process
+  that's busy and has a handler for SIGTERM first gets a moment to start what it's starting, like one
+  that has it blocked.
+- The SIGTERM that `timeout` passes on to its group merges with the wrapper's, but one that another
+  program passes on may come separately.
+- The count for `--kill-after` runs on the window's clock, even if SIGTERM couldn't be sent, and through
+  the wrapper's own waits for the disk. Neither a protocol error nor a refused section begins it.
+- Its SIGKILL is repeated about once a second, with no more notices, until all of the command has ended.
+  A process that can't be killed is still waited for.
+
+### Signals to the wrapper
+- Ctrl-Z, SIGTTIN and SIGTTOU are ignored.
+- For the eight signals that need coreutils 8.31, the wrapper first restarts itself under
+  `env --block-signal`, with the same pid but no STET_ variables, and notices them within a second.
+  Without that, SIGTTIN and SIGTTOU suspend it, and the command ignores SIGTERM if the caller does.
+- If the wrapper is killed, the command gets no signal, and the journal stays locked until it exits.
+
+### The command's processes
+- The command can't open /dev/tty. It inherits the operator's descriptors, except for 3 to 5, and 6 if
+  there's a journal. Descriptors 5 and 6 are held open in case the wrapper is killed.
+- The run lasts until the command's whole session has ended. A process that has ended is no reason to
+  wait, signal or kill, even if nothing has reaped it. The end of a daemon's child is noticed within
+  about a second, which the report's time includes.
+
+### The journal
+- It knows steps only by name, so each migration needs its own.
+- It doesn't record a step that was cut short, so the next run doesn't report that step as half done.
+- If it can't be written, the run stops at the next safe point. The journal may then lack inner
+  sections, but it names a section if any is open.
+- One run has it at a time. Replacing it during a run, as `sed -i` does, lets a second in, and the first
+  only notices at its next write, and then fails.
+- A note about a step counts with or without a last newline. It clears no inspection, even in a journal
+  where an older version let it.
+- `{"sections":[]}` is what `--inspected` writes, so that line clears an inspection whoever adds it.
+  Without its newline it's dropped silently, like any last entry that names no step or section.
+- Zero bytes at the end are dropped too if they stand alone or follow the start of one of the wrapper's
+  entries. After a note such as `{"undone":"swap"}`, they're damage.
+
+### The report
+- A stop that comes just after the last step gives exit code 3, and the next run skips everything.
+- A run hasn't finished if it leaves a step undone, or leaves a planned section with none of its steps
+  complete. Its report has `undone: b` once, even if b was then refused, unless b was admitted again.
+- A run that never announces a step that an earlier run undid can still finish. Its report then ends
+  with `not announced: b, which an earlier run undid` for each such step, in the journal's order.
 - The order of steps comes from this run's announcements, and from when each first reached the
   journal. If the command adds, moves or passes over a step while the journal has one as undone, the
   report names two places to resume, "whichever comes first".
+- A killed run has the `kill:` line even if it needs inspection.
+- The `check:` lines are in the journal's order, and include steps outside the section. With none, the
+  report doesn't say how to mark a step.
+
+### Output
 - Notices during the run are dropped if standard error is full, and may overtake the command's
   output. The final report waits for room. Its time is the command's, without any wait for a reader.
-- If the report goes somewhere else, it waits for a stalled reader of standard output until a stop has
-  been asked for or the window has closed, and then for 2s more. After that a notice says that the
-  rest will follow, and the report can't say whether it does.
+- The report's last 2s of waiting for a stalled reader begin once a stop has been asked for or the
+  window has closed. Then a notice says that the rest will follow, and the report can't say whether it does.
 - Only a write that's dropped asks for a stop, and not a reader's leaving. It counts even if the
   command has ended by then, so a run that would have finished exits with 3. The wrapper hears of it
   a moment after the write, so a request that follows at once may still be granted.
