@@ -83,10 +83,12 @@ fn set_lock(file: io.File, mode: system.Lock) {
 
 // What becomes of whatever follows the last newline.
 type Tail =
-  | kept  // It may be the operator's, so it's read as if it had its newline.
-  // It's dropped, but shown first, since a note that lacks its end looks the same.
+  // It may be the operator's, so it's read as if it had its newline, and counts or is damage.
+  | kept
+  // It's dropped, but shown first, since a note that lacks its end looks just like a torn entry.
   | torn(List<u8>)
-  | dropped  // It names no step or section, so there's nothing to show.
+  // It names no step or section, so there's nothing to show.
+  | dropped
 
 data Reading { history: History, tail: Tail, tail_at: Int }
 

@@ -239,6 +239,8 @@ fn stop_and_count_if_safe(edit run: Run, stopwatch: Stopwatch) {
   run.begin_count(stopwatch.elapsed())
 }
 
+// `now` may have been read before a stop was sent. That's safe, since an old reading can only make
+// the kill later, while it would make the count shorter.
 fn kill_if_overdue(edit run: Run, now: NonNegative) {
   // An overdue command is killed just if some of it is still running.
   claim before kill(_, _) { Job.is_running returned :ok(true) }
