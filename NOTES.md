@@ -58,8 +58,8 @@ These are the ones that neither SPEC.md nor README.md gives.
 - The wrapper waits at most 2s for the session to be suspended, and then signals it anyway. A process
   that's busy and has a handler for SIGTERM first gets a moment to start what it's starting, like one
   that has it blocked.
-- The SIGTERM that `timeout` passes on to its group merges with the wrapper's, but one that another
-  program passes on may come separately.
+- The wrapper sends no process SIGTERM twice for one stop. The copy that `timeout` passes on to its
+  group merges with it, but one that another program passes on may come separately.
 - The count for `--kill-after` runs on the window's clock, even if SIGTERM couldn't be sent, and through
   the wrapper's own waits for the disk. Neither a protocol error nor a refused section begins it.
 - Its SIGKILL is repeated about once a second, with no more notices, until all of the command has ended.

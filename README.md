@@ -219,8 +219,8 @@ that it has read. `stet prove` shows that these hold for all such input:
 - **A stop isn't forgotten.** At the first safe point, the wrapper tries to send any stop that's
   waiting, before it answers the command or waits for it again.
 - **An interrupted section needs inspection.** If the wrapper sees the command end, or overrides it,
-  while a section is open, it exits with 4. Any journal has the outermost section on disk before it's
-  entered, and a run that finds an unfinished one there doesn't start without `--inspected`.
+  while a section is open, it exits with 4. Before the command is let in, any journal has it on disk that
+  a section is open. A run that finds an unfinished one there doesn't start without `--inspected`.
 - **A planned section never closes half done.** It can be left only with all its steps complete, or none.
 - **Unfinished work isn't passed over.** Only a complete step is skipped. Exit code 0 means that the
   command exited with 0, and that every step that it announced is complete. The place to resume is never
